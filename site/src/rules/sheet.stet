@@ -1,0 +1,139 @@
+// The material that's left, and the two things that can be done to it: a disc can be cut out, or
+// filled in.
+import ./geometry { Point }
+import ./grid { Node, columns, node_count, pitch }
+
+// No brush cuts this close to the sheet's edge, so there's always a frame to hold on to.
+pub const frame_width = 800
+
+// A node's level says how far inside the material it is, in hundredths of a millimeter. The edge
+// lies at 127.5, so that an outline can be drawn between the nodes, far more finely than the grid.
+pub const least_solid_level = 128
+
+pub type Sheet { levels: List<u8> }
+  claim @levels.size == node_count
+  claim every node in 0..node_count {
+    if is_in_frame(node) { @levels[node] >= least_solid_level }
+  }
+
+pub fn Sheet.new() -> Sheet {
+  claim every node: Node { result.has(node) }
+
+  Sheet { levels: List.filled(node_count, u8(255)) }
+}
+
+pub fn Sheet.level(self, node: Node) -> Int { @levels[node] }
+
+pub fn Sheet.has(self, node: Node) -> Bool { @levels[node] >= least_solid_level }
+
+pub fn Sheet.has_point(self, point: Point) -> Bool { @has(grid.nearest_node(point)) }
+
+pub fn is_in_frame(node: Node) -> Bool { distance_from_edge(node) <= frame_width }
+
+fn distance_from_edge(node: Node) -> Int {
+  at = grid.position(node)
+  min(min(at.x, grid.width - at.x), min(at.y, grid.height - at.y))
+}
+
+pub data Disc { center: Point, radius: Int } where radius >= 0
+
+pub fn Disc.covers(self, node: Node) -> Bool {
+  grid.position(node).squared_distance(@center) <= @radius * @radius
+}
+
+// The level that a node would have if this disc were the only material.
+fn Disc.level(self, node: Node) -> u8 {
+  claim (result >= least_solid_level) == @covers(node)
+
+  distance = F64(grid.position(node).squared_distance(@center)).sqrt()
+  level = F64(least_solid_level + @radius) - distance
+  if @covers(node) {
+    u8(level.to_int_clamped(least_solid_level, 255))
+  } else {
+    u8(level.to_int_clamped(0, least_solid_level - 1))
+  }
+}
+
+// The rows and columns that a disc can affect, which include the nodes just outside its edge.
+data Bounds { left: Int, right: Int, top: Int, bottom: Int }
+
+spec fn Bounds.has(self, node: Node) -> Bool {
+  @left <= grid.column_of(node) < @right and @top <= grid.row_of(node) < @bottom
+}
+
+fn Disc.bounds(self) -> Bounds {
+  claim 0 <= result.left <= result.right <= columns
+    and 0 <= result.top <= result.bottom <= grid.rows
+  claim every node: Node {
+    if @covers(node) { result.has(node) }
+  } by {
+    fits_its_square(self, node)
+  }
+
+  reach = @radius + pitch
+  Bounds {
+    left: grid.nearest_column(@center.x - reach),
+    right: grid.nearest_column(@center.x + reach) + 1,
+    top: grid.nearest_row(@center.y - reach),
+    bottom: grid.nearest_row(@center.y + reach) + 1,
+  }
+}
+
+proof fn fits_its_square(disc: Disc, node: Node) {
+  require disc.covers(node)
+  claim geometry.are_close(grid.position(node), disc.center, disc.radius)
+}
+
+pub fn Sheet.fill(edit self, disc: Disc) {
+  claim every node: Node { @has(node) == ((old self).has(node) or disc.covers(node)) }
+
+  bounds = disc.bounds()
+  for row in bounds.top..bounds.bottom {
+    invariant is_filled_up_to(old @levels, @levels, disc, row * columns)
+
+    for column in bounds.left..bounds.right {
+      invariant is_filled_up_to(old @levels, @levels, disc, row * columns + column)
+
+      node = row * columns + column
+      @levels[node] = max(@levels[node], disc.level(node))
+    }
+  }
+}
+
+spec fn is_filled_up_to(before: [u8], now: [u8], disc: Disc, end: Int) -> Bool {
+  before.size == node_count and now.size == node_count and every node: Node {
+    (now[node] >= least_solid_level)
+      == (before[node] >= least_solid_level or (node < end and disc.covers(node)))
+  }
+}
+
+pub fn Sheet.cut(edit self, disc: Disc) {
+  claim every node: Node {
+    @has(node) == ((old self).has(node) and (is_in_frame(node) or not disc.covers(node)))
+  }
+
+  bounds = disc.bounds()
+  for row in bounds.top..bounds.bottom {
+    invariant is_cut_up_to(old @levels, @levels, disc, row * columns)
+
+    for column in bounds.left..bounds.right {
+      invariant is_cut_up_to(old @levels, @levels, disc, row * columns + column)
+
+      node = row * columns + column
+      @levels[node] = min(@levels[node], max(255 - disc.level(node), frame_level(node)))
+    }
+  }
+}
+
+spec fn is_cut_up_to(before: [u8], now: [u8], disc: Disc, end: Int) -> Bool {
+  before.size == node_count and now.size == node_count and every node: Node {
+    (now[node] >= least_solid_level)
+      == (before[node] >= least_solid_level
+        and (node >= end or is_in_frame(node) or not disc.covers(node)))
+  }
+}
+
+// The level that a node would have if the frame were the only material.
+fn frame_level(node: Node) -> u8 {
+  u8((least_solid_level + frame_width - distance_from_edge(node)).clamp(0, 255))
+}
