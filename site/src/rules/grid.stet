@@ -28,6 +28,29 @@ pub fn nearest_node(point: Point) -> Node {
   nearest_row(point.y) * columns + nearest_column(point.x)
 }
 
+// Material holds from side to side and from top to bottom. Touching at a corner isn't enough.
+pub spec fn are_neighbors(a: Node, b: Node) -> Bool {
+  (row_of(a) == row_of(b) and (a == b + 1 or b == a + 1)) or a == b + columns or b == a + columns
+}
+
+// The nodes to the left, to the right, above and below. At an edge, the node itself stands in for
+// the one that's missing.
+pub fn neighbors(node: Node) -> [Node; 4] {
+  claim every i in 0..4 { result[i] == node or are_neighbors(node, result[i]) }
+  claim every other: Node {
+    if are_neighbors(node, other) {
+      other == result[0] or other == result[1] or other == result[2] or other == result[3]
+    }
+  }
+
+  [
+    if column_of(node) > 0 { node - 1 } else { node },
+    if column_of(node) < columns - 1 { node + 1 } else { node },
+    if node >= columns { node - columns } else { node },
+    if node < node_count - columns { node + columns } else { node },
+  ]
+}
+
 pub fn is_inside(point: Point) -> Bool { 0 <= point.x <= width and 0 <= point.y <= height }
 
 expect position(nearest_node(Point { x: 124, y: 76 })) == Point { x: 100, y: 100 }
