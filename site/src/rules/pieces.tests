@@ -1,7 +1,5 @@
-import ./geometry { Point }
+import ./helpers { at }
 import ./sheet { Disc }
-
-fn at(x: F64, y: F64) -> Point { Point.from_mm(x, y) }
 
 test "an uncut sheet is one piece, and so is one with a hole" {
   var sheet = Sheet()

@@ -133,6 +133,12 @@ spec fn is_cut_up_to(before: [u8], now: [u8], disc: Disc, end: Int) -> Bool {
   }
 }
 
+pub fn Sheet.remove(edit self, node: Node) {
+  require not is_in_frame(node)
+
+  @levels[node] = 0
+}
+
 // The level that a node would have if the frame were the only material.
 fn frame_level(node: Node) -> u8 {
   u8((least_solid_level + frame_width - distance_from_edge(node)).clamp(0, 255))

@@ -1,4 +1,4 @@
-fn at(x: F64, y: F64) -> Point { Point.from_mm(x, y) }
+import ./helpers { at }
 
 test "a cut removes the disc, and nothing round it" {
   var sheet = Sheet()
