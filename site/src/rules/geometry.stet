@@ -3,19 +3,30 @@
 
 pub const millimeter = 100
 
-// A position from the sheet's top left corner, or the step from one position to another.
-pub data Point { x: Int, y: Int }
+// Ten meters is far beyond the sheet, and keeps every product of two lengths small.
+const farthest = 1_000_000
+
+pub type Length = Int where -farthest <= it <= farthest
+
+// A position, measured from the sheet's top left corner.
+pub data Point { x: Length, y: Length }
 
 pub fn Point.from_mm(x: F64, y: F64) -> Point { Point { x: from_mm(x), y: from_mm(y) } }
 
-pub fn from_mm(length: F64) -> Int { (length * F64(millimeter)).round().to_int_clamped() }
+pub fn from_mm(length: F64) -> Length {
+  (length * F64(millimeter)).round().to_int_clamped(-farthest, farthest)
+}
 
 pub fn to_mm(length: Int) -> F64 { F64(length) / F64(millimeter) }
 
-pub fn Point.minus(self, other: Point) -> Point { Point { x: @x - other.x, y: @y - other.y } }
-
 pub fn Point.squared_distance(self, other: Point) -> Int {
   (@x - other.x) * (@x - other.x) + (@y - other.y) * (@y - other.y)
+}
+
+pub proof fn nearer_both_ways(near: Point, far: Point, goal: Point) {
+  require (near.x - goal.x).abs() <= (far.x - goal.x).abs()
+    and (near.y - goal.y).abs() <= (far.y - goal.y).abs()
+  claim near.squared_distance(goal) <= far.squared_distance(goal)
 }
 
 pub fn Point.distance(self, other: Point) -> Int {
@@ -36,31 +47,43 @@ pub fn dots_between(from: Point, to: Point, spacing: Int) -> List<Point> {
   require spacing > 0
   claim result.size >= 2 and result[0] == from and result[result.size - 1] == to
   claim every i in 1..result.size { are_close(result[i - 1], result[i], spacing) }
-
-  span = to.minus(from)
-  steps = max(span.x.abs(), span.y.abs()) / spacing + 1
-  prove every step in 1..=steps {
-    are_close(dot(from, span, step - 1, steps), dot(from, span, step, steps), spacing)
-  } by {
-    takes_small_steps(span.x, step, steps, spacing)
-    takes_small_steps(span.y, step, steps, spacing)
+  claim every dot in result {
+    is_between(dot.x, from.x, to.x) and is_between(dot.y, from.y, to.y)
   }
 
-  List.filled_by(steps + 1, step => dot(from, span, step, steps))
-}
+  steps = max((to.x - from.x).abs(), (to.y - from.y).abs()) / spacing + 1
+  var dots: List<Point> = [from]
+  for step in 1..steps + 1 {
+    invariant dots.size == step and dots[0] == from
+    invariant dots[step - 1].x == part_way(from.x, to.x, step - 1, steps)
+      and dots[step - 1].y == part_way(from.y, to.y, step - 1, steps)
+    invariant every i in 1..dots.size { are_close(dots[i - 1], dots[i], spacing) }
 
-fn dot(from: Point, span: Point, step: Int, steps: Int) -> Point {
-  require steps > 0
-
-  Point {
-    x: from.x + (span.x * step).floor_div(steps),
-    y: from.y + (span.y * step).floor_div(steps),
+    proof takes_small_steps(from.x, to.x, step, steps, spacing)
+    proof takes_small_steps(from.y, to.y, step, steps, spacing)
+    dots.push(Point {
+      x: part_way(from.x, to.x, step, steps),
+      y: part_way(from.y, to.y, step, steps),
+    })
   }
+
+  dots
 }
 
-proof fn takes_small_steps(span: Int, step: Int, steps: Int, spacing: Int) {
-  require steps > 0 and -spacing * steps <= span <= spacing * steps
-  claim -spacing <= (span * step).floor_div(steps) - (span * (step - 1)).floor_div(steps) <= spacing
+pub spec fn is_between(value: Int, a: Int, b: Int) -> Bool { min(a, b) <= value <= max(a, b) }
+
+fn part_way(from: Length, to: Length, step: Int, steps: Int) -> Length {
+  require 0 <= step <= steps and 0 < steps <= 2 * farthest + 1
+  claim is_between(result, from, to)
+  claim if step == 0 { result == from }
+  claim if step == steps { result == to }
+
+  from + ((to - from) * step).floor_div(steps)
+}
+
+proof fn takes_small_steps(from: Length, to: Length, step: Int, steps: Int, spacing: Int) {
+  require 0 < step <= steps <= 2 * farthest + 1 and -spacing * steps <= to - from <= spacing * steps
+  claim -spacing <= part_way(from, to, step, steps) - part_way(from, to, step - 1, steps) <= spacing
 }
 
 test "dots are spread evenly from one end to the other" {

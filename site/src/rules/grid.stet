@@ -53,6 +53,34 @@ pub fn neighbors(node: Node) -> [Node; 4] {
 
 pub fn is_inside(point: Point) -> Bool { 0 <= point.x <= width and 0 <= point.y <= height }
 
+pub spec fn steps_between(a: Node, b: Node) -> Int {
+  (column_of(a) - column_of(b)).abs() + (row_of(a) - row_of(b)).abs()
+}
+
+// Proofs walk from one node to another by these steps, first across and then down.
+pub spec fn step_toward(node: Node, goal: Node) -> Node {
+  require node != goal
+  claim are_neighbors(node, result) and steps_between(result, goal) < steps_between(node, goal)
+
+  if column_of(node) < column_of(goal) { return node + 1 }
+  if column_of(node) > column_of(goal) { return node - 1 }
+  if node < goal { node + columns } else { node - columns }
+}
+
+pub proof fn step_comes_closer(node: Node, goal: Point) {
+  require is_inside(goal) and node != nearest_node(goal)
+  claim position(step_toward(node, nearest_node(goal))).squared_distance(goal)
+    <= position(node).squared_distance(goal)
+
+  prove column_of(nearest_node(goal)) == nearest_column(goal.x)
+    and row_of(nearest_node(goal)) == nearest_row(goal.y)
+
+  next = position(step_toward(node, nearest_node(goal)))
+  prove (next.x - goal.x).abs() <= (position(node).x - goal.x).abs()
+  prove (next.y - goal.y).abs() <= (position(node).y - goal.y).abs()
+  geometry.nearer_both_ways(next, position(node), goal)
+}
+
 expect position(nearest_node(Point { x: 124, y: 76 })) == Point { x: 100, y: 100 }
 expect nearest_node(Point { x: -500, y: -1 }) == 0
 expect nearest_node(Point { x: width + 500, y: height }) == node_count - 1

@@ -1,6 +1,6 @@
 // The material that's left, and the two things that can be done to it: a disc can be cut out, or
 // filled in.
-import ./geometry { Point }
+import ./geometry { Length, Point }
 import ./grid { Node, columns, node_count, pitch }
 
 // No brush cuts this close to the sheet's edge, so there's always a frame to hold on to.
@@ -35,7 +35,7 @@ fn distance_from_edge(node: Node) -> Int {
   min(min(at.x, grid.width - at.x), min(at.y, grid.height - at.y))
 }
 
-pub data Disc { center: Point, radius: Int } where radius >= 0
+pub data Disc { center: Point, radius: Length } where radius >= 0
 
 pub fn Disc.covers(self, node: Node) -> Bool {
   grid.position(node).squared_distance(@center) <= @radius * @radius
