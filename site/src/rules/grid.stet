@@ -53,7 +53,7 @@ pub fn neighbors(node: Node) -> [Node; 4] {
 
 pub fn is_inside(point: Point) -> Bool { 0 <= point.x <= width and 0 <= point.y <= height }
 
-pub spec fn steps_between(a: Node, b: Node) -> Int {
+pub fn steps_between(a: Node, b: Node) -> Int {
   (column_of(a) - column_of(b)).abs() + (row_of(a) - row_of(b)).abs()
 }
 

@@ -121,7 +121,12 @@ pub fn Pieces.count(self) -> Int { @first_nodes.size }
 // The piece that a node of material belongs to.
 pub fn Pieces.at(self, node: Node) -> Int {
   require @sheet.has(node)
-  claim 0 <= result < @count()
+  claim 0 <= result < @count() and are_joined(@sheet, node, @first_nodes[result])
 
   @labels[node]
+}
+
+pub proof fn neighbors_share_a_piece(pieces: Pieces, a: Node, b: Node) {
+  require pieces.sheet.has(a) and pieces.sheet.has(b) and are_neighbors(a, b)
+  claim pieces.at(a) == pieces.at(b)
 }
