@@ -1,7 +1,12 @@
 // Shapes for the rules' tests to cut. All their lengths are in millimeters.
+import random
+import ./bridge { Bridge, Width }
 import ./brush { Brush }
 import ./geometry { Point, from_mm }
+import ./grid
+import ./pieces { Pieces }
 import ./sheet { Disc, Sheet }
+import ./stencil { Stencil }
 
 pub fn at(x: F64, y: F64) -> Point { Point.from_mm(x, y) }
 
@@ -19,4 +24,30 @@ pub fn cut_disc(edit sheet: Sheet, center: Point, radius: F64) {
 
 pub fn fill_disc(edit sheet: Sheet, center: Point, radius: F64) {
   sheet.fill(Disc { center, radius: from_mm(radius) })
+}
+
+// A cut between two circles, which leaves an island of the smaller one's size.
+pub fn cut_ring(edit sheet: Sheet, center: Point, inner: F64, outer: F64) {
+  cut_disc(edit sheet, center, outer)
+  fill_disc(edit sheet, center, inner)
+}
+
+pub fn bridge_between(from: Point, to: Point) -> Bridge {
+  Bridge { from: grid.nearest_node(from), to: grid.nearest_node(to) }
+}
+
+pub fn stencil_of(sheet: Sheet, placed: List<Bridge> = [], width: Width = 300) -> Stencil {
+  Stencil(Pieces.of(sheet), placed, width)
+}
+
+// A tangle of strokes in one corner, which often cross each other and run into the frame.
+pub fn scribble(seed: Int) -> Sheet {
+  var rng = random.new(seed), sheet = Sheet()
+  for _ in 0..3 {
+    points = List.filled_by(6, _ => Point { x: rng.below(9000), y: rng.below(8000) })
+    cut_line(edit sheet, 3.0 + 3.0 * rng.float(), points)
+  }
+
+  brush.sweep_crumbs(edit sheet)
+  sheet
 }

@@ -15,7 +15,7 @@ pub type Pieces {
   pub readonly first_nodes: List<Node>,
 }
   claim @first_nodes.size > 0 and @first_nodes[mainland] == 0
-  claim is_sound(@sheet, @labels, @first_nodes)
+  claim is_sound(@sheet, @labels, @first_nodes) and are_firsts(@labels, @first_nodes)
   claim every node: Node {
     if @sheet.has(node) { has_spread(@sheet, @labels, node) }
   }
@@ -29,6 +29,10 @@ spec fn is_sound(sheet: Sheet, labels: [Int], first_nodes: [Node]) -> Bool {
         and are_joined(sheet, node, first_nodes[labels[node]])
     }
   }
+}
+
+spec fn are_firsts(labels: [Int], first_nodes: [Node]) -> Bool {
+  labels.size == node_count and every piece, first in first_nodes { labels[first] == piece }
 }
 
 // The node has a label, and all the material next to it has the same one.
@@ -50,7 +54,7 @@ pub fn Pieces.of(take sheet: Sheet) -> Pieces {
     }
 
     invariant if node > 0 { first_nodes.size > 0 and first_nodes[0] == 0 }
-    invariant first_nodes.size <= node
+    invariant first_nodes.size <= node and are_firsts(labels, first_nodes)
 
     if labels[node] == unlabeled and sheet.has(node) {
       first_nodes.push(node)
@@ -69,7 +73,7 @@ fn flood(sheet: Sheet, edit labels: List<Int>, first_nodes: [Node]) {
     and sheet.has(first)
     and labels[first] == unlabeled
   claim is_sound(sheet, labels, first_nodes) and has_spread_but_from(sheet, labels, [])
-  claim labels[first_nodes[first_nodes.size - 1]] != unlabeled
+  claim labels[first_nodes[first_nodes.size - 1]] == first_nodes.size - 1
   claim keeps_labels(old labels, labels, first_nodes.size - 1)
 
   label = first_nodes.size - 1

@@ -1,0 +1,126 @@
+// Chooses the bridges that the page adds by itself. Pieces that are already bridged to each other
+// form a group, and each loose group in turn gets its shortest bridge, until there's only one.
+import ./bridge { Bridge }
+import ./grid { Node }
+import ./joined { lifts_out }
+import ./pieces { Pieces, mainland }
+import ./shortest
+
+pub fn automatic_bridges(pieces: Pieces, placed: [Bridge]) -> List<Bridge> {
+  require every bridge in placed { stands_on(pieces, bridge) }
+  claim every bridge in result { stands_on(pieces, bridge) }
+  claim are_enough(pieces, placed + result)
+  claim every i in 0..result.size { is_called_for(pieces, placed + result[..i], result[i]) }
+
+  var groups = List.filled_by(pieces.count(), piece => piece)
+  for at, bridge in placed {
+    invariant are_groups(pieces, placed[..at], groups)
+
+    merge(pieces, proof_only(placed[..at]), edit groups, bridge)
+  }
+
+  var bridges = List<Bridge>()
+  if groups.all(group => group == groups[mainland]) { return bridges }
+
+  shore = shortest.shore_of(pieces.sheet)
+  while smallest_loose_group(groups) is some(loose) {
+    invariant are_groups(pieces, placed + bridges, groups)
+    invariant every i in 0..bridges.size {
+      is_called_for(pieces, placed + bridges[..i], bridges[i])
+    }
+
+    is_chosen = groups.map(group => group == groups[loose])
+    to_the_corner = Bridge { from: pieces.first_nodes[loose], to: 0 }
+    bridge = shortest.shortest_way_out(pieces, shore, is_chosen, to_the_corner)
+    prove is_cut_off(pieces, placed + bridges, is_chosen)
+    prove is_called_for(pieces, placed + bridges, bridge)
+    merge(pieces, proof_only(placed + bridges), edit groups, bridge)
+    bridges.push(bridge)
+  }
+
+  bridges
+}
+
+pub fn stands_on(pieces: Pieces, bridge: Bridge) -> Bool {
+  pieces.sheet.has(bridge.from) and pieces.sheet.has(bridge.to)
+}
+
+// Whatever is lifted out without tearing a piece or a bridge takes every piece, or none.
+pub spec fn are_enough(pieces: Pieces, bridges: [Bridge]) -> Bool {
+  every part: Set<Node> {
+    if tears_nothing(pieces, bridges, part) {
+      every first in pieces.first_nodes { part.has(first) == part.has(0) }
+    }
+  }
+}
+
+pub spec fn tears_nothing(pieces: Pieces, bridges: [Bridge], part: Set<Node>) -> Bool {
+  lifts_out(pieces.sheet, part)
+    and every bridge in bridges { part.has(bridge.from) == part.has(bridge.to) }
+}
+
+// Some pieces would still be loose after the earlier bridges, and this is their shortest way out.
+pub spec fn is_called_for(pieces: Pieces, earlier: [Bridge], bridge: Bridge) -> Bool {
+  any is_chosen: List<Bool> {
+    is_cut_off(pieces, earlier, is_chosen)
+      and shortest.is_shortest_way_out(pieces, is_chosen, bridge)
+  }
+}
+
+// The chosen pieces are all islands, and no bridge joins one of them to a piece that isn't chosen.
+spec fn is_cut_off(pieces: Pieces, bridges: [Bridge], is_chosen: [Bool]) -> Bool {
+  is_chosen.size == pieces.count() and not is_chosen[mainland] and every bridge in bridges {
+    stands_on(pieces, bridge)
+      and is_chosen[pieces.at(bridge.from)] == is_chosen[pieces.at(bridge.to)]
+  }
+}
+
+// Each piece's group is named after one of its members, to which these bridges join that piece.
+spec fn are_groups(pieces: Pieces, bridges: [Bridge], groups: [Int]) -> Bool {
+  groups.size == pieces.count()
+    and (every group in groups { 0 <= group < groups.size })
+    and (every bridge in bridges {
+      stands_on(pieces, bridge) and groups[pieces.at(bridge.from)] == groups[pieces.at(bridge.to)]
+    })
+    and every part: Set<Node> {
+      if tears_nothing(pieces, bridges, part) {
+        every piece in 0..groups.size {
+          part.has(pieces.first_nodes[piece]) == part.has(pieces.first_nodes[groups[piece]])
+        }
+      }
+    }
+}
+
+fn merge(pieces: Pieces, earlier: ProofOnly<List<Bridge>>, edit groups: List<Int>, bridge: Bridge) {
+  proved require are_groups(pieces, earlier, groups) and stands_on(pieces, bridge)
+  claim are_groups(pieces, earlier + [bridge], groups)
+
+  absorbed = groups[pieces.at(bridge.from)]
+  kept = groups[pieces.at(bridge.to)]
+  groups = groups.map(group => if group == absorbed { kept } else { group })
+}
+
+// A piece from the smallest group that isn't the mainland's. Taking the small ones first gives each
+// lone island its own shortest bridge, and keeps the searches short.
+fn smallest_loose_group(groups: [Int]) -> Int? {
+  require groups.size > 0
+  claim if result is some(piece) {
+    0 <= piece < groups.size and groups[piece] != groups[mainland]
+  }
+
+  claim if result is none {
+    every group in groups { group == groups[mainland] }
+  }
+
+  var sizes = List.filled(groups.size, 0)
+  for group in groups { sizes[group] += 1 }
+
+  var smallest: Int? = none
+  for piece, group in groups {
+    if group == groups[mainland] { continue }
+    if smallest is some(other) and sizes[groups[other]] <= sizes[group] { continue }
+    smallest = piece
+  }
+
+  smallest
+}

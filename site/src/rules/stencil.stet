@@ -1,0 +1,107 @@
+// A stencil is a cut sheet with its bridges laid. The claims on its type are the page's rules, and
+// the page only draws, counts and saves what it gets from one.
+import ./bridge { Bridge, Width, half_width }
+import ./grid { Node }
+import ./joined { are_joined, has_all_of, is_one_piece, lifts_out }
+import ./joining
+import ./pieces { Pieces }
+import ./sheet { Sheet }
+
+pub type Stencil {
+  pub readonly pieces: Pieces,  // What the cuts would leave if there were no bridges.
+  pub readonly width: Width,
+  pub readonly placed: List<Bridge>,
+  pub readonly automatic: List<Bridge>,
+  pub readonly sheet: Sheet,
+}
+  // The remaining sheet is exactly one piece.
+  claim is_one_piece(@sheet)
+  // Nothing that the person left is lost, every bridge is there at its full width, and nothing else
+  // gets in the way of the paint.
+  claim is_bridged(@sheet, @pieces.sheet, @placed + @automatic, @width)
+  // Each automatic bridge holds something that's still loose without it, and is the shortest that
+  // could.
+  claim every i in 0..@automatic.size {
+    joining.is_called_for(@pieces, @placed + @automatic[..i], @automatic[i])
+  }
+
+spec fn is_bridged(sheet: Sheet, cut: Sheet, bridges: [Bridge], width: Width) -> Bool {
+  every node: Node {
+    sheet.has(node)
+      == (cut.has(node) or any bridge in bridges { bridge.is_near(node, half_width(width)) })
+  }
+}
+
+pub fn Stencil.new(take pieces: Pieces, take placed: List<Bridge>, width: Width) -> Stencil {
+  require every bridge in placed { joining.stands_on(pieces, bridge) }
+  claim result.pieces == old pieces and result.placed == old placed and result.width == width
+
+  automatic = joining.automatic_bridges(pieces, placed)
+  bridges = placed + automatic
+  var sheet = copy pieces.sheet
+  for at, bridge in bridges {
+    invariant is_bridged(sheet, pieces.sheet, bridges[..at], width)
+    invariant every i in 0..at { holds_fast(sheet, bridges[i], width) }
+
+    spec before = sheet
+    bridge.lay(edit sheet, width)
+    prove every i in 0..at { holds_fast(sheet, bridges[i], width) } by {
+      still_holds(before, sheet, bridges[i], width)
+    }
+  }
+
+  prove every node: Node {
+    if sheet.has(node) { are_joined(sheet, node, 0) }
+  } by {
+    reaches_the_corner(sheet, pieces, bridges, width, node)
+  }
+
+  Stencil { pieces, width, placed, automatic, sheet }
+}
+
+pub fn Stencil.bridges(self) -> List<Bridge> { @placed + @automatic }
+
+pub fn Stencil.island_count(self) -> Int { @pieces.count() - 1 }
+
+// The whole of the bridge is joined to its first end.
+spec fn holds_fast(sheet: Sheet, bridge: Bridge, width: Width) -> Bool {
+  are_joined(sheet, bridge.to, bridge.from) and every node: Node {
+    if bridge.is_near(node, half_width(width)) { are_joined(sheet, node, bridge.from) }
+  }
+}
+
+proof fn still_holds(before: Sheet, after: Sheet, bridge: Bridge, width: Width) {
+  require has_all_of(after, before) and holds_fast(before, bridge, width)
+  claim holds_fast(after, bridge, width)
+
+  prove every part: Set<Node> {
+    if lifts_out(after, part) { lifts_out(before, part) }
+  }
+}
+
+proof fn reaches_the_corner(
+  sheet: Sheet,
+  pieces: Pieces,
+  bridges: [Bridge],
+  width: Width,
+  node: Node,
+) {
+  require is_bridged(sheet, pieces.sheet, bridges, width) and joining.are_enough(pieces, bridges)
+  require every bridge in bridges {
+    joining.stands_on(pieces, bridge) and holds_fast(sheet, bridge, width)
+  }
+
+  require sheet.has(node)
+  claim are_joined(sheet, node, 0)
+
+  prove every part: Set<Node> {
+    if lifts_out(sheet, part) { part.has(node) == part.has(0) }
+  } by {
+    prove joining.tears_nothing(pieces, bridges, part)
+    prove every kept: Node {
+      if pieces.sheet.has(kept) { part.has(kept) == part.has(0) }
+    } by {
+      prove part.has(kept) == part.has(pieces.first_nodes[pieces.at(kept)])
+    }
+  }
+}
