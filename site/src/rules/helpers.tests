@@ -51,3 +51,11 @@ pub fn scribble(seed: Int) -> Sheet {
   brush.sweep_crumbs(edit sheet)
   sheet
 }
+
+// In millimeters, from a point to the nearest place on a straight line that has two ends.
+pub fn distance_to_line(point: Point, from: Point, to: Point) -> F64 {
+  (x, y) = (F64(point.x - from.x), F64(point.y - from.y))
+  (dx, dy) = (F64(to.x - from.x), F64(to.y - from.y))
+  along = ((x * dx + y * dy) / max(dx * dx + dy * dy, 1.0)).clamp(0.0, 1.0)
+  (x - along * dx).hypot(y - along * dy) / 100.0
+}
