@@ -1,0 +1,78 @@
+// The cutting mat, with the sheet on it. The drawing's units are millimeters.
+import ./hand
+import ./rules/bridge { Bridge }
+import ./rules/geometry { Point, to_mm }
+import ./rules/grid
+import ./rules/sheet { frame_width }
+import ./workbench
+
+const width = to_mm(grid.width)
+const height = to_mm(grid.height)
+
+// How much of the mat shows round the sheet.
+const border = 9.0
+
+fn point_of(event: PointerEvent) -> Point {
+  scale = (width + 2.0 * border) / event.width
+  Point.from_mm(event.x * scale - border, event.y * scale - border)
+}
+
+pub view Board() {
+  <svg
+    class="board tool-{hand.tool.name}"
+    viewBox="{-border} {-border} {width + 2.0 * border} {height + 2.0 * border}"
+    role="application"
+    aria-label="The sheet"
+    on.pointerdown={if event.button == 0 { hand.press(event.id, point_of(event)) }}
+    on.pointermove={hand.move(event.id, point_of(event))}
+    on.pointerup={hand.release(event.id)}
+    on.pointercancel={hand.interrupt(event.id)}
+    on.pointerleave={hand.leave()}
+  >
+    <Mat/>
+    <Sheet/>
+    for bridge in workbench.stencil.automatic key (bridge.from, bridge.to) {
+      <Strip bridge={bridge} class="automatic"/>
+    }
+    if hand.position is some(point) {
+      <circle class="brush" cx={to_mm(point.x)} cy={to_mm(point.y)} r={F64(hand.brush_mm) / 2.0}/>
+    }
+  </svg>
+}
+
+view Mat() {
+  <g class="mat" aria-hidden="true">
+    for x in 0..=20 { <path class.major={x % 5 == 0} d="M{x * 10} -3V153"/> }
+    for y in 0..=15 { <path class.major={y % 5 == 0} d="M-3 {y * 10}H203"/> }
+    for x in 0..=20 { <text x={x * 10} y="-4.4">"{x}"</text> }
+    for y in 0..=15 { <text x="-5.6" y={F64(y * 10) + 0.8}>"{y}"</text> }
+  </g>
+}
+
+view Sheet() {
+  live path = "M0 0H{width}V{height}H0Z{workbench.holes_path}"
+  live frame = to_mm(frame_width)
+
+  <path class="sheet-shadow" d={@path} transform="translate(0.35 0.6)"/>
+  <path class="sheet" d={@path}/>
+  <rect
+    class="frame"
+    x={@frame}
+    y={@frame}
+    width={width - 2.0 * @frame}
+    height={height - 2.0 * @frame}
+  />
+}
+
+// A tint over the part of the sheet that's a bridge.
+view Strip(bridge: Bridge, ...line) {
+  <line
+    class="bridge"
+    x1={to_mm(bridge.start().x)}
+    y1={to_mm(bridge.start().y)}
+    x2={to_mm(bridge.end().x)}
+    y2={to_mm(bridge.end().y)}
+    stroke-width={to_mm(workbench.stencil.width)}
+    ...
+  />
+}

@@ -1,0 +1,76 @@
+import test_tabs { css }
+import ./page_helpers {
+  begin_stroke, board, hole_count, is_cut_at, middle_of, open_blank_sheet, square, stroke,
+}
+
+with test_tabs
+
+test "a stroke cuts under the pointer, as wide as the brush" {
+  tab = open_blank_sheet()
+  expect hole_count(tab) == 0
+  tab.type("Brush", "10")
+  stroke(tab, [(40.0, 60.0), (120.0, 60.0)])
+  expect is_cut_at(tab, 80.0, 55.4) and is_cut_at(tab, 80.0, 64.6) and is_cut_at(tab, 124.6, 60.0)
+  expect not is_cut_at(tab, 80.0, 54.6) and not is_cut_at(tab, 80.0, 65.4)
+
+  tab.point_at(board, 120.0, 100.0)
+  expect not is_cut_at(tab, 120.0, 90.0)
+}
+
+test "a bridge appears as soon as a loop closes, before the stroke ends" {
+  tab = open_blank_sheet()
+  begin_stroke(tab, square(40.0, 40.0, 20.0)[..4])
+  expect tab.count(css(".bridge")) == 0
+  tab.point_at(board, 40.0, 40.0)
+  expect tab.count(css(".bridge")) == 1 and hole_count(tab) == 1
+  (x, y) = middle_of(tab, css(".bridge"))
+  expect not is_cut_at(tab, x, y)
+}
+
+test "a bridge disappears when its island is cut away or patched on" {
+  tab = open_blank_sheet()
+  stroke(tab, square(40.0, 40.0, 20.0))
+  stroke(tab, square(100.0, 40.0, 20.0))
+  expect tab.count(css(".bridge")) == 2
+
+  tab.type("Brush", "24")
+  stroke(tab, [(50.0, 50.0)])
+  expect tab.count(css(".bridge")) == 1
+
+  tab.click("Patch")
+  stroke(tab, [(110.0, 60.0)])
+  expect tab.count(css(".bridge")) == 0 and not is_cut_at(tab, 110.0, 60.0)
+}
+
+test "a stroke right across the sheet leaves its frame" {
+  tab = open_blank_sheet()
+  stroke(tab, [(-5.0, 60.0), (230.0, 60.0)])
+  expect is_cut_at(tab, 8.5, 60.0) and is_cut_at(tab, 191.5, 60.0)
+  expect not is_cut_at(tab, 7.5, 60.0) and not is_cut_at(tab, 192.5, 60.0)
+}
+
+test "Escape takes back a stroke, and the rest of that drag does nothing" {
+  tab = open_blank_sheet()
+  begin_stroke(tab, [(40.0, 60.0), (80.0, 60.0)])
+  expect hole_count(tab) == 1
+  tab.press("escape")
+  tab.point_at(board, 100.0, 60.0)
+  tab.pointer_up()
+  expect hole_count(tab) == 0
+}
+
+test "a second finger doesn't disturb a stroke, and a touch that's interrupted cuts nothing" {
+  tab = open_blank_sheet()
+  tab.finger_down(board, 40.0, 60.0)
+  tab.finger_down(board, 150.0, 120.0, finger: 2)
+  tab.finger_move(board, 150.0, 100.0, finger: 2)
+  tab.finger_up(finger: 2)
+  tab.finger_move(board, 80.0, 60.0)
+  tab.finger_up()
+  expect hole_count(tab) == 1 and is_cut_at(tab, 70.0, 60.0) and not is_cut_at(tab, 150.0, 110.0)
+
+  tab.finger_down(board, 40.0, 100.0)
+  expect hole_count(tab) == 2
+  tab.cancel_touch()
+  expect hole_count(tab) == 1
+}

@@ -1,0 +1,68 @@
+// Steps and questions that the page tests share. All their lengths are in millimeters.
+import test_tabs { BrowserTab, css, open_tab }
+
+pub const board = css(".board")
+
+pub fn open_blank_sheet() -> BrowserTab { open_tab("/") }
+
+// Presses at the first point and moves through the rest, but doesn't let go.
+pub fn begin_stroke(tab: BrowserTab, points: [(F64, F64)]) {
+  for i, (x, y) in points {
+    tab.point_at(board, x, y)
+    if i == 0 { tab.pointer_down() }
+  }
+}
+
+pub fn stroke(tab: BrowserTab, points: [(F64, F64)]) {
+  begin_stroke(tab, points)
+  tab.pointer_up()
+}
+
+// With the first brush, which is 6 mm wide, this leaves an island that's 6 mm smaller than `side`.
+pub fn square(x: F64, y: F64, side: F64) -> List<(F64, F64)> {
+  [(x, y), (x + side, y), (x + side, y + side), (x, y + side), (x, y)]
+}
+
+pub fn number_of(tab: BrowserTab, target: Str, attribute: Str) -> F64 {
+  (tab.attribute(target, attribute) else "").to_float() else panic("{attribute} isn't a number")
+}
+
+pub fn sheet_path(tab: BrowserTab) -> Text { tab.attribute(css(".sheet"), "d") else "" }
+
+// The closed outlines of an SVG path that has only straight lines.
+pub fn polygons_in(path: Str) -> List<List<(F64, F64)>> {
+  var polygons = List<List<(F64, F64)>>()
+  for part in path.split('Z') {
+    if part.is_empty() or part.has('H') { continue }
+    polygons.push(part[1..].split('L').list().map(pair => {
+      numbers = pair.split(' ').list().filter_map(word => word.to_float())
+      (numbers[0], numbers[1])
+    }))
+  }
+
+  polygons
+}
+
+pub fn hole_count(tab: BrowserTab) -> Int { polygons_in(sheet_path(tab)).size }
+
+// Whether the path leaves a hole at this point, by counting the edges to its left.
+pub fn has_hole_at(path: Str, x: F64, y: F64) -> Bool {
+  var crossings = 0
+  for polygon in polygons_in(path) {
+    for i, (x1, y1) in polygon {
+      (x2, y2) = polygon[(i + 1) % polygon.size]
+      if (y1 > y) != (y2 > y) and x1 + (x2 - x1) * (y - y1) / (y2 - y1) < x { crossings += 1 }
+    }
+  }
+
+  crossings % 2 == 1
+}
+
+pub fn is_cut_at(tab: BrowserTab, x: F64, y: F64) -> Bool { has_hole_at(sheet_path(tab), x, y) }
+
+pub fn middle_of(tab: BrowserTab, line: Str) -> (F64, F64) {
+  (
+    (number_of(tab, line, "x1") + number_of(tab, line, "x2")) / 2.0,
+    (number_of(tab, line, "y1") + number_of(tab, line, "y2")) / 2.0,
+  )
+}

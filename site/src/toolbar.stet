@@ -1,0 +1,35 @@
+// The tools, and the settings of the one that's in hand.
+import icons { Icon }
+import ./hand { Tool }
+
+pub view Toolbar() {
+  <div class="toolbar">
+    <div class="segmented tools" role="group" aria-label="Tool">
+      for tool in Tool.all {
+        <button aria-pressed={hand.tool == tool} on.click={hand.choose(tool)}>
+          match tool {
+            :cut => <Icon name={icons.scissors}/>
+            :patch => <Icon name={icons.bandage}/>
+          }
+          {tool.label}
+        </button>
+      }
+    </div>
+    <BrushSettings/>
+  </div>
+}
+
+view BrushSettings() {
+  <div class="slider">
+    <label for="brush">"Brush"</label>
+    <input
+      id="brush"
+      type="range"
+      min="3"
+      max="24"
+      value={hand.brush_mm}
+      on.input={hand.set_brush_mm(value)}
+    />
+    <output for="brush">"{hand.brush_mm} mm"</output>
+  </div>
+}
