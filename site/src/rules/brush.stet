@@ -38,6 +38,7 @@ pub fn sweep_crumbs(edit sheet: Sheet) {
     if sheet.has(node) { sizes[pieces.at(node)] += 1 }
   }
 
+  if sizes.all(size => size >= least_island_nodes) { return }
   for node in 0..node_count {
     if sheet.has(node)
         and pieces.at(node) != mainland

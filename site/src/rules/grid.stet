@@ -53,6 +53,26 @@ pub fn neighbors(node: Node) -> [Node; 4] {
 
 pub fn is_inside(point: Point) -> Bool { 0 <= point.x <= width and 0 <= point.y <= height }
 
+// A block of nodes. The row `bottom` and the column `right` are just outside it.
+pub data Window { left: Int, right: Int, top: Int, bottom: Int }
+  where 0 <= left <= right <= columns and 0 <= top <= bottom <= rows
+
+pub spec fn Window.has(self, node: Node) -> Bool {
+  @left <= column_of(node) < @right and @top <= row_of(node) < @bottom
+}
+
+// The nodes that are at most `reach` rows and `reach` columns from this one.
+pub fn window_round(node: Node, reach: Int) -> Window {
+  require 0 <= reach < node_count
+
+  Window {
+    left: max(column_of(node) - reach, 0),
+    right: min(column_of(node) + reach + 1, columns),
+    top: max(row_of(node) - reach, 0),
+    bottom: min(row_of(node) + reach + 1, rows),
+  }
+}
+
 pub fn steps_between(a: Node, b: Node) -> Int {
   (column_of(a) - column_of(b)).abs() + (row_of(a) - row_of(b)).abs()
 }

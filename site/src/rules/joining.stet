@@ -4,6 +4,7 @@ import ./bridge { Bridge }
 import ./grid { Node }
 import ./joined { lifts_out }
 import ./pieces { Pieces, mainland }
+import ./shore
 import ./shortest
 
 pub fn automatic_bridges(pieces: Pieces, placed: [Bridge]) -> List<Bridge> {
@@ -22,7 +23,7 @@ pub fn automatic_bridges(pieces: Pieces, placed: [Bridge]) -> List<Bridge> {
   var bridges = List<Bridge>()
   if groups.all(group => group == groups[mainland]) { return bridges }
 
-  shore = shortest.shore_of(pieces.sheet)
+  shore_index = shore.index_of(pieces.sheet)
   while smallest_loose_group(groups) is some(loose) {
     invariant are_groups(pieces, placed + bridges, groups)
     invariant every i in 0..bridges.size {
@@ -31,7 +32,7 @@ pub fn automatic_bridges(pieces: Pieces, placed: [Bridge]) -> List<Bridge> {
 
     is_chosen = groups.map(group => group == groups[loose])
     to_the_corner = Bridge { from: pieces.first_nodes[loose], to: 0 }
-    bridge = shortest.shortest_way_out(pieces, shore, is_chosen, to_the_corner)
+    bridge = shortest.shortest_way_out(pieces, shore_index, is_chosen, to_the_corner)
     prove is_cut_off(pieces, placed + bridges, is_chosen)
     prove is_called_for(pieces, placed + bridges, bridge)
     merge(pieces, proof_only(placed + bridges), edit groups, bridge)

@@ -1,7 +1,7 @@
 // The material that's left, and the two things that can be done to it: a disc can be cut out, or
 // filled in.
 import ./geometry { Length, Point }
-import ./grid { Node, columns, node_count, pitch }
+import ./grid { Node, Window, columns, node_count, pitch }
 
 // No brush cuts this close to the sheet's edge, so there's always a frame to hold on to.
 pub const frame_width = 800
@@ -55,15 +55,7 @@ fn Disc.level(self, node: Node) -> u8 {
 }
 
 // The rows and columns that a disc can affect, which include the nodes just outside its edge.
-data Bounds { left: Int, right: Int, top: Int, bottom: Int }
-
-spec fn Bounds.has(self, node: Node) -> Bool {
-  @left <= grid.column_of(node) < @right and @top <= grid.row_of(node) < @bottom
-}
-
-fn Disc.bounds(self) -> Bounds {
-  claim 0 <= result.left <= result.right <= columns
-    and 0 <= result.top <= result.bottom <= grid.rows
+fn Disc.bounds(self) -> Window {
   claim every node: Node {
     if @covers(node) { result.has(node) }
   } by {
@@ -71,7 +63,7 @@ fn Disc.bounds(self) -> Bounds {
   }
 
   reach = @radius + pitch
-  Bounds {
+  Window {
     left: grid.nearest_column(@center.x - reach),
     right: grid.nearest_column(@center.x + reach) + 1,
     top: grid.nearest_row(@center.y - reach),

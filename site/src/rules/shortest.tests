@@ -4,7 +4,10 @@ import ./helpers { at, cut_disc, cut_line, fill_disc }
 fn way_out(sheet: Sheet) -> Bridge {
   found = Pieces.of(sheet)
   is_chosen = List.filled_by(found.count(), piece => piece == 1)
-  shortest_way_out(found, shore_of(sheet), is_chosen, Bridge { from: found.first_nodes[1], to: 0 })
+  shortest_way_out(found, shore.index_of(sheet), is_chosen, Bridge {
+    from: found.first_nodes[1],
+    to: 0,
+  })
 }
 
 test "an island that's off center is bridged on its nearest side" {
