@@ -37,6 +37,16 @@ pub fn Point.halfway_to(self, other: Point) -> Point {
   Point { x: (@x + other.x) / 2, y: (@y + other.y) / 2 }
 }
 
+// Angles are in radians, and turn clockwise from the right, since y points down.
+pub fn Point.angle_to(self, other: Point) -> F64 { F64(other.y - @y).atan2(F64(other.x - @x)) }
+
+pub fn Point.moved(self, angle: F64, distance: Int) -> Point {
+  Point.from_mm(
+    to_mm(@x) + to_mm(distance) * angle.cos(),
+    to_mm(@y) + to_mm(distance) * angle.sin(),
+  )
+}
+
 // Whether the points are at most `spacing` apart, both across and down.
 pub spec fn are_close(a: Point, b: Point, spacing: Int) -> Bool {
   -spacing <= a.x - b.x <= spacing and -spacing <= a.y - b.y <= spacing

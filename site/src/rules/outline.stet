@@ -1,7 +1,7 @@
 // Traces the edges of a sheet's holes. The page draws, measures and saves these same outlines.
 import ./geometry { Point, to_mm }
 import ./grid { Node, node_count, pitch }
-import ./sheet { Sheet, least_solid_level }
+import ./sheet { Sheet, edge_level }
 
 // A closed path that has the material on its right.
 pub data Outline { points: List<Point> }
@@ -61,8 +61,8 @@ fn Crossing.next(self, sheet: Sheet) -> Crossing {
 fn Crossing.point(self, sheet: Sheet) -> Point {
   inside = F64(sheet.level(@node))
   outside = F64(sheet.level(@toward_cut.from(@node)))
-  edge = F64(least_solid_level) - 0.5
-  offset = (F64(pitch) * (inside - edge) / (inside - outside)).round().to_int_clamped(1, pitch - 1)
+  offset =
+    (F64(pitch) * (inside - edge_level) / (inside - outside)).round().to_int_clamped(1, pitch - 1)
   origin = grid.position(@node)
   Point { x: origin.x + offset * @toward_cut.across, y: origin.y + offset * @toward_cut.down }
 }

@@ -6,9 +6,10 @@ import ./grid { Node, Window, columns, node_count, pitch }
 // No brush cuts this close to the sheet's edge, so there's always a frame to hold on to.
 pub const frame_width = 800
 
-// A node's level says how far inside the material it is, in hundredths of a millimeter. The edge
-// lies at 127.5, so that an outline can be drawn between the nodes, far more finely than the grid.
-pub const least_solid_level = 128
+// A node's level says how far inside the material it is, in hundredths of a millimeter. That lets
+// an outline be drawn between the nodes, far more finely than the grid.
+const least_solid_level = 128
+pub const edge_level: F64 = F64(least_solid_level) - 0.5
 
 pub type Sheet { levels: List<u8> }
   claim @levels.size == node_count
@@ -27,6 +28,16 @@ pub fn Sheet.level(self, node: Node) -> Int { @levels[node] }
 pub fn Sheet.has(self, node: Node) -> Bool { @levels[node] >= least_solid_level }
 
 pub fn Sheet.has_point(self, point: Point) -> Bool { @has(grid.nearest_node(point)) }
+
+// How far inside the material a point is, which is negative in a cut. It's only right near an edge.
+pub fn Sheet.depth_at(self, point: Point) -> F64 {
+  (x, y) = (point.x.clamp(0, grid.width - 1), point.y.clamp(0, grid.height - 1))
+  corner = y / pitch * columns + x / pitch
+  (across, down) = (x % pitch, y % pitch)
+  above = @level(corner) * (pitch - across) + @level(corner + 1) * across
+  below = @level(corner + columns) * (pitch - across) + @level(corner + columns + 1) * across
+  F64(above * (pitch - down) + below * down) / F64(pitch * pitch) - edge_level
+}
 
 pub fn is_in_frame(node: Node) -> Bool { distance_from_edge(node) <= frame_width }
 

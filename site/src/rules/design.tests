@@ -1,0 +1,55 @@
+import ./helpers { at, bridge_between, cut_disc, cut_line, cut_ring, patch_line }
+
+// An O with a bridge that's placed on its right.
+fn pinned_o() -> Design {
+  var design = Design {}
+  cut_ring(edit design.sheet, at(50.0, 50.0), 10.0, 16.0)
+  design.place(Pieces.of(design.sheet), bridge_between(at(60.0, 50.0), at(66.5, 50.0)))
+  design
+}
+
+fn ends(design: Design) -> List<(Point, Point)> {
+  design.stencil(300).bridges().map(bridge => (bridge.start(), bridge.end()))
+}
+
+test "a placed bridge stretches when its cut is widened" {
+  var design = pinned_o()
+  expect ends(design) == [(at(60.0, 50.0), at(66.5, 50.0))]
+  cut_ring(edit design.sheet, at(50.0, 50.0), 8.0, 20.0)
+  expect ends(design) == [(at(58.0, 50.0), at(70.5, 50.0))]
+}
+
+test "a placed bridge goes with its island, and doesn't come back with the next one" {
+  var design = pinned_o()
+  cut_disc(edit design.sheet, at(50.0, 50.0), 12.0)
+  expect ends(design).is_empty()
+  design.tidy()
+  cut_ring(edit design.sheet, at(50.0, 50.0), 10.0, 16.0)
+  expect design.stencil(300).placed.is_empty()
+}
+
+test "a placed bridge goes when a patch joins its island on" {
+  var design = pinned_o()
+  patch_line(edit design.sheet, 4.0, [at(50.0, 50.0), at(50.0, 70.0)])
+  expect ends(design).is_empty()
+}
+
+test "an island may have several placed bridges, but not the same one twice" {
+  var design = pinned_o()
+  left = bridge_between(at(40.0, 50.0), at(33.5, 50.0))
+  design.place(Pieces.of(design.sheet), left)
+  design.place(Pieces.of(design.sheet), left)
+  expect ends(design).size == 2
+}
+
+test "a brace stays until its cut is patched, or one of its ends is cut away" {
+  var design = Design {}
+  cut_line(edit design.sheet, 6.0, [at(30.0, 50.0), at(90.0, 50.0)])
+  design.place(Pieces.of(design.sheet), bridge_between(at(60.0, 46.5), at(60.0, 53.5)))
+  expect ends(design).size == 1
+
+  var patched = copy design
+  patch_line(edit patched.sheet, 10.0, [at(60.0, 50.0)])
+  cut_disc(edit design.sheet, at(60.0, 54.0), 2.0)
+  expect ends(patched).is_empty() and ends(design).is_empty()
+}
