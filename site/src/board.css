@@ -20,5 +20,8 @@
 .frame { fill: none; stroke: #8a642655; stroke-width: 0.2; stroke-dasharray: 1.2 1.2 }
 
 .bridge.automatic { stroke: var(--automatic) }
+.bridge.placed, .proposed { stroke: var(--placed) }
+.bridge.aimed-at { stroke: color-mix(in srgb, var(--placed) 55%, white) }
+.proposed { opacity: 0.6 }
 
 .brush { fill: #fff3; stroke: #fff; stroke-width: 0.25; filter: drop-shadow(0 0 0.3px #000) }

@@ -31,12 +31,8 @@ pub view Board() {
   >
     <Mat/>
     <Sheet/>
-    for bridge in workbench.stencil.automatic key (bridge.from, bridge.to) {
-      <Strip bridge={bridge} class="automatic"/>
-    }
-    if hand.position is some(point) {
-      <circle class="brush" cx={to_mm(point.x)} cy={to_mm(point.y)} r={F64(hand.brush_mm) / 2.0}/>
-    }
+    <Bridges/>
+    <Cursor/>
   </svg>
 }
 
@@ -64,10 +60,30 @@ view Sheet() {
   />
 }
 
+view Bridges() {
+  for bridge in workbench.stencil.automatic key (bridge.from, bridge.to) {
+    <Strip bridge={bridge} class="bridge automatic"/>
+  }
+  for i, bridge in workbench.stencil.placed key i {
+    <Strip
+      bridge={bridge}
+      class="bridge placed"
+      class.aimed-at={hand.bridge_to_take_off == bridge}
+    />
+  }
+}
+
+view Cursor() {
+  if hand.bridge_to_place is some(bridge) { <Strip bridge={bridge} class="proposed"/> }
+  if hand.position is some(point) {
+    radius = if hand.tool == :bridge { 1.0 } else { F64(hand.brush_mm) / 2.0 }
+    <circle class="brush" cx={to_mm(point.x)} cy={to_mm(point.y)} r={radius}/>
+  }
+}
+
 // A tint over the part of the sheet that's a bridge.
 view Strip(bridge: Bridge, ...line) {
   <line
-    class="bridge"
     x1={to_mm(bridge.start().x)}
     y1={to_mm(bridge.start().y)}
     x2={to_mm(bridge.end().x)}

@@ -1,11 +1,14 @@
 // The tool that's in hand, and what pressing, moving and letting go do with it.
+import ./rules/bridge { Bridge }
 import ./rules/brush { Brush, Effect }
 import ./rules/geometry { Point, millimeter }
+import ./rules/span
 import ./workbench
 
 pub table Tool | label: Str | hint: Str {
   cut          | "Cut"      | "Draw to cut. Close a loop, and a bridge appears to hold its middle."
   patch        | "Patch"    | "Draw to put sheet back."
+  bridge       | "Bridge"   | "Click a cut to place your own bridge. Drag one of yours to move it, or click it to take it off."
 }
 
 pub var tool = Tool.cut
@@ -14,8 +17,29 @@ pub var brush_mm = 6
 // Where the tool is, while it's over the mat.
 pub var position: Point? = none
 
-// The pointer that's pressed. Any other, such as a resting palm, is ignored until it lifts.
-var pressed_by: Int? = none
+data Press {
+  pointer: Int,  // Any other, such as a resting palm, is ignored until this one lifts.
+  start: Point,
+  held: Bridge?,  // The placed bridge that was pressed on.
+  is_drag: Bool = false,
+}
+
+var pressed: Press? = none
+
+// What a click of the bridge tool would take off, or else place.
+pub live bridge_to_take_off = if @aim is some(point) {
+  workbench.stencil.placed_at(point)
+} else {
+  none
+}
+
+pub live bridge_to_place = if @aim is some(point) and @bridge_to_take_off is none {
+  bridge_at(point)
+} else {
+  none
+}
+
+live aim: Point? = if @tool == :bridge and @pressed is none { @position } else { none }
 
 pub fn choose(tool: Tool) {
   cancel()
@@ -25,48 +49,61 @@ pub fn choose(tool: Tool) {
 pub fn set_brush_mm(width: Int) { @brush_mm = width }
 
 pub fn press(pointer: Int, point: Point) {
-  if @pressed_by is not none { return }
-  @pressed_by = pointer
+  if @pressed is not none { return }
   @position = point
+  @pressed = Press { pointer, start: point, held: @bridge_to_take_off }
   workbench.begin_draft()
   apply(point, point)
 }
 
 pub fn move(pointer: Int, point: Point) {
-  if @pressed_by is some(pressed) {
-    if pressed != pointer { return }
-    apply(@position else point, point)
+  if edit @pressed is some(pressed) {
+    if pressed.pointer != pointer { return }
+    if pressed.start.distance(point) > millimeter { pressed.is_drag = true }
   }
 
+  apply(@position else point, point)
   @position = point
 }
 
 pub fn release(pointer: Int) {
-  if @pressed_by != pointer { return }
-  @pressed_by = none
+  ended = @pressed else return
+  if ended.pointer != pointer { return }
+  if ended.held is not none and not ended.is_drag { workbench.swap_bridge(ended.held, none) }
+  @pressed = none
   workbench.keep_draft()
 }
 
 pub fn interrupt(pointer: Int) {
-  if @pressed_by == pointer { cancel() }
+  if @pressed?.pointer == pointer { cancel() }
 }
 
 pub fn cancel() {
-  @pressed_by = none
+  @pressed = none
   workbench.drop_draft()
 }
 
 pub fn leave() {
-  if @pressed_by is none { @position = none }
+  if @pressed is none { @position = none }
 }
 
 fn apply(from: Point, to: Point) {
+  current = @pressed else return
   match @tool {
     :cut => draw(:cut, from, to)
     :patch => draw(:patch, from, to)
+    :bridge => carry_bridge(current, to)
   }
 }
 
 fn draw(effect: Effect, from: Point, to: Point) {
   workbench.draw(Brush { effect, width: @brush_mm * millimeter }, [[from, to]])
 }
+
+// A bridge that's dragged off the cuts stays where it last fitted.
+fn carry_bridge(current: Press, point: Point) {
+  if current.held is not none and not current.is_drag { return }
+  if bridge_at(point) is some(bridge) { workbench.swap_bridge(current.held, bridge) }
+}
+
+fn bridge_at(point: Point) -> Bridge? { span.bridge_at(workbench.stencil.pieces, point) }

@@ -1,6 +1,7 @@
-import test_tabs { css }
+import test_tabs { BrowserTab, css }
 import ./page_helpers {
-  begin_stroke, board, hole_count, is_cut_at, middle_of, open_blank_sheet, square, stroke,
+  begin_stroke, board, hole_count, is_cut_at, middle_of, open_blank_sheet, sheet_path, square,
+  stroke,
 }
 
 with test_tabs
@@ -73,4 +74,46 @@ test "a second finger doesn't disturb a stroke, and a touch that's interrupted c
   expect hole_count(tab) == 2
   tab.cancel_touch()
   expect hole_count(tab) == 1
+}
+
+// A square loop of 40 mm, with the bridge tool in hand.
+fn open_loop_to_bridge() -> BrowserTab {
+  tab = open_blank_sheet()
+  stroke(tab, square(40.0, 40.0, 40.0))
+  tab.click("Bridge")
+  tab
+}
+
+test "a placed bridge replaces the automatic one, which returns when it's taken off" {
+  tab = open_loop_to_bridge()
+  tab.point_at(board, 81.0, 70.0)
+  expect middle_of(tab, css(".proposed")) == (80.0, 70.0) and is_cut_at(tab, 80.0, 70.0)
+
+  stroke(tab, [(81.0, 70.0)])
+  expect tab.count(css(".bridge")) == 1 and middle_of(tab, css(".bridge.placed")) == (80.0, 70.0)
+  expect not is_cut_at(tab, 80.0, 70.0)
+
+  stroke(tab, [(80.0, 70.5)])
+  expect tab.count(css(".bridge")) == 1 and tab.count(css(".bridge.automatic")) == 1
+  expect is_cut_at(tab, 80.0, 70.0)
+}
+
+test "a placed bridge can be dragged round its island, and stays on the cut" {
+  tab = open_loop_to_bridge()
+  stroke(tab, [(80.0, 70.0)])
+  stroke(tab, [(80.0, 70.0), (60.0, 80.0), (60.0, 120.0)])
+  expect middle_of(tab, css(".bridge")) == (60.0, 80.0)
+
+  begin_stroke(tab, [(60.0, 80.0), (40.0, 60.0)])
+  expect middle_of(tab, css(".bridge")) == (40.0, 60.0)
+  tab.press("escape")
+  tab.pointer_up()
+  expect middle_of(tab, css(".bridge")) == (60.0, 80.0)
+}
+
+test "the bridge tool does nothing on uncut sheet" {
+  tab = open_loop_to_bridge()
+  before = sheet_path(tab)
+  stroke(tab, [(150.0, 100.0), (160.0, 100.0)])
+  expect sheet_path(tab) == before and tab.count(css(".proposed")) == 0
 }

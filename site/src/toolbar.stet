@@ -9,13 +9,14 @@ pub view Toolbar() {
         <button aria-pressed={hand.tool == tool} on.click={hand.choose(tool)}>
           match tool {
             :cut => <Icon name={icons.scissors}/>
+            :bridge => <Icon name={icons.link}/>
             :patch => <Icon name={icons.bandage}/>
           }
           {tool.label}
         </button>
       }
     </div>
-    <BrushSettings/>
+    if hand.tool != :bridge { <BrushSettings/> }
   </div>
 }
 

@@ -1,5 +1,5 @@
 // The design that's being worked on, and every change that can be made to it.
-import ./rules/bridge { Width }
+import ./rules/bridge { Bridge, Width }
 import ./rules/brush { Brush }
 import ./rules/design { Design }
 import ./rules/geometry { Point }
@@ -23,8 +23,18 @@ pub fn draw(brush: Brush, lines: [List<Point>]) {
   if edit @draft is some(draft) { draft.draw(brush, lines) }
 }
 
+// Starts the draft afresh, with one bridge taken off and another placed. Either may be none.
+pub fn swap_bridge(taken_off: Bridge?, placed: Bridge?) {
+  var changed = copy @design
+  if taken_off is some(bridge) { changed.take_off(bridge) }
+  if placed is some(bridge) { changed.place(@stencil.pieces, bridge) }
+  @draft = changed
+}
+
 pub fn keep_draft() {
-  if @draft.take() is some(draft) { @design = draft }
+  var finished = @draft.take() else return
+  finished.tidy()
+  @design = finished
 }
 
 pub fn drop_draft() { @draft = none }

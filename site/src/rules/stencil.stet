@@ -1,6 +1,7 @@
 // A stencil is a cut sheet with its bridges laid. The claims on its type are the page's rules, and
 // the page only draws, counts and saves what it gets from one.
 import ./bridge { Bridge, Width, half_width }
+import ./geometry { Point, millimeter }
 import ./grid { Node }
 import ./joined { are_joined, has_all_of, is_one_piece, lifts_out }
 import ./joining
@@ -62,6 +63,12 @@ pub fn Stencil.new(take pieces: Pieces, take placed: List<Bridge>, width: Width)
 pub fn Stencil.bridges(self) -> List<Bridge> { @placed + @automatic }
 
 pub fn Stencil.island_count(self) -> Int { @pieces.count() - 1 }
+
+// The placed bridge that's under a pointer, which may miss it by a millimeter.
+pub fn Stencil.placed_at(self, point: Point) -> Bridge? {
+  reach = @width / 2 + millimeter
+  @placed.last_where(bridge => bridge.center_line().any(dot => dot.distance(point) <= reach))
+}
 
 // The whole of the bridge is joined to its first end.
 spec fn holds_fast(sheet: Sheet, bridge: Bridge, width: Width) -> Bool {
