@@ -49,3 +49,16 @@ main {
 .slider { display: flex; align-items: center; gap: 0.6rem }
 .slider input { flex: 1; width: 7rem }
 .slider output { min-width: 3.3em; font-variant-numeric: tabular-nums; white-space: nowrap }
+
+aside {
+  grid-area: aside;
+  width: 19.5rem;
+  overflow-y: auto;
+  border-left: 1px solid var(--border);
+  background: var(--card);
+}
+
+aside section { display: grid; gap: 0.6rem; padding: 1rem 1.25rem }
+aside section + section { border-top: 1px solid var(--border) }
+aside h2 { margin: 0; font-size: 1.1rem }
+aside small { color: var(--muted-foreground) }

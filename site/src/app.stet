@@ -1,6 +1,7 @@
 // Holes That Hold Together: cut freehand holes in a sheet, and bridges keep it in one piece.
 import ./board { Board }
 import ./hand
+import ./panel
 import ./toolbar { Toolbar }
 
 view Page() {
@@ -13,5 +14,9 @@ view Page() {
       <div class="stage"><Board/></div>
       <p class="hint">{hand.tool.hint}</p>
     </main>
+    <aside>
+      <panel.Counter/>
+      <panel.Bridges/>
+    </aside>
   </div>
 }
