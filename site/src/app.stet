@@ -1,13 +1,27 @@
 // Holes That Hold Together: cut freehand holes in a sheet, and bridges keep it in one piece.
+import icons { Icon }
 import ./board { Board }
 import ./hand
 import ./panel
 import ./toolbar { Toolbar }
+import ./workbench
+
+fn undo() {
+  hand.cancel()
+  workbench.undo()
+}
+
+fn redo() {
+  hand.cancel()
+  workbench.redo()
+}
 
 view Page() {
   <div class="app" on.keydown.escape={hand.cancel()}>
     <header>
       <h1>"Holes That Hold Together"</h1>
+      <button class="ghost" disabled={not workbench.history.can_undo()} on.click={undo()}><Icon name={icons.undo_2}/>"Undo"</button>
+      <button class="ghost" disabled={not workbench.history.can_redo()} on.click={redo()}><Icon name={icons.redo_2}/>"Redo"</button>
     </header>
     <main>
       <Toolbar/>

@@ -1,23 +1,30 @@
 // The design that's being worked on, and every change that can be made to it.
+import storage
+import extra/undo { History }
 import ./rules/bridge { Bridge, Width }
 import ./rules/brush { Brush }
 import ./rules/design { Design }
 import ./rules/geometry { Point }
 import ./rules/outline
 
-var design = Design {}
-pub var bridge_width: Width = 300
+const first_bridge_width: Width = 300
+
+live saved = storage.slot("design", Design {}, on.outside_change: forget_the_past())
+live saved_width = storage.slot<Width>("bridge-width", first_bridge_width)
+
+pub var history = History<Design>.new(max_steps: 200)
 
 // A gesture works on a copy, so that one that's interrupted leaves nothing behind.
 var draft: Design? = none
 
-pub live stencil = (@draft else @design).stencil(@bridge_width)
+pub live bridge_width: Width = @saved_width.value
+pub live stencil = (@draft else @saved.value).stencil(@bridge_width)
 pub live outlines = outline.outlines_of(@stencil.sheet)
 pub live holes_path = outline.path_of(@outlines)
 
-pub fn set_bridge_width(width: Width) { @bridge_width = width }
+pub fn set_bridge_width(width: Width) { @saved_width.set(width) }
 
-pub fn begin_draft() { @draft = @design }
+pub fn begin_draft() { @draft = @saved.value }
 
 pub fn draw(brush: Brush, lines: [List<Point>]) {
   if edit @draft is some(draft) { draft.draw(brush, lines) }
@@ -25,7 +32,8 @@ pub fn draw(brush: Brush, lines: [List<Point>]) {
 
 // Starts the draft afresh, with one bridge taken off and another placed. Either may be none.
 pub fn swap_bridge(taken_off: Bridge?, placed: Bridge?) {
-  var changed = copy @design
+  if @draft is none { return }
+  var changed = copy @saved.value
   if taken_off is some(bridge) { changed.take_off(bridge) }
   if placed is some(bridge) { changed.place(@stencil.pieces, bridge) }
   @draft = changed
@@ -34,7 +42,30 @@ pub fn swap_bridge(taken_off: Bridge?, placed: Bridge?) {
 pub fn keep_draft() {
   var finished = @draft.take() else return
   finished.tidy()
-  @design = finished
+  change_to(finished)
 }
 
 pub fn drop_draft() { @draft = none }
+
+// Every change is one step for Undo, unless it changes nothing.
+fn change_to(design: Design) {
+  if design == @saved.value { return }
+  @history.record(@saved.value)
+  @saved.set(design)
+}
+
+pub fn undo() {
+  var design = copy @saved.value
+  if @history.undo(edit design) { @saved.set(design) }
+}
+
+pub fn redo() {
+  var design = copy @saved.value
+  if @history.redo(edit design) { @saved.set(design) }
+}
+
+// Another tab has changed the design. An old step or draft from this one would erase that work.
+fn forget_the_past() {
+  @history.clear()
+  @draft = none
+}

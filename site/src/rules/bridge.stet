@@ -1,4 +1,5 @@
 // A bridge is a straight strip of material that's laid back across a cut.
+import json { Json }
 import ./geometry { Point }
 import ./grid { Node, columns }
 import ./joined { are_joined, has_all_of, lifts_out }
@@ -15,7 +16,7 @@ const disc_spacing = 20
 // Each disc is a little too large, which makes up for the scallops between them and for rounding.
 const spare_radius = 5
 
-pub data Bridge { from: Node, to: Node }
+pub data Bridge is Json { from: Node, to: Node }
 
 pub fn Bridge.start(self) -> Point { grid.position(@from) }
 

@@ -1,4 +1,5 @@
 // What the person has made. It's what Undo steps through, and what the browser keeps.
+import json { Json }
 import ./bridge { Bridge, Width }
 import ./brush { Brush }
 import ./geometry { Point }
@@ -7,7 +8,7 @@ import ./pins { Pin }
 import ./sheet { Sheet }
 import ./stencil { Stencil }
 
-pub data Design { sheet: Sheet = Sheet(), pins: List<Pin> = [] }
+pub data Design is Json { sheet: Sheet = Sheet(), pins: List<Pin> = [] }
 
 pub fn Design.stencil(self, width: Width) -> Stencil {
   claim result.pieces.sheet == @sheet and result.width == width

@@ -1,4 +1,5 @@
 // The bridges that a person has placed, and what becomes of them as the cuts change.
+import json { Json }
 import ./bridge { Bridge }
 import ./geometry { Point }
 import ./grid { Node }
@@ -11,7 +12,7 @@ import ./span
 const most_stretch = 1000
 
 // A brace was placed between two parts of one piece, to stiffen it and not to hold an island.
-pub data Pin { bridge: Bridge, is_brace: Bool }
+pub data Pin is Json { bridge: Bridge, is_brace: Bool }
 
 pub fn Pin.new(pieces: Pieces, bridge: Bridge) -> Pin {
   Pin { bridge, is_brace: not holds_an_island(pieces, bridge) }

@@ -1,5 +1,6 @@
 // The material that's left, and the two things that can be done to it: a disc can be cut out, or
 // filled in.
+import json { Json }
 import ./geometry { Length, Point }
 import ./grid { Node, Window, columns, node_count, pitch }
 
@@ -16,6 +17,8 @@ pub type Sheet { levels: List<u8> }
   claim every node in 0..node_count {
     if is_in_frame(node) { @levels[node] >= least_solid_level }
   }
+
+pub Sheet is Json
 
 pub fn Sheet.new() -> Sheet {
   claim every node: Node { result.has(node) }

@@ -1,0 +1,71 @@
+import test_tabs { css, open_tab }
+import ./page_helpers {
+  begin_stroke, board, hole_count, is_cut_at, middle_of, open_blank_sheet, sheet_path, square,
+  stroke,
+}
+
+with test_tabs
+
+test "each stroke and each placed bridge is one step for Undo and Redo" {
+  tab = open_blank_sheet()
+  stroke(tab, square(40.0, 40.0, 40.0))
+  with_loop = sheet_path(tab)
+  tab.click("Bridge")
+  stroke(tab, [(80.0, 70.0), (80.0, 60.0)])
+  with_bridge = sheet_path(tab)
+  expect with_bridge != with_loop and tab.is_disabled("Redo")
+
+  tab.click("Undo")
+  expect sheet_path(tab) == with_loop
+  tab.click("Undo")
+  expect hole_count(tab) == 0 and tab.is_disabled("Undo")
+  tab.click("Redo")
+  tab.click("Redo")
+  expect sheet_path(tab) == with_bridge
+}
+
+test "a stroke that changes nothing isn't a step" {
+  tab = open_blank_sheet()
+  tab.click("Patch")
+  stroke(tab, [(40.0, 40.0), (60.0, 40.0)])
+  expect tab.is_disabled("Undo")
+}
+
+test "the cuts, the placed bridges and their width survive a reload" {
+  tab = open_blank_sheet()
+  stroke(tab, square(40.0, 40.0, 40.0))
+  tab.click("Bridge")
+  stroke(tab, [(80.0, 70.0)])
+  tab.type("Width", "5")
+  before = sheet_path(tab)
+  tab.reload()
+  expect sheet_path(tab) == before and middle_of(tab, css(".placed.bridge")) == (80.0, 70.0)
+  expect tab.value("Width") == "5"
+}
+
+test "another tab's work shows here, and can't be undone or drawn over by an older stroke" {
+  first = open_blank_sheet()
+  second = open_tab("/")
+  stroke(first, [(40.0, 40.0)])
+  begin_stroke(first, [(40.0, 80.0)])
+  stroke(second, [(100.0, 40.0)])
+  first.point_at(board, 60.0, 80.0)
+  first.pointer_up()
+  expect hole_count(first) == 2 and is_cut_at(first, 100.0, 40.0) and first.is_disabled("Undo")
+}
+
+test "cutting goes on when the browser's storage is full" {
+  tab = open_blank_sheet()
+  tab.set_storage_full(true)
+  stroke(tab, [(40.0, 40.0)])
+  stroke(tab, [(80.0, 40.0)])
+  expect hole_count(tab) == 2
+}
+
+test "a saved design that's damaged doesn't stop the page" {
+  tab = open_blank_sheet()
+  tab.store(:local, "design", `{"sheet":{"levels":"AAAA"},"pins":[]}`)
+  tab.reload()
+  stroke(tab, [(15.0, 15.0)])
+  expect is_cut_at(tab, 15.0, 15.0)
+}
