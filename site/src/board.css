@@ -24,4 +24,5 @@
 .bridge.aimed-at { stroke: color-mix(in srgb, var(--placed) 55%, white) }
 .proposed { opacity: 0.6 }
 
+.guides { stroke: #b0782a; stroke-width: 0.25; stroke-dasharray: 2 1.5 }
 .brush { fill: #fff3; stroke: #fff; stroke-width: 0.25; filter: drop-shadow(0 0 0.3px #000) }

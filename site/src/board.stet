@@ -3,7 +3,9 @@ import ./hand
 import ./rules/bridge { Bridge }
 import ./rules/geometry { Point, to_mm }
 import ./rules/grid
+import ./rules/outline
 import ./rules/sheet { frame_width }
+import ./rules/symmetry { Symmetry }
 import ./workbench
 
 const width = to_mm(grid.width)
@@ -75,9 +77,22 @@ view Bridges() {
 
 view Cursor() {
   if hand.bridge_to_place is some(bridge) { <Strip bridge={bridge} class="proposed"/> }
-  if hand.position is some(point) {
-    radius = if hand.tool == :bridge { 1.0 } else { F64(hand.brush_mm) / 2.0 }
-    <circle class="brush" cx={to_mm(point.x)} cy={to_mm(point.y)} r={radius}/>
+  if hand.tool is :cut | :patch {
+    <path class="guides" d={guides(hand.symmetry)}/>
+    point = hand.position else return
+    for i, repeat in hand.symmetry.copies([point]) key i {
+      <circle class="brush" cx={to_mm(repeat[0].x)} cy={to_mm(repeat[0].y)} r={F64(hand.brush_mm) / 2.0}/>
+    }
+  }
+}
+
+// Lines that show where the strokes are repeated.
+fn guides(chosen: Symmetry) -> Text {
+  top = Point { ..symmetry.center, y: 0 }
+  match chosen {
+    :single => ""
+    :mirror => outline.line_through([top, Point { ..top, y: grid.height }])
+    :sixfold => chosen.copies([symmetry.center, top]).map(line => outline.line_through(line)).join("")
   }
 }
 

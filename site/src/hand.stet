@@ -3,6 +3,7 @@ import ./rules/bridge { Bridge }
 import ./rules/brush { Brush, Effect }
 import ./rules/geometry { Point, millimeter }
 import ./rules/span
+import ./rules/symmetry { Symmetry }
 import ./workbench
 
 pub table Tool | label: Str | hint: Str {
@@ -13,6 +14,7 @@ pub table Tool | label: Str | hint: Str {
 
 pub var tool = Tool.cut
 pub var brush_mm = 6
+pub var symmetry = Symmetry.single
 
 // Where the tool is, while it's over the mat.
 pub var position: Point? = none
@@ -47,6 +49,8 @@ pub fn choose(tool: Tool) {
 }
 
 pub fn set_brush_mm(width: Int) { @brush_mm = width }
+
+pub fn set_symmetry(symmetry: Symmetry) { @symmetry = symmetry }
 
 pub fn press(pointer: Int, point: Point) {
   if @pressed is not none { return }
@@ -97,7 +101,7 @@ fn apply(from: Point, to: Point) {
 }
 
 fn draw(effect: Effect, from: Point, to: Point) {
-  workbench.draw(Brush { effect, width: @brush_mm * millimeter }, [[from, to]])
+  workbench.draw(Brush { effect, width: @brush_mm * millimeter }, @symmetry.copies([from, to]))
 }
 
 // A bridge that's dragged off the cuts stays where it last fitted.

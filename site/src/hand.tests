@@ -117,3 +117,14 @@ test "the bridge tool does nothing on uncut sheet" {
   stroke(tab, [(150.0, 100.0), (160.0, 100.0)])
   expect sheet_path(tab) == before and tab.count(css(".proposed")) == 0
 }
+
+test "a mirrored half closes into a loop, and a sixfold dot makes six holes" {
+  tab = open_blank_sheet()
+  tab.click("Mirror")
+  stroke(tab, [(100.0, 15.0), (85.0, 25.0), (100.0, 35.0)])
+  expect is_cut_at(tab, 115.0, 25.0) and tab.count(css(".bridge")) == 1
+
+  tab.click("Sixfold")
+  stroke(tab, [(130.0, 75.0)])
+  expect hole_count(tab) == 7 and is_cut_at(tab, 85.0, 101.0) and tab.count(css(".brush")) == 6
+}

@@ -1,6 +1,7 @@
 // The tools, and the settings of the one that's in hand.
 import icons { Icon }
 import ./hand { Tool }
+import ./rules/symmetry { Symmetry }
 
 pub view Toolbar() {
   <div class="toolbar">
@@ -32,5 +33,10 @@ view BrushSettings() {
       on.input={hand.set_brush_mm(value)}
     />
     <output for="brush">"{hand.brush_mm} mm"</output>
+  </div>
+  <div class="segmented" role="group" aria-label="Symmetry">
+    for symmetry in Symmetry.all {
+      <button aria-pressed={hand.symmetry == symmetry} on.click={hand.set_symmetry(symmetry)}>{symmetry.label}</button>
+    }
   </div>
 }
