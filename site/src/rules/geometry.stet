@@ -47,6 +47,16 @@ pub fn Point.moved(self, angle: F64, distance: Int) -> Point {
   )
 }
 
+// The squares of a grid that are up to `reach` from this one, which is among them.
+pub fn squares_round(square: (Int, Int), reach: Int) -> List<(Int, Int)> {
+  var squares = List<(Int, Int)>()
+  for down in -reach..=reach {
+    for across in -reach..=reach { squares.push((square.0 + across, square.1 + down)) }
+  }
+
+  squares
+}
+
 // Whether the points are at most `spacing` apart, both across and down.
 pub spec fn are_close(a: Point, b: Point, spacing: Int) -> Bool {
   -spacing <= a.x - b.x <= spacing and -spacing <= a.y - b.y <= spacing

@@ -6,6 +6,9 @@ import ./sheet { Sheet, edge_level }
 // A closed path that has the material on its right.
 pub data Outline { points: List<Point> }
 
+// An index may go round the outline any number of times, either way.
+pub fn Outline.at(self, index: Int) -> Point { @points[index.floor_mod(@points.size)] }
+
 table Heading | across: Int | down: Int {
   east        | 1           | 0
   south       | 0           | 1
@@ -69,13 +72,14 @@ fn Crossing.point(self, sheet: Sheet) -> Point {
 
 // In square millimeters. It's positive if the outline goes round material, and negative for a hole.
 pub fn Outline.area(self) -> F64 {
-  var doubled = 0
-  for i, point in @points {
-    next = @points[(i + 1) % @points.size]
-    doubled += point.x * next.y - next.x * point.y
-  }
+  var area = 0.0
+  for i, point in @points { area += swept_area(point, @at(i + 1)) }
+  area
+}
 
-  F64(doubled) / F64(2 * geometry.millimeter * geometry.millimeter)
+// One term of the shoelace formula, in square millimeters.
+pub fn swept_area(from: Point, to: Point) -> F64 {
+  F64(from.x * to.y - to.x * from.y) / F64(2 * geometry.millimeter * geometry.millimeter)
 }
 
 pub const sheet_area: F64 = to_mm(grid.width) * to_mm(grid.height)
