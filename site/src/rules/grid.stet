@@ -51,6 +51,12 @@ pub fn neighbors(node: Node) -> [Node; 4] {
   ]
 }
 
+// The corners of the grid's square that a point is in, across the top and then across the bottom.
+pub fn corners_round(point: Point) -> [Node; 4] {
+  first = point.y.clamp(0, height - 1) / pitch * columns + point.x.clamp(0, width - 1) / pitch
+  [first, first + 1, first + columns, first + columns + 1]
+}
+
 pub fn is_inside(point: Point) -> Bool { 0 <= point.x <= width and 0 <= point.y <= height }
 
 // A block of nodes. The row `bottom` and the column `right` are just outside it.

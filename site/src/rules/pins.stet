@@ -44,8 +44,9 @@ pub fn Pin.refitted(self, pieces: Pieces) -> Pin? {
   Pin { ..self, bridge }
 }
 
+// Looking at every corner finds even a hairline, where two nodes only touch diagonally.
 fn crosses_a_cut(sheet: Sheet, bridge: Bridge) -> Bool {
-  bridge.center_line().any(dot => not sheet.has_point(dot))
+  bridge.center_line().any(dot => grid.corners_round(dot).any(node => not sheet.has(node)))
 }
 
 fn stretched(sheet: Sheet, end: Node, other_end: Point) -> Node? {

@@ -34,11 +34,11 @@ pub fn Sheet.has_point(self, point: Point) -> Bool { @has(grid.nearest_node(poin
 
 // How far inside the material a point is, which is negative in a cut. It's only right near an edge.
 pub fn Sheet.depth_at(self, point: Point) -> F64 {
-  (x, y) = (point.x.clamp(0, grid.width - 1), point.y.clamp(0, grid.height - 1))
-  corner = y / pitch * columns + x / pitch
-  (across, down) = (x % pitch, y % pitch)
-  above = @level(corner) * (pitch - across) + @level(corner + 1) * across
-  below = @level(corner + columns) * (pitch - across) + @level(corner + columns + 1) * across
+  corners = grid.corners_round(point)
+  origin = grid.position(corners[0])
+  (across, down) = ((point.x - origin.x).clamp(0, pitch), (point.y - origin.y).clamp(0, pitch))
+  above = @level(corners[0]) * (pitch - across) + @level(corners[1]) * across
+  below = @level(corners[2]) * (pitch - across) + @level(corners[3]) * across
   F64(above * (pitch - down) + below * down) / F64(pitch * pitch) - edge_level
 }
 

@@ -1,0 +1,78 @@
+// A tongue is a part that sticks out a long way from a narrow root, so that a sponge would lift it.
+// A large island on a single bridge is one too.
+import ./bridge { Bridge }
+import ./chords { Chord, Lobe }
+import ./geometry { Point, to_mm }
+import ./grid { Node }
+import ./outline { Outline }
+import ./sheet { Sheet }
+
+// To be floppy, a tongue has to reach this far, and this many times the width of its root.
+const least_reach = 3000
+const least_slenderness = 6
+
+// `brace` is a bridge that would tie down its far end.
+pub data Tongue { tip: Point, reach: Int, edge: List<Point>, brace: Bridge }
+
+data Candidate { root: Chord, lobe: Lobe, reach: Int }
+
+// `cut` is the sheet without its bridges, since a brace can't stand on another bridge.
+pub fn tongues_among(found: [Chord], outlines: [Outline], cut: Sheet) -> List<Tongue> {
+  var candidates = found.filter_map(chord => floppy_part(chord, outlines))
+  candidates.sort_by(it => least_slenderness * it.root.length - it.reach)
+
+  // Every chord along a tongue cuts off some of it, so only the floppiest is kept.
+  var kept = List<Candidate>()
+  for candidate in candidates {
+    if not kept.any(other => overlap(other.lobe, candidate.lobe, outlines)) { kept.push(candidate) }
+  }
+
+  kept.filter_map(it => braced(it, outlines[it.lobe.outline], cut))
+}
+
+fn floppy_part(root: Chord, outlines: [Outline]) -> Candidate? {
+  lobe = try root.lobe
+  needed = max(least_reach, least_slenderness * root.length)
+  if lobe.edge_length / 2.0 < to_mm(needed) { return none }
+
+  // A hundred points are plenty to measure by, however long the edge is.
+  var reach = 0
+  for step in 0..lobe.size by lobe.size / 100 + 1 {
+    reach = max(reach, outlines[lobe.outline].at(lobe.first + step).distance(root.middle))
+  }
+
+  if reach < needed { return none }
+  Candidate { root, lobe, reach }
+}
+
+fn overlap(a: Lobe, b: Lobe, outlines: [Outline]) -> Bool {
+  size = outlines[a.outline].points.size
+  a.outline == b.outline
+    and ((b.first - a.first).floor_mod(size) < a.size
+      or (a.first - b.first).floor_mod(size) < b.size)
+}
+
+fn braced(candidate: Candidate, traced: Outline, cut: Sheet) -> Tongue? {
+  (lobe, root) = (candidate.lobe, candidate.root.middle)
+  edge = List.filled_by(lobe.size, step => traced.at(lobe.first + step))
+  rest =
+    List.filled_by(traced.points.size - lobe.size, step => traced.at(lobe.first + lobe.size + step))
+  tip = try edge.max_by(point => point.squared_distance(root))
+  reach = tip.distance(root)
+
+  far_end = footholds(cut, edge.filter(point => point.distance(root) >= reach * 2 / 3))
+  far_bank = footholds(cut, rest.filter(point => point.distance(root) >= reach / 3))
+  braces = far_end.filter_map(from => {
+    to = try far_bank.min_by(node => Bridge { from, to: node }.squared_length())
+    Bridge { from, to }
+  })
+
+  // A brace is worth a little more length if it's nearer the tip.
+  brace = try braces.min_by(it => it.length() - it.start().distance(root) / 4)
+  Tongue { tip, reach, edge, brace }
+}
+
+// The nodes of material beside these points of an outline.
+fn footholds(cut: Sheet, points: [Point]) -> List<Node> {
+  points.filter_map(point => grid.corners_round(point).first_where(node => cut.has(node)))
+}

@@ -1,0 +1,69 @@
+// The places where a stencil would tear or flap, and how each is strengthened.
+import ./bridge { Bridge, Width }
+import ./brush { Brush }
+import ./chords
+import ./design { Design }
+import ./geometry { Point }
+import ./necks { Neck }
+import ./outline
+import ./stencil { Stencil }
+import ./tongues { Tongue }
+
+// A neck is widened to a little more than a bridge's width, so that it's clearly mended.
+const spare_width = 40
+
+// One repair can show up another, as on each turn of a spiral, so they're made in rounds.
+const most_rounds = 12
+
+pub type WeakSpot = neck(Neck) | tongue(Tongue)
+
+// Necks come first, with the narrowest at the top, and then the tongues, longest first.
+pub fn weak_spots_of(stencil: Stencil) -> List<WeakSpot> {
+  outlines = outline.outlines_of(stencil.sheet)
+  found = chords.chords_of(stencil.sheet, outlines)
+  narrow = necks.necks_among(found, stencil.width).sorted_by(neck => neck.width)
+  floppy =
+    tongues.tongues_among(found, outlines, stencil.pieces.sheet).sorted_by(tongue => -tongue.reach)
+  narrow.map(neck => WeakSpot.neck(neck)) + floppy.map(tongue => WeakSpot.tongue(tongue))
+}
+
+// These spots have to have been found on this design, at this width.
+pub fn strengthen(edit design: Design, spots: [WeakSpot], width: Width) {
+  var braces = List<Bridge>(), dots = List<List<Point>>()
+  for spot in spots {
+    match spot {
+      :neck(neck) => dots.append(neck.middles.map(middle => [middle]))
+      :tongue(tongue) => braces.push(tongue.brace)
+    }
+  }
+
+  if not braces.is_empty() { add_braces(edit design, braces, width) }
+  if not dots.is_empty() {
+    design.draw(Brush { effect: :patch, width: width + spare_width }, dots)
+  }
+
+  design.tidy()
+}
+
+// A placed bridge would replace an automatic one, and the island would still hang by one thread.
+// So the bridges that would go are pinned in place too.
+fn add_braces(edit design: Design, braces: [Bridge], width: Width) {
+  before = design.stencil(width)
+  var adding: List<Bridge> = braces
+  while not adding.is_empty() {
+    for bridge in adding { design.place(before.pieces, bridge) }
+    kept = design.stencil(width).bridges()
+    adding = before.automatic.filter(bridge => not kept.has(bridge))
+  }
+}
+
+pub fn strengthen_all(edit design: Design, width: Width) {
+  for _ in 0..most_rounds {
+    spots = weak_spots_of(design.stencil(width))
+    if spots.is_empty() { return }
+
+    // Widening a neck often stiffens a tongue, which then needs no brace.
+    narrow = spots.filter(spot => spot is :neck(_))
+    strengthen(edit design, if narrow.is_empty() { spots } else { narrow }, width)
+  }
+}

@@ -1,0 +1,83 @@
+import ./helpers { at, cut_disc, cut_line, cut_ring, scribble }
+import ./grid
+
+fn spots_in(design: Design, width: Width = 300) -> List<WeakSpot> {
+  weak_spots_of(design.stencil(width))
+}
+
+// A U-shaped cut round a tongue, whose root is at the top.
+fn tongue_of(width: F64, length: F64) -> Design {
+  var design = Design {}
+  (left, right, bottom) = (48.0, 52.0 + width, 22.0 + length)
+  cut_line(edit design.sheet, 4.0, [
+    at(left, 20.0),
+    at(left, bottom),
+    at(right, bottom),
+    at(right, 20.0),
+  ])
+  design
+}
+
+test "a tongue is floppy only if it's both long and slender" {
+  expect spots_in(tongue_of(4.0, 25.0)).is_empty()
+  expect spots_in(tongue_of(10.0, 50.0)).is_empty()
+  expect spots_in(tongue_of(20.0, 110.0)).is_empty()
+  [:tongue(tongue)] = spots_in(tongue_of(10.0, 70.0)) else panic("there should be one tongue")
+  expect (tongue.reach - 7000).abs() < 150 and tongue.tip.y > 8900
+}
+
+test "a tongue is strengthened by one short brace near its tip" {
+  var design = tongue_of(6.0, 60.0)
+  strengthen(edit design, spots_in(design), 300)
+  [brace] = design.stencil(300).bridges() else panic("there should be one bridge")
+  expect brace.length() <= 520 and brace.middle().y > 7500
+  expect spots_in(design).is_empty()
+}
+
+test "a large island gets a second bridge opposite its first, which it keeps" {
+  var design = Design {}
+  cut_ring(edit design.sheet, at(60.0, 60.0), 25.0, 30.0)
+  first = design.stencil(300).automatic[0]
+  strengthen(edit design, spots_in(design), 300)
+  bridges = design.stencil(300).bridges()
+  expect bridges.size == 2 and bridges.has(first)
+  expect bridges[0].middle().distance(bridges[1].middle()) > 5000 and spots_in(design).is_empty()
+}
+
+test "a small island is fine on one bridge" {
+  var design = Design {}
+  cut_ring(edit design.sheet, at(60.0, 60.0), 8.0, 13.0)
+  expect spots_in(design).is_empty()
+}
+
+test "a neck is widened to a bridge's width, and the holes beside it stay open" {
+  var design = Design {}
+  cut_disc(edit design.sheet, at(40.0, 50.0), 10.0)
+  cut_disc(edit design.sheet, at(61.0, 50.0), 10.0)
+  strengthen(edit design, spots_in(design, width: 400), 400)
+  expect design.sheet.has_point(at(48.5, 50.0)) and design.sheet.has_point(at(52.5, 50.0))
+  expect not design.sheet.has_point(at(47.5, 50.0)) and not design.sheet.has_point(at(53.5, 50.0))
+  expect spots_in(design, width: 400).is_empty()
+}
+
+test "a spiral is braced until none of it flaps" {
+  var design = Design {}
+  cut_line(
+    edit design.sheet,
+    4.0,
+    List.filled_by(300, i => at(100.0, 75.0).moved(F64(i) / 10.0, 500 + 17 * i)),
+  )
+  expect not spots_in(design).is_empty()
+  strengthen_all(edit design, 300)
+  expect spots_in(design).is_empty() and design.pins.size <= 8
+}
+
+test "strengthening a scribble leaves no weak spots, and removes no material" {
+  seed = each(0..20)
+  width = 200 + seed % 5 * 100
+  var design = Design { sheet: scribble(seed) }
+  before = copy design.sheet
+  strengthen_all(edit design, width)
+  expect spots_in(design, width: width).is_empty()
+  expect grid.node_count.all_below(node => design.sheet.has(node) or not before.has(node))
+}
