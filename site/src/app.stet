@@ -1,8 +1,11 @@
 // Holes That Hold Together: cut freehand holes in a sheet, and bridges keep it in one piece.
 import icons { Icon }
+import widgets/menus
 import ./board { Board }
 import ./hand
 import ./panel
+import ./rules/design { Design }
+import ./rules/patterns { Pattern }
 import ./toolbar { Toolbar }
 import ./workbench
 
@@ -16,12 +19,30 @@ fn redo() {
   workbench.redo()
 }
 
+fn start_from(design: Design) {
+  hand.choose(:cut)
+  workbench.change_to(design)
+}
+
 view Page() {
   <div class="app" on.keydown.escape={hand.cancel()}>
     <header>
       <h1>"Holes That Hold Together"</h1>
-      <button class="ghost" disabled={not workbench.history.can_undo()} on.click={undo()}><Icon name={icons.undo_2}/>"Undo"</button>
-      <button class="ghost" disabled={not workbench.history.can_redo()} on.click={redo()}><Icon name={icons.redo_2}/>"Redo"</button>
+      <button class="ghost" disabled={not workbench.history.can_undo()} on.click={undo()}>
+        <Icon name={icons.undo_2}/>"Undo"
+      </button>
+      <button class="ghost" disabled={not workbench.history.can_redo()} on.click={redo()}>
+        <Icon name={icons.redo_2}/>"Redo"
+      </button>
+      <button class="ghost" on.click={start_from(Design {})}>
+        <Icon name={icons.file}/>"Blank sheet"
+      </button>
+      <menus.Menu class="ghost">
+        view label() { <Icon name={icons.shapes}/>"Examples" }
+        for pattern in Pattern.all {
+          <menus.MenuItem on.click={start_from(pattern.design())}>{pattern.label}</menus.MenuItem>
+        }
+      </menus.Menu>
     </header>
     <main>
       <Toolbar/>

@@ -81,7 +81,12 @@ view Cursor() {
     <path class="guides" d={guides(hand.symmetry)}/>
     point = hand.position else return
     for i, repeat in hand.symmetry.copies([point]) key i {
-      <circle class="brush" cx={to_mm(repeat[0].x)} cy={to_mm(repeat[0].y)} r={F64(hand.brush_mm) / 2.0}/>
+      <circle
+        class="brush"
+        cx={to_mm(repeat[0].x)}
+        cy={to_mm(repeat[0].y)}
+        r={F64(hand.brush_mm) / 2.0}
+      />
     }
   }
 }
@@ -92,7 +97,8 @@ fn guides(chosen: Symmetry) -> Text {
   match chosen {
     :single => ""
     :mirror => outline.line_through([top, Point { ..top, y: grid.height }])
-    :sixfold => chosen.copies([symmetry.center, top]).map(line => outline.line_through(line)).join("")
+    :sixfold =>
+      chosen.copies([symmetry.center, top]).map(line => outline.line_through(line)).join("")
   }
 }
 

@@ -3,7 +3,14 @@ import test_tabs { BrowserTab, css, open_tab }
 
 pub const board = css(".board")
 
-pub fn open_blank_sheet() -> BrowserTab { open_tab("/") }
+pub fn open_blank_sheet() -> BrowserTab {
+  tab = open_tab("/")
+  tab.click("Blank sheet")
+
+  // Reloading leaves nothing to undo.
+  tab.reload()
+  tab
+}
 
 // Presses at the first point and moves through the rest, but doesn't let go.
 pub fn begin_stroke(tab: BrowserTab, points: [(F64, F64)]) {

@@ -36,7 +36,9 @@ view BrushSettings() {
   </div>
   <div class="segmented" role="group" aria-label="Symmetry">
     for symmetry in Symmetry.all {
-      <button aria-pressed={hand.symmetry == symmetry} on.click={hand.set_symmetry(symmetry)}>{symmetry.label}</button>
+      <button aria-pressed={hand.symmetry == symmetry} on.click={hand.set_symmetry(symmetry)}>
+        {symmetry.label}
+      </button>
     }
   </div>
 }

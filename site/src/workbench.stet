@@ -6,10 +6,11 @@ import ./rules/brush { Brush }
 import ./rules/design { Design }
 import ./rules/geometry { Point }
 import ./rules/outline
+import ./rules/patterns { Pattern }
 
 const first_bridge_width: Width = 300
 
-live saved = storage.slot("design", Design {}, on.outside_change: forget_the_past())
+live saved = storage.slot("design", Pattern.owl.design(), on.outside_change: forget_the_past())
 live saved_width = storage.slot<Width>("bridge-width", first_bridge_width)
 
 pub var history = History<Design>.new(max_steps: 200)
@@ -48,7 +49,7 @@ pub fn keep_draft() {
 pub fn drop_draft() { @draft = none }
 
 // Every change is one step for Undo, unless it changes nothing.
-fn change_to(design: Design) {
+pub fn change_to(design: Design) {
   if design == @saved.value { return }
   @history.record(@saved.value)
   @saved.set(design)
