@@ -9,6 +9,7 @@
   --mat: #17493f;
   --sheet: #f0d9a6;
   --automatic: #e8962e;
+  --weak: #cf3b32;
   --placed: #4d8fe0;
 }
 

@@ -4,6 +4,7 @@ import widgets/menus
 import ./board { Board }
 import ./hand
 import ./panel
+import ./repairs { Repairs }
 import ./rules/design { Design }
 import ./rules/patterns { Pattern }
 import ./toolbar { Toolbar }
@@ -52,6 +53,7 @@ view Page() {
     <aside>
       <panel.Counter/>
       <panel.Bridges/>
+      <Repairs/>
     </aside>
   </div>
 }

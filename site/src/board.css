@@ -9,7 +9,7 @@
   user-select: none;
 }
 
-.board * { pointer-events: none }
+.board :global(*) { pointer-events: none }
 
 .mat path { stroke: #fff2; stroke-width: 0.15 }
 .mat path.major { stroke: #fff4; stroke-width: 0.25 }

@@ -1,5 +1,6 @@
 // The cutting mat, with the sheet on it. The drawing's units are millimeters.
 import ./hand
+import ./repairs
 import ./rules/bridge { Bridge }
 import ./rules/geometry { Point, to_mm }
 import ./rules/grid
@@ -13,6 +14,8 @@ const height = to_mm(grid.height)
 
 // How much of the mat shows round the sheet.
 const border = 9.0
+
+live material = "M0 0H{width}V{height}H0Z{workbench.holes_path}"
 
 fn point_of(event: PointerEvent) -> Point {
   scale = (width + 2.0 * border) / event.width
@@ -33,7 +36,9 @@ pub view Board() {
   >
     <Mat/>
     <Sheet/>
+    if not workbench.is_drafting { <repairs.Marks material={@material}/> }
     <Bridges/>
+    if not workbench.is_drafting { <repairs.Flags/> }
     <Cursor/>
   </svg>
 }
@@ -48,11 +53,10 @@ view Mat() {
 }
 
 view Sheet() {
-  live path = "M0 0H{width}V{height}H0Z{workbench.holes_path}"
   live frame = to_mm(frame_width)
 
-  <path class="sheet-shadow" d={@path} transform="translate(0.35 0.6)"/>
-  <path class="sheet" d={@path}/>
+  <path class="sheet-shadow" d={@material} transform="translate(0.35 0.6)"/>
+  <path class="sheet" d={@material}/>
   <rect
     class="frame"
     x={@frame}

@@ -7,6 +7,7 @@ import ./rules/design { Design }
 import ./rules/geometry { Point }
 import ./rules/outline
 import ./rules/patterns { Pattern }
+import ./rules/weak_spots as weakness
 
 const first_bridge_width: Width = 300
 
@@ -19,9 +20,15 @@ pub var history = History<Design>.new(max_steps: 200)
 var draft: Design? = none
 
 pub live bridge_width: Width = @saved_width.value
-pub live stencil = (@draft else @saved.value).stencil(@bridge_width)
+pub live is_drafting = @draft is not none
+
+live settled = @saved.value.stencil(@bridge_width)
+pub live stencil = if @draft is some(draft) { draft.stencil(@bridge_width) } else { @settled }
 pub live outlines = outline.outlines_of(@stencil.sheet)
 pub live holes_path = outline.path_of(@outlines)
+
+// These take longer to find, so they wait for the end of a gesture.
+pub live weak_spots = weakness.weak_spots_of(@settled)
 
 pub fn set_bridge_width(width: Width) { @saved_width.set(width) }
 
@@ -47,6 +54,18 @@ pub fn keep_draft() {
 }
 
 pub fn drop_draft() { @draft = none }
+
+pub fn strengthen(spot: weakness.WeakSpot) {
+  var design = copy @saved.value
+  weakness.strengthen(edit design, [spot], @bridge_width)
+  change_to(design)
+}
+
+pub fn strengthen_all() {
+  var design = copy @saved.value
+  weakness.strengthen_all(edit design, @bridge_width)
+  change_to(design)
+}
 
 // Every change is one step for Undo, unless it changes nothing.
 pub fn change_to(design: Design) {

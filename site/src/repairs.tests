@@ -1,0 +1,63 @@
+import test_tabs { BrowserTab, css, open_tab }
+import ./page_helpers { is_cut_at, open_blank_sheet, sheet_path, stroke }
+
+with test_tabs
+
+const all_clear = "No thin necks or floppy tongues found."
+
+// Two slits with a wall of 2 mm between them, and a tongue that's 6 mm wide and 57 mm long.
+fn open_weak_sheet() -> BrowserTab {
+  tab = open_blank_sheet()
+  stroke(tab, [(30.0, 40.0), (60.0, 40.0)])
+  stroke(tab, [(30.0, 48.0), (60.0, 48.0)])
+  stroke(tab, [(120.0, 30.0), (120.0, 90.0), (132.0, 90.0), (132.0, 30.0)])
+  tab
+}
+
+// To the nearest millimeter.
+fn flag_position(tab: BrowserTab, number: Str) -> (Int, Int) {
+  transform = tab.attribute(css(".flag", text: number), "transform") else ""
+  words = transform.replace("translate(", "").replace(")", "").split(' ').list()
+  numbers = words.filter_map(word => word.to_float()).map(it => it.round().to_int_clamped())
+  (numbers[0], numbers[1])
+}
+
+test "weak spots are listed with their sizes, and flagged where they are" {
+  tab = open_weak_sheet()
+  expect tab.texts(css(".repairs li"))
+    == ["1 Thin neck 2.0 mm wide Widen", "2 Floppy tongue 57 mm long Brace"]
+  expect tab.texts(css(".flag")) == ["1", "2"] and not tab.is_visible(all_clear)
+
+  // The tongue's two far corners are at (123, 87) and (129, 87).
+  expect flag_position(tab, "2") is (123 | 129, 87)
+  expect flag_position(tab, "1") is (30..=60, 44)
+
+  tab.type("Width", "2")
+  expect tab.texts(css(".repairs li")) == ["1 Floppy tongue 57 mm long Brace"]
+}
+
+test "pointing at a row previews its repair, and its button makes just that one" {
+  tab = open_weak_sheet()
+  before = sheet_path(tab)
+  expect not tab.is_visible(css(".repair"))
+  tab.hover("Brace spot 2")
+  expect tab.is_visible(css(".previewed .repair")) and sheet_path(tab) == before
+
+  tab.click("Brace spot 2")
+  expect tab.is_visible("1 yours")
+    and tab.count(css(".repairs li")) == 1
+    and is_cut_at(tab, 45.0, 42.6)
+  tab.click("Widen spot 1")
+  expect tab.is_visible(all_clear)
+    and not is_cut_at(tab, 45.0, 42.6)
+    and not is_cut_at(tab, 45.0, 45.4)
+}
+
+test "Strengthen all mends the whole owl, as one step" {
+  tab = open_tab("/")
+  before = sheet_path(tab)
+  tab.click("Strengthen all")
+  expect tab.is_visible(all_clear) and tab.count(css(".flag")) == 0
+  tab.click("Undo")
+  expect sheet_path(tab) == before
+}
