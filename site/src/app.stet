@@ -1,10 +1,13 @@
 // Holes That Hold Together: cut freehand holes in a sheet, and bridges keep it in one piece.
+import browser
 import icons { Icon }
 import widgets/menus
+import widgets/toasts
 import ./board { Board }
 import ./hand
 import ./panel
 import ./repairs { Repairs }
+import ./rules/cutting_file
 import ./rules/design { Design }
 import ./rules/patterns { Pattern }
 import ./toolbar { Toolbar }
@@ -23,6 +26,20 @@ fn redo() {
 fn start_from(design: Design) {
   hand.choose(:cut)
   workbench.change_to(design)
+}
+
+fn save() {
+  hand.cancel()
+  if workbench.outlines.is_empty() {
+    return toasts.show("There's nothing to save yet. Cut a hole first.")
+  }
+
+  Files.download(File([cutting_file.text_of(workbench.stencil)], cutting_file.name))
+
+  saved = "Saved {cutting_file.name}. Cut or print it at 100%."
+  left = workbench.weak_spots.size
+  if left == 0 { return toasts.show(saved, kind: :success) }
+  toasts.show("{saved} It still has {left.with_noun("weak spot")}.", kind: :warning)
 }
 
 view Page() {
@@ -44,6 +61,9 @@ view Page() {
           <menus.MenuItem on.click={start_from(pattern.design())}>{pattern.label}</menus.MenuItem>
         }
       </menus.Menu>
+      <button class="primary" on.click={save()}>
+        <Icon name={icons.download}/>"Save outlines"
+      </button>
     </header>
     <main>
       <Toolbar/>
@@ -55,5 +75,6 @@ view Page() {
       <panel.Bridges/>
       <Repairs/>
     </aside>
+    <toasts.ToastList/>
   </div>
 }

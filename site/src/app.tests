@@ -1,5 +1,7 @@
 import test_tabs { css, open_tab }
-import ./page_helpers { hole_count, sheet_path }
+import ./page_helpers {
+  has_hole_at, hole_count, open_blank_sheet, polygons_in, sheet_path, square, stroke,
+}
 
 with test_tabs
 
@@ -24,4 +26,34 @@ test "starting again, from an example or a blank sheet, can be undone" {
   expect hole_count(tab) == 0
   for _ in 0..3 { tab.click("Undo") }
   expect sheet_path(tab) == owl
+}
+
+test "the saved file is at true size, and has just the outlines that are shown" {
+  tab = open_blank_sheet()
+  stroke(tab, square(40.0, 40.0, 20.0))
+  tab.click("Bridge")
+  stroke(tab, [(60.0, 50.0)])
+  tab.click("Save outlines")
+  expect tab.has_text(css(".toast[data-kind=success]"), "Saved stencil.svg.")
+
+  [file] = tab.downloads() else panic("there should be one download")
+  expect file.name == "stencil.svg"
+  expect file.text().contains(`width="200mm" height="150mm" viewBox="0 0 200 150"`)
+  (path, _) = (file.text().cut_text(` d="`).1 else "").cut('"')
+  expect path == sheet_path(tab) and path.starts_with("M0 0H200V150H0Z")
+
+  // The bridge makes the loop one C-shaped hole, so nothing falls out but that.
+  expect polygons_in(path).size == 1
+  expect has_hole_at(path, 40.0, 50.0)
+    and not has_hole_at(path, 60.0, 50.0)
+    and not has_hole_at(path, 50.0, 50.0)
+}
+
+test "saving warns of weak spots, and an uncut sheet isn't saved" {
+  tab = open_tab("/")
+  tab.click("Save outlines")
+  expect tab.has_text(css(".toast"), "It still has 3 weak spots.")
+  tab.click("Blank sheet")
+  tab.click("Save outlines")
+  expect tab.downloads().size == 1 and tab.has_text(css(".toast"), "nothing to save")
 }

@@ -15,8 +15,6 @@ const height = to_mm(grid.height)
 // How much of the mat shows round the sheet.
 const border = 9.0
 
-live material = "M0 0H{width}V{height}H0Z{workbench.holes_path}"
-
 fn point_of(event: PointerEvent) -> Point {
   scale = (width + 2.0 * border) / event.width
   Point.from_mm(event.x * scale - border, event.y * scale - border)
@@ -36,7 +34,7 @@ pub view Board() {
   >
     <Mat/>
     <Sheet/>
-    if not workbench.is_drafting { <repairs.Marks material={@material}/> }
+    if not workbench.is_drafting { <repairs.Marks/> }
     <Bridges/>
     if not workbench.is_drafting { <repairs.Flags/> }
     <Cursor/>
@@ -55,8 +53,8 @@ view Mat() {
 view Sheet() {
   live frame = to_mm(frame_width)
 
-  <path class="sheet-shadow" d={@material} transform="translate(0.35 0.6)"/>
-  <path class="sheet" d={@material}/>
+  <path class="sheet-shadow" d={workbench.material_path} transform="translate(0.35 0.6)"/>
+  <path class="sheet" d={workbench.material_path}/>
   <rect
     class="frame"
     x={@frame}

@@ -63,9 +63,9 @@ view Row(index: Int, spot: WeakSpot) {
   </li>
 }
 
-// `material` is the path of the sheet, which keeps a tongue's tint out of the holes in it.
-pub view Marks(material: Str) {
-  <clipPath id="material"><path d={material} clip-rule="evenodd"/></clipPath>
+// The tints are clipped to the material, which keeps them out of any holes in a tongue.
+pub view Marks() {
+  <clipPath id="material"><path d={workbench.material_path} clip-rule="evenodd"/></clipPath>
   for i, spot in workbench.weak_spots key i {
     <g class="mark" class.previewed={@previewed == i}><Mark spot={spot}/></g>
   }

@@ -25,7 +25,7 @@ pub live is_drafting = @draft is not none
 live settled = @saved.value.stencil(@bridge_width)
 pub live stencil = if @draft is some(draft) { draft.stencil(@bridge_width) } else { @settled }
 pub live outlines = outline.outlines_of(@stencil.sheet)
-pub live holes_path = outline.path_of(@outlines)
+pub live material_path = outline.material_path(@outlines)
 
 // These take longer to find, so they wait for the end of a gesture.
 pub live weak_spots = weakness.weak_spots_of(@settled)

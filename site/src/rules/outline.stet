@@ -96,6 +96,11 @@ pub fn path_of(outlines: [Outline]) -> Text {
   path
 }
 
+// The same, after the edge of the sheet itself.
+pub fn material_path(outlines: [Outline]) -> Text {
+  "M0 0H{to_mm(grid.width)}V{to_mm(grid.height)}H0Z{path_of(outlines)}"
+}
+
 pub fn line_through(points: [Point]) -> Text {
   var path = ""
   for i, point in points {
