@@ -15,6 +15,20 @@
 .mat path.major { stroke: #fff4; stroke-width: 0.25 }
 .mat text { fill: #fff9; font-size: 2.4px; text-anchor: middle }
 
+.stencil { transform-origin: 0 150px; transition: transform 0.12s ease-out, opacity 0.12s }
+
+.tool-dab .stencil { will-change: transform, opacity }
+
+.stencil.lifted {
+  opacity: 0;
+  transform: translate(30px, -70px) rotate(-9deg) scale(1.08);
+  transition: transform 0.8s ease-in, opacity 0.35s 0.45s;
+}
+
+@media (prefers-reduced-motion: reduce) {
+  .stencil.lifted { transform: none }
+}
+
 .sheet { fill: var(--sheet); fill-rule: evenodd }
 .sheet-shadow { fill: #0006; fill-rule: evenodd }
 .frame { fill: none; stroke: #8a642655; stroke-width: 0.2; stroke-dasharray: 1.2 1.2 }
@@ -25,4 +39,5 @@
 .proposed { opacity: 0.6 }
 
 .guides { stroke: #b0782a; stroke-width: 0.25; stroke-dasharray: 2 1.5 }
+.sponge { fill: none; stroke: #0007; stroke-width: 0.3; stroke-dasharray: 1 1 }
 .brush { fill: #fff3; stroke: #fff; stroke-width: 0.25; filter: drop-shadow(0 0 0.3px #000) }

@@ -1,11 +1,14 @@
 // The cutting mat, with the sheet on it. The drawing's units are millimeters.
 import ./hand
+import ./print
+import ./printing
 import ./repairs
 import ./rules/bridge { Bridge }
 import ./rules/geometry { Point, to_mm }
 import ./rules/grid
 import ./rules/outline
 import ./rules/sheet { frame_width }
+import ./rules/sponge
 import ./rules/symmetry { Symmetry }
 import ./workbench
 
@@ -33,10 +36,11 @@ pub view Board() {
     on.pointerleave={hand.leave()}
   >
     <Mat/>
-    <Sheet/>
-    if not workbench.is_drafting { <repairs.Marks/> }
-    <Bridges/>
-    if not workbench.is_drafting { <repairs.Flags/> }
+    if hand.tool == :dab { <print.Paper/> }
+    <g class="stencil" class.lifted={printing.is_lifted}>
+      <Sheet/>
+      if hand.tool == :dab { <print.Smears/> } else { <Annotations/> }
+    </g>
     <Cursor/>
   </svg>
 }
@@ -53,6 +57,7 @@ view Mat() {
 view Sheet() {
   live frame = to_mm(frame_width)
 
+  <clipPath id="material"><path d={workbench.material_path} clip-rule="evenodd"/></clipPath>
   <path class="sheet-shadow" d={workbench.material_path} transform="translate(0.35 0.6)"/>
   <path class="sheet" d={workbench.material_path}/>
   <rect
@@ -62,6 +67,12 @@ view Sheet() {
     width={width - 2.0 * @frame}
     height={height - 2.0 * @frame}
   />
+}
+
+view Annotations() {
+  if not workbench.is_drafting { <repairs.Marks/> }
+  <Bridges/>
+  if not workbench.is_drafting { <repairs.Flags/> }
 }
 
 view Bridges() {
@@ -79,6 +90,9 @@ view Bridges() {
 
 view Cursor() {
   if hand.bridge_to_place is some(bridge) { <Strip bridge={bridge} class="proposed"/> }
+  if hand.tool == :dab and hand.position is some(point) {
+    <circle class="sponge" cx={to_mm(point.x)} cy={to_mm(point.y)} r={to_mm(sponge.radius)}/>
+  }
   if hand.tool is :cut | :patch {
     <path class="guides" d={guides(hand.symmetry)}/>
     point = hand.position else return

@@ -1,4 +1,5 @@
 // The tool that's in hand, and what pressing, moving and letting go do with it.
+import ./printing
 import ./rules/bridge { Bridge }
 import ./rules/brush { Brush, Effect }
 import ./rules/geometry { Point, millimeter }
@@ -10,6 +11,7 @@ pub table Tool | label: Str | hint: Str {
   cut          | "Cut"      | "Draw to cut. Close a loop, and a bridge appears to hold its middle."
   patch        | "Patch"    | "Draw to put sheet back."
   bridge       | "Bridge"   | "Click a cut to place your own bridge. Drag one of yours to move it, or click it to take it off."
+  dab | "Test dab" | "Sponge paint over the stencil. Let go, and it lifts to show the print."
 }
 
 pub var tool = Tool.cut
@@ -46,6 +48,7 @@ live aim: Point? = if @tool == :bridge and @pressed is none { @position } else {
 pub fn choose(tool: Tool) {
   cancel()
   @tool = tool
+  if tool == :dab { printing.dab_all_over() } else { printing.clear() }
 }
 
 pub fn set_brush_mm(width: Int) { @brush_mm = width }
@@ -56,8 +59,13 @@ pub fn press(pointer: Int, point: Point) {
   if @pressed is not none { return }
   @position = point
   @pressed = Press { pointer, start: point, held: @bridge_to_take_off }
-  workbench.begin_draft()
-  apply(point, point)
+  if @tool == :dab {
+    printing.hold_down()
+    printing.dab_at(point)
+  } else {
+    workbench.begin_draft()
+    apply(point, point)
+  }
 }
 
 pub fn move(pointer: Int, point: Point) {
@@ -74,7 +82,7 @@ pub fn release(pointer: Int) {
   ended = @pressed else return
   if ended.pointer != pointer { return }
   if ended.held is not none and not ended.is_drag { workbench.swap_bridge(ended.held, none) }
-  @pressed = none
+  let_go()
   workbench.keep_draft()
 }
 
@@ -83,8 +91,12 @@ pub fn interrupt(pointer: Int) {
 }
 
 pub fn cancel() {
-  @pressed = none
+  let_go()
   workbench.drop_draft()
+}
+
+fn let_go() {
+  if @pressed.take() is not none and @tool == :dab { printing.lift_soon() }
 }
 
 pub fn leave() {
@@ -97,6 +109,7 @@ fn apply(from: Point, to: Point) {
     :cut => draw(:cut, from, to)
     :patch => draw(:patch, from, to)
     :bridge => carry_bridge(current, to)
+    :dab => printing.drag_to(to)
   }
 }
 

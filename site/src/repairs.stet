@@ -65,7 +65,6 @@ view Row(index: Int, spot: WeakSpot) {
 
 // The tints are clipped to the material, which keeps them out of any holes in a tongue.
 pub view Marks() {
-  <clipPath id="material"><path d={workbench.material_path} clip-rule="evenodd"/></clipPath>
   for i, spot in workbench.weak_spots key i {
     <g class="mark" class.previewed={@previewed == i}><Mark spot={spot}/></g>
   }

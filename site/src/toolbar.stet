@@ -1,6 +1,7 @@
 // The tools, and the settings of the one that's in hand.
 import icons { Icon }
 import ./hand { Tool }
+import ./print
 import ./rules/symmetry { Symmetry }
 
 pub view Toolbar() {
@@ -11,13 +12,15 @@ pub view Toolbar() {
           match tool {
             :cut => <Icon name={icons.scissors}/>
             :bridge => <Icon name={icons.link}/>
+            :dab => <Icon name={icons.paint_bucket}/>
             :patch => <Icon name={icons.bandage}/>
           }
           {tool.label}
         </button>
       }
     </div>
-    if hand.tool != :bridge { <BrushSettings/> }
+    if hand.tool is :cut | :patch { <BrushSettings/> }
+    if hand.tool == :dab { <print.Controls/> }
   </div>
 }
 
