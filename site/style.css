@@ -32,7 +32,9 @@
   background: var(--card);
 }
 
-h1 { margin: 0 auto 0 0; font-size: 1.35rem }
+h1 { display: flex; align-items: center; gap: 0.45em; margin: 0 auto 0 0; font-size: 1.35rem }
+h1 img { width: 1.3em }
+.commands { display: flex; align-items: center; gap: 0.25rem }
 
 main {
   grid-area: main;
@@ -45,7 +47,17 @@ main {
 .stage { container-type: size; display: grid; place-items: center }
 .hint { margin: 0; color: var(--muted-foreground); text-align: center }
 
-.toolbar { display: flex; flex-wrap: wrap; align-items: center; justify-content: center; gap: 0.5rem 1.5rem }
+/* The toolbar is as wide as the mat below it, unless that would squeeze it. */
+.toolbar {
+  display: flex;
+  flex-wrap: wrap;
+  align-items: center;
+  gap: 0.5rem 1.5rem;
+  width: min(100%, max(50rem, (100dvh - 9.5rem) * 218 / 168));
+  margin-inline: auto;
+}
+
+.tools { margin-right: auto }
 
 .slider { display: flex; align-items: center; gap: 0.6rem }
 .slider input { flex: 1; width: 7rem }
@@ -63,3 +75,27 @@ aside section { display: grid; gap: 0.6rem; padding: 1rem 1.25rem }
 aside section + section { border-top: 1px solid var(--border) }
 aside h2 { margin: 0; font-size: 1.1rem }
 aside small { color: var(--muted-foreground) }
+
+.help p { color: var(--foreground) }
+.help dl.shortcuts { columns: 2 }
+
+/* On a narrow screen, the panel goes under the sheet and the page scrolls. */
+@media (max-width: 56rem) {
+  .app { display: block; height: auto }
+  .app > header { padding-inline: 0.75rem }
+  main { grid-template-rows: none; padding-inline: 0.5rem }
+  .stage { width: 100%; max-height: 88dvh; aspect-ratio: 218 / 168 }
+  aside { width: auto; border-top: 1px solid var(--border); border-left: 0 }
+
+  .toolbar { display: contents }
+  .toolbar > * { order: 1; justify-self: center }
+  .toolbar > .tools { order: 0; margin: 0 }
+  .hint { order: 2 }
+}
+
+@media (max-width: 50rem) {
+  h1 { flex: 1; font-size: 1rem }
+  h1 img { display: none }
+  .commands { order: 1; justify-content: space-between; width: 100%; gap: 0 }
+  .commands button, .tools button { padding-inline: 0.5rem }
+}

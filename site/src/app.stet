@@ -1,70 +1,28 @@
 // Holes That Hold Together: cut freehand holes in a sheet, and bridges keep it in one piece.
-import browser
 import icons { Icon }
+import widgets/dialog
 import widgets/menus
+import widgets/shortcuts
 import widgets/toasts
+import widgets/tooltips
 import ./board { Board }
+import ./commands
 import ./hand
 import ./panel
 import ./repairs { Repairs }
-import ./rules/cutting_file
 import ./rules/design { Design }
 import ./rules/patterns { Pattern }
 import ./toolbar { Toolbar }
 import ./workbench
 
-fn undo() {
-  hand.cancel()
-  workbench.undo()
-}
-
-fn redo() {
-  hand.cancel()
-  workbench.redo()
-}
-
-fn start_from(design: Design) {
-  hand.choose(:cut)
-  workbench.change_to(design)
-}
-
-fn save() {
-  hand.cancel()
-  if workbench.outlines.is_empty() {
-    return toasts.show("There's nothing to save yet. Cut a hole first.")
-  }
-
-  Files.download(File([cutting_file.text_of(workbench.stencil)], cutting_file.name))
-
-  saved = "Saved {cutting_file.name}. Cut or print it at 100%."
-  left = workbench.weak_spots.size
-  if left == 0 { return toasts.show(saved, kind: :success) }
-  toasts.show("{saved} It still has {left.with_noun("weak spot")}.", kind: :warning)
-}
-
 view Page() {
-  <div class="app" on.keydown.escape={hand.cancel()}>
-    <header>
-      <h1>"Holes That Hold Together"</h1>
-      <button class="ghost" disabled={not workbench.history.can_undo()} on.click={undo()}>
-        <Icon name={icons.undo_2}/>"Undo"
-      </button>
-      <button class="ghost" disabled={not workbench.history.can_redo()} on.click={redo()}>
-        <Icon name={icons.redo_2}/>"Redo"
-      </button>
-      <button class="ghost" on.click={start_from(Design {})}>
-        <Icon name={icons.file}/>"Blank sheet"
-      </button>
-      <menus.Menu class="ghost">
-        view label() { <Icon name={icons.shapes}/>"Examples" }
-        for pattern in Pattern.all {
-          <menus.MenuItem on.click={start_from(pattern.design())}>{pattern.label}</menus.MenuItem>
-        }
-      </menus.Menu>
-      <button class="primary" on.click={save()}>
-        <Icon name={icons.download}/>"Save outlines"
-      </button>
-    </header>
+  var listener = shortcuts.Listener()
+
+  <div
+    class="app"
+    on.keydown={if @listener.press(event, commands.list) is some(chosen) { commands.run(chosen) }}
+  >
+    <Header/>
     <main>
       <Toolbar/>
       <div class="stage"><Board/></div>
@@ -75,6 +33,68 @@ view Page() {
       <panel.Bridges/>
       <Repairs/>
     </aside>
+    if commands.is_help_open { <Help/> }
     <toasts.ToastList/>
+    <tooltips.Tooltips/>
   </div>
+}
+
+view Header() {
+  <header>
+    <h1><img src="/icon.svg" alt=""/>"Holes That Hold Together"</h1>
+    <div class="commands">
+      <button
+        class="ghost icon"
+        aria-label="Undo"
+        data-tip="Undo"
+        disabled={not workbench.history.can_undo()}
+        on.click={commands.undo()}
+      >
+        <Icon name={icons.undo_2}/>
+      </button>
+      <button
+        class="ghost icon"
+        aria-label="Redo"
+        data-tip="Redo"
+        disabled={not workbench.history.can_redo()}
+        on.click={commands.redo()}
+      >
+        <Icon name={icons.redo_2}/>
+      </button>
+      <button class="ghost" on.click={commands.start_from(Design {})}>
+        <Icon name={icons.file}/>"Blank sheet"
+      </button>
+      <menus.Menu class="ghost">
+        view label() { <Icon name={icons.shapes}/>"Examples" }
+        for pattern in Pattern.all {
+          <menus.MenuItem on.click={commands.start_from(pattern.design())}>
+            {pattern.label}
+          </menus.MenuItem>
+        }
+      </menus.Menu>
+      <button class="ghost icon" aria-label="Help" data-tip="Help" on.click={commands.show_help()}>
+        <Icon name={icons.circle_question_mark}/>
+      </button>
+    </div>
+    <button class="primary" on.click={commands.save()}>
+      <Icon name={icons.download}/>"Save outlines"
+    </button>
+  </header>
+}
+
+view Help() {
+  <dialog.Dialog aria-label="Help" class="help" on.close={commands.close_help()}>
+    <h2>"How it holds together"</h2>
+    <p>
+      "Whatever you cut, the sheet stays in one piece. Each island gets the shortest bridge there is, in orange, unless you place a blue one of your own. "
+      "The frame outside the dashed line can't be cut, and crumbs of under 4 mm² go out with the waste."
+    </p>
+    <p>"The sheet is 200 by 150 mm. Your design is kept in this browser."</p>
+    <h3>"Keys"</h3>
+    <p>
+      "On the sheet, the arrows move the tool, and go further with Shift. Space puts it down or lifts it."
+    </p>
+    <shortcuts.Sheet commands={commands.list}/>
+    <footer><button class="primary" on.click={commands.close_help()}>"Close"</button></footer>
+  </dialog.Dialog>
 }

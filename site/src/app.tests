@@ -57,3 +57,13 @@ test "saving warns of weak spots, and an uncut sheet isn't saved" {
   tab.click("Save outlines")
   expect tab.downloads().size == 1 and tab.has_text(css(".toast"), "nothing to save")
 }
+
+test "the page fits a phone, with any tool in hand" {
+  tab = open_tab("/")
+  tab.resize(360, 740)
+  for tool in ["Cut", "Bridge", "Test dab"] {
+    tab.click(tool)
+    expect not tab.overflows_horizontally(css("html"))
+    expect tab.bounding_box(css(".board")).width > 330.0
+  }
+}

@@ -33,10 +33,14 @@
 .sheet-shadow { fill: #0006; fill-rule: evenodd }
 .frame { fill: none; stroke: #8a642655; stroke-width: 0.2; stroke-dasharray: 1.2 1.2 }
 
-.bridge.automatic { stroke: var(--automatic) }
+.bridge.automatic { stroke: var(--automatic); animation: appear 0.5s }
 .bridge.placed, .proposed { stroke: var(--placed) }
 .bridge.aimed-at { stroke: color-mix(in srgb, var(--placed) 55%, white) }
 .proposed { opacity: 0.6 }
+
+@keyframes appear {
+  from { stroke: white }
+}
 
 .guides { stroke: #b0782a; stroke-width: 0.25; stroke-dasharray: 2 1.5 }
 .sponge { fill: none; stroke: #0007; stroke-width: 0.3; stroke-dasharray: 1 1 }

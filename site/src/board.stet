@@ -4,7 +4,7 @@ import ./print
 import ./printing
 import ./repairs
 import ./rules/bridge { Bridge }
-import ./rules/geometry { Point, to_mm }
+import ./rules/geometry { Point, millimeter, to_mm }
 import ./rules/grid
 import ./rules/outline
 import ./rules/sheet { frame_width }
@@ -23,12 +23,30 @@ fn point_of(event: PointerEvent) -> Point {
   Point.from_mm(event.x * scale - border, event.y * scale - border)
 }
 
+fn steer(event: KeyEvent) {
+  if event.ctrl or event.meta or event.alt { return }
+  step = if event.shift { 10 * millimeter } else { 2 * millimeter }
+  match event.key {
+    "ArrowLeft" => hand.nudge(-step, 0)
+    "ArrowRight" => hand.nudge(step, 0)
+    "ArrowUp" => hand.nudge(0, -step)
+    "ArrowDown" => hand.nudge(0, step)
+    " " | "Enter" => if not event.repeat { hand.press_or_release() }
+    else => return
+  }
+
+  event.prevent_default()
+}
+
 pub view Board() {
   <svg
     class="board tool-{hand.tool.name}"
     viewBox="{-border} {-border} {width + 2.0 * border} {height + 2.0 * border}"
     role="application"
-    aria-label="The sheet"
+    aria-label="The sheet. The arrow keys move the tool, and Space puts it down or lifts it."
+    tabindex="0"
+    on.keydown={steer(event)}
+    on.blur={hand.release_keyboard()}
     on.pointerdown={if event.button == 0 { hand.press(event.id, point_of(event)) }}
     on.pointermove={hand.move(event.id, point_of(event))}
     on.pointerup={hand.release(event.id)}
@@ -90,6 +108,9 @@ view Bridges() {
 
 view Cursor() {
   if hand.bridge_to_place is some(bridge) { <Strip bridge={bridge} class="proposed"/> }
+  if hand.tool == :bridge and hand.position is some(point) {
+    <circle class="brush" cx={to_mm(point.x)} cy={to_mm(point.y)} r="0.8"/>
+  }
   if hand.tool == :dab and hand.position is some(point) {
     <circle class="sponge" cx={to_mm(point.x)} cy={to_mm(point.y)} r={to_mm(sponge.radius)}/>
   }

@@ -3,6 +3,7 @@ import ./printing
 import ./rules/bridge { Bridge }
 import ./rules/brush { Brush, Effect }
 import ./rules/geometry { Point, millimeter }
+import ./rules/grid
 import ./rules/span
 import ./rules/symmetry { Symmetry }
 import ./workbench
@@ -13,6 +14,9 @@ pub table Tool | label: Str | hint: Str {
   bridge       | "Bridge"   | "Click a cut to place your own bridge. Drag one of yours to move it, or click it to take it off."
   dab | "Test dab" | "Sponge paint over the stencil. Let go, and it lifts to show the print."
 }
+
+pub const least_brush_mm = 3
+pub const most_brush_mm = 24
 
 pub var tool = Tool.cut
 pub var brush_mm = 6
@@ -51,11 +55,12 @@ pub fn choose(tool: Tool) {
   if tool == :dab { printing.dab_all_over() } else { printing.clear() }
 }
 
-pub fn set_brush_mm(width: Int) { @brush_mm = width }
+pub fn set_brush_mm(width: Int) { @brush_mm = width.clamp(least_brush_mm, most_brush_mm) }
 
 pub fn set_symmetry(symmetry: Symmetry) { @symmetry = symmetry }
 
 pub fn press(pointer: Int, point: Point) {
+  release_keyboard()
   if @pressed is not none { return }
   @position = point
   @pressed = Press { pointer, start: point, held: @bridge_to_take_off }
@@ -102,6 +107,21 @@ fn let_go() {
 pub fn leave() {
   if @pressed is none { @position = none }
 }
+
+// The keyboard works the tool as one more pointer, which no real one shares a number with.
+const keyboard = -100
+
+pub fn nudge(across: Int, down: Int) {
+  from = @position else symmetry.center
+  move(keyboard, Point { x: (from.x + across).clamp(0, grid.width), y: (from.y + down).clamp(0, grid.height) })
+}
+
+pub fn press_or_release() {
+  if @pressed is none { press(keyboard, @position else symmetry.center) } else { release(keyboard) }
+}
+
+// A stroke that the keyboard began would otherwise stay unfinished, and lock out the pointer.
+pub fn release_keyboard() { release(keyboard) }
 
 fn apply(from: Point, to: Point) {
   current = @pressed else return

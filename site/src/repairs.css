@@ -30,3 +30,7 @@ li div { display: grid; flex: 1; line-height: 1.25 }
 
 .flag path { fill: var(--weak); stroke: white; stroke-width: 0.35; stroke-linejoin: round }
 .flag text { fill: white; font-size: 3px; font-weight: 700; text-anchor: middle }
+
+@media (max-width: 36rem) {
+  .flag > * { scale: 1.8 }
+}

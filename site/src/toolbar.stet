@@ -30,8 +30,8 @@ view BrushSettings() {
     <input
       id="brush"
       type="range"
-      min="3"
-      max="24"
+      min={hand.least_brush_mm}
+      max={hand.most_brush_mm}
       value={hand.brush_mm}
       on.input={hand.set_brush_mm(value)}
     />

@@ -1,0 +1,76 @@
+// What the header's buttons and the keyboard's shortcuts do.
+import browser
+import widgets/shortcuts { Command }
+import widgets/toasts
+import ./hand { Tool }
+import ./rules/cutting_file
+import ./rules/design { Design }
+import ./workbench
+
+pub type Action = choose(Tool) | resize_brush(Int) | cancel | undo | redo | save | show_help
+
+pub var is_help_open = false
+
+pub live list = [
+  Command { id: Action.choose(:cut), label: "Cut", keys: "c" },
+  Command { id: Action.choose(:patch), label: "Patch", keys: "p" },
+  Command { id: Action.choose(:bridge), label: "Bridge", keys: "b" },
+  Command { id: Action.choose(:dab), label: "Test dab", keys: "t" },
+  Command { id: Action.resize_brush(-1), label: "Smaller brush", keys: "[" },
+  Command { id: Action.resize_brush(1), label: "Larger brush", keys: "]" },
+  Command { id: Action.cancel, label: "Drop this stroke", keys: "escape" },
+  Command { id: Action.undo, label: "Undo", keys: "mod+z" },
+  Command { id: Action.redo, label: "Redo", keys: "mod+shift+z" },
+  Command { id: Action.save, label: "Save outlines", keys: "mod+s" },
+  Command { id: Action.show_help, label: "Help", keys: "?" },
+]
+
+pub fn run(chosen: Action) {
+  match chosen {
+    :choose(tool) => hand.choose(tool)
+    :resize_brush(step) => hand.set_brush_mm(hand.brush_mm + step)
+    :cancel => hand.cancel()
+    :undo => undo()
+    :redo => redo()
+    :save => save()
+    :show_help => show_help()
+  }
+}
+
+// In the middle of a stroke, that stroke is the thing to take back.
+pub fn undo() {
+  was_drafting = workbench.is_drafting
+  hand.cancel()
+  if not was_drafting { workbench.undo() }
+}
+
+pub fn redo() {
+  hand.cancel()
+  workbench.redo()
+}
+
+pub fn show_help() {
+  hand.cancel()
+  @is_help_open = true
+}
+
+pub fn close_help() { @is_help_open = false }
+
+pub fn start_from(design: Design) {
+  hand.choose(:cut)
+  workbench.change_to(design)
+}
+
+pub fn save() {
+  hand.cancel()
+  if workbench.outlines.is_empty() {
+    return toasts.show("There's nothing to save yet. Cut a hole first.")
+  }
+
+  Files.download(File([cutting_file.text_of(workbench.stencil)], cutting_file.name))
+
+  saved = "Saved {cutting_file.name}. Cut or print it at 100%."
+  left = workbench.weak_spots.size
+  if left == 0 { return toasts.show(saved, kind: :success) }
+  toasts.show("{saved} It still has {left.with_noun("weak spot")}.", kind: :warning)
+}

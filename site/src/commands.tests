@@ -1,0 +1,60 @@
+import test_tabs { css, role }
+import ./page_helpers { begin_stroke, board, hole_count, is_cut_at, open_blank_sheet, stroke }
+
+with test_tabs
+
+test "keys choose the tool and the brush, which stays within its limits" {
+  tab = open_blank_sheet()
+  tab.press("]")
+  expect tab.value("Brush") == "7"
+  for _ in 0..6 { tab.press("[") }
+  expect tab.value("Brush") == "3"
+  tab.press("p")
+  expect tab.attribute("Patch", "aria-pressed") == "true"
+}
+
+test "Undo in the middle of a stroke takes back only that stroke" {
+  tab = open_blank_sheet()
+  stroke(tab, [(40.0, 40.0)])
+  begin_stroke(tab, [(80.0, 40.0)])
+  tab.press("ctrl+z")
+  tab.pointer_up()
+  expect hole_count(tab) == 1 and is_cut_at(tab, 40.0, 40.0)
+  tab.press("ctrl+z")
+  expect hole_count(tab) == 0
+  tab.press("ctrl+shift+z")
+  expect hole_count(tab) == 1
+}
+
+test "changing tools in the middle of a stroke drops it" {
+  tab = open_blank_sheet()
+  begin_stroke(tab, [(80.0, 40.0)])
+  tab.press("b")
+  tab.point_at(board, 90.0, 40.0)
+  tab.pointer_up()
+  expect hole_count(tab) == 0 and tab.is_disabled("Undo")
+}
+
+test "a loop can be cut with the keyboard alone, and leaving the sheet finishes the stroke" {
+  tab = open_blank_sheet()
+  tab.focus(board)
+  tab.press("space")
+  for arrow in ["right", "right", "down", "down", "left", "left", "up", "up"] {
+    tab.press("shift+{arrow}")
+  }
+
+  tab.press("space")
+  expect is_cut_at(tab, 120.0, 95.0) and tab.count(css(".bridge")) == 1
+
+  for key in ["shift+left", "shift+left", "space", "up", "tab"] { tab.press(key) }
+  tab.reload()
+  expect hole_count(tab) == 2 and is_cut_at(tab, 80.0, 70.5) and not is_cut_at(tab, 90.0, 75.0)
+}
+
+test "the help opens and closes" {
+  tab = open_blank_sheet()
+  tab.click("Help")
+  expect tab.has_text(role(:dialog), "Larger brush")
+  tab.click("Close")
+  expect tab.count(role(:dialog)) == 0
+}
