@@ -12,7 +12,7 @@ pub table Tool | label: Str | hint: Str {
   cut          | "Cut"      | "Draw to cut. Close a loop, and a bridge appears to hold its middle."
   patch        | "Patch"    | "Draw to put sheet back."
   bridge       | "Bridge"   | "Click a cut to place your own bridge. Drag one of yours to move it, or click it to take it off."
-  dab | "Test dab" | "Sponge paint over the stencil. Let go, and it lifts to show the print."
+  dab          | "Test dab" | "Sponge paint over the stencil. Let go, and it lifts to show the print."
 }
 
 pub const least_brush_mm = 3
@@ -113,7 +113,10 @@ const keyboard = -100
 
 pub fn nudge(across: Int, down: Int) {
   from = @position else symmetry.center
-  move(keyboard, Point { x: (from.x + across).clamp(0, grid.width), y: (from.y + down).clamp(0, grid.height) })
+  move(keyboard, Point {
+    x: (from.x + across).clamp(0, grid.width),
+    y: (from.y + down).clamp(0, grid.height),
+  })
 }
 
 pub fn press_or_release() {

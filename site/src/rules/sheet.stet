@@ -42,6 +42,20 @@ pub fn Sheet.depth_at(self, point: Point) -> F64 {
   F64(above * (pitch - down) + below * down) / F64(pitch * pitch) - edge_level
 }
 
+// How well a bridge could stand on this node: the number of places that have material, out of 25
+// round it that are 2.5 mm apart.
+pub fn Sheet.footing(self, node: Node) -> Int {
+  center = grid.position(node)
+  var count = 0
+  for y in -500..=500 by 250 {
+    for x in -500..=500 by 250 {
+      if @has_point(Point { x: center.x + x, y: center.y + y }) { count += 1 }
+    }
+  }
+
+  count
+}
+
 pub fn is_in_frame(node: Node) -> Bool { distance_from_edge(node) <= frame_width }
 
 fn distance_from_edge(node: Node) -> Int {

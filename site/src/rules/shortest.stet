@@ -1,6 +1,5 @@
 // Finds the shortest bridge from a group of pieces to any other.
 import ./bridge { Bridge }
-import ./geometry { Point }
 import ./grid { Node, columns, node_count }
 import ./pieces { Pieces }
 import ./sheet { Sheet }
@@ -102,21 +101,8 @@ fn best_from(
 fn is_better(sheet: Sheet, candidate: Bridge, best: Bridge) -> Bool {
   extra = candidate.squared_length() - best.squared_length()
   if extra != 0 { return extra < 0 }
-  footing(sheet, candidate.from) + footing(sheet, candidate.to)
-    > footing(sheet, best.from) + footing(sheet, best.to)
-}
-
-// How many of 25 places round the node have material. They're 2.5 mm apart.
-fn footing(sheet: Sheet, node: Node) -> Int {
-  center = grid.position(node)
-  var count = 0
-  for y in -500..=500 by 250 {
-    for x in -500..=500 by 250 {
-      if sheet.has_point(Point { x: center.x + x, y: center.y + y }) { count += 1 }
-    }
-  }
-
-  count
+  sheet.footing(candidate.from) + sheet.footing(candidate.to)
+    > sheet.footing(best.from) + sheet.footing(best.to)
 }
 
 spec fn beats(pieces: Pieces, is_chosen: [Bool], best: Bridge, other: Bridge) -> Bool {

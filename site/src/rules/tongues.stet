@@ -67,9 +67,15 @@ fn braced(candidate: Candidate, traced: Outline, cut: Sheet) -> Tongue? {
     Bridge { from, to }
   })
 
-  // A brace is worth a little more length if it's nearer the tip.
-  brace = try braces.min_by(it => it.length() - it.start().distance(root) / 4)
+  brace = try braces.min_by(it => cost_of(it, root, cut))
   Tongue { tip, reach, edge, brace }
+}
+
+// A brace is worth some more length if it's nearer the tip, or stands on broader material. On the
+// very point of a tongue, it would only make a neck.
+fn cost_of(brace: Bridge, root: Point, cut: Sheet) -> Int {
+  footing = cut.footing(brace.from) + cut.footing(brace.to)
+  brace.length() - brace.start().distance(root) / 4 - 60 * footing
 }
 
 // The nodes of material beside these points of an outline.
