@@ -9,6 +9,7 @@
   user-select: none;
 }
 
+.board:focus:not(:focus-visible) { outline: none }
 .board :global(*) { pointer-events: none }
 
 .mat path { stroke: #fff2; stroke-width: 0.15 }

@@ -14,7 +14,13 @@ pub view Paper() {
     <path id="sponge" d={@face} fill-rule="evenodd"/>
     <clipPath id="holes"><path d={outline.path_of(workbench.outlines)}/></clipPath>
   </defs>
-  <rect class="paper" x="-2" y="-2" width={to_mm(grid.width) + 4.0} height={to_mm(grid.height) + 4.0}/>
+  <rect
+    class="paper"
+    x="-2"
+    y="-2"
+    width={to_mm(grid.width) + 4.0}
+    height={to_mm(grid.height) + 4.0}
+  />
   <g class="print" clip-path="url(#holes)"><Dabs/></g>
 }
 

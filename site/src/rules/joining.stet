@@ -31,8 +31,8 @@ pub fn automatic_bridges(pieces: Pieces, placed: [Bridge]) -> List<Bridge> {
     }
 
     is_chosen = groups.map(group => group == groups[loose])
-    to_the_corner = Bridge { from: pieces.first_nodes[loose], to: 0 }
-    bridge = shortest.shortest_way_out(pieces, shore_index, is_chosen, to_the_corner)
+    first_try = straight_up(pieces, is_chosen, pieces.first_nodes[loose])
+    bridge = shortest.shortest_way_out(pieces, shore_index, is_chosen, first_try)
     prove is_cut_off(pieces, placed + bridges, is_chosen)
     prove is_called_for(pieces, placed + bridges, bridge)
     merge(pieces, proof_only(placed + bridges), edit groups, bridge)
@@ -40,6 +40,16 @@ pub fn automatic_bridges(pieces: Pieces, placed: [Bridge]) -> List<Bridge> {
   }
 
   bridges
+}
+
+// Some way out to begin the search with. The shorter it is, the less there is to search.
+fn straight_up(pieces: Pieces, is_chosen: [Bool], from: Node) -> Bridge {
+  for rows in 1..=grid.row_of(from) {
+    bridge = Bridge { from, to: from - rows * grid.columns }
+    if shortest.leads_out(pieces, is_chosen, bridge) { return bridge }
+  }
+
+  Bridge { from, to: 0 }
 }
 
 pub fn stands_on(pieces: Pieces, bridge: Bridge) -> Bool {
