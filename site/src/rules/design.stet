@@ -11,6 +11,9 @@ import ./stencil { Stencil }
 pub data Design is Json { sheet: Sheet = Sheet(), pins: List<Pin> = [] }
 
 pub fn Design.stencil(self, width: Width) -> Stencil {
+  // However the sheet has been cut, there is a stencil for it.
+  claim never panics
+  claim terminates
   claim result.pieces.sheet == @sheet and result.width == width
 
   // A bridge that the person placed is used, just where it is, for as long as it holds an island.

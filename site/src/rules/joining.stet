@@ -20,6 +20,7 @@ pub fn automatic_bridges(pieces: Pieces, placed: [Bridge]) -> List<Bridge> {
     merge(pieces, proof_only(placed[..at]), edit groups, bridge)
   }
 
+  prove groups.size == pieces.count()
   var bridges = List<Bridge>()
   if groups.all(group => group == groups[mainland]) { return bridges }
 
@@ -30,6 +31,9 @@ pub fn automatic_bridges(pieces: Pieces, placed: [Bridge]) -> List<Bridge> {
       is_called_for(pieces, placed + bridges[..i], bridges[i])
     }
 
+    decreases group_count(groups)
+
+    prove groups.size == pieces.count()
     is_chosen = groups.map(group => group == groups[loose])
     first_try = straight_up(pieces, is_chosen, pieces.first_nodes[loose])
     bridge = shortest.shortest_way_out(pieces, shore_index, is_chosen, first_try)
@@ -44,6 +48,8 @@ pub fn automatic_bridges(pieces: Pieces, placed: [Bridge]) -> List<Bridge> {
 
 // Some way out to begin the search with. The shorter it is, the less there is to search.
 fn straight_up(pieces: Pieces, is_chosen: [Bool], from: Node) -> Bridge {
+  proved require is_chosen.size == pieces.count()
+
   for rows in 1..=grid.row_of(from) {
     bridge = Bridge { from, to: from - rows * grid.columns }
     if shortest.leads_out(pieces, is_chosen, bridge) { return bridge }
@@ -89,7 +95,7 @@ spec fn is_cut_off(pieces: Pieces, bridges: [Bridge], is_chosen: [Bool]) -> Bool
 // Each piece's group is named after one of its members, to which these bridges join that piece.
 spec fn are_groups(pieces: Pieces, bridges: [Bridge], groups: [Int]) -> Bool {
   groups.size == pieces.count()
-    and (every group in groups { 0 <= group < groups.size })
+    and (every group in groups { 0 <= group < groups.size and groups[group] == group })
     and (every bridge in bridges {
       stands_on(pieces, bridge) and groups[pieces.at(bridge.from)] == groups[pieces.at(bridge.to)]
     })
@@ -102,9 +108,16 @@ spec fn are_groups(pieces: Pieces, bridges: [Bridge], groups: [Int]) -> Bool {
     }
 }
 
+spec fn group_count(groups: [Int]) -> Int {
+  range_list(0, groups.size).count(piece => groups[piece] == piece)
+}
+
 fn merge(pieces: Pieces, earlier: ProofOnly<List<Bridge>>, edit groups: List<Int>, bridge: Bridge) {
   proved require are_groups(pieces, earlier, groups) and stands_on(pieces, bridge)
   claim are_groups(pieces, earlier + [bridge], groups)
+  claim if (old groups)[pieces.at(bridge.from)] != (old groups)[pieces.at(bridge.to)] {
+    group_count(groups) < group_count(old groups)
+  }
 
   absorbed = groups[pieces.at(bridge.from)]
   kept = groups[pieces.at(bridge.to)]
@@ -114,7 +127,7 @@ fn merge(pieces: Pieces, earlier: ProofOnly<List<Bridge>>, edit groups: List<Int
 // A piece from the smallest group that isn't the mainland's. Taking the small ones first gives each
 // lone island its own shortest bridge, and keeps the searches short.
 fn smallest_loose_group(groups: [Int]) -> Int? {
-  require groups.size > 0
+  proved require groups.size > 0 and every group in groups { 0 <= group < groups.size }
   claim if result is some(piece) {
     0 <= piece < groups.size and groups[piece] != groups[mainland]
   }

@@ -84,10 +84,13 @@ fn flood(sheet: Sheet, edit labels: List<Int>, first_nodes: [Node]) {
     invariant labels[first_nodes[label]] == label
     invariant every next in waiting { labels[next] == label and (old labels)[next] == unlabeled }
     invariant has_spread_but_from(sheet, labels, waiting)
+    decreases work_left(labels, waiting)
 
+    spec work = work_left(labels, waiting)
     for at, other in grid.neighbors(node) {
       invariant is_sound(sheet, labels, first_nodes) and keeps_labels(old labels, labels, label)
       invariant labels[first_nodes[label]] == label and labels[node] == label
+      invariant work_left(labels, waiting) == work
       invariant every next in waiting { labels[next] == label and (old labels)[next] == unlabeled }
       invariant every done: Node {
         if labels[done] != unlabeled {
@@ -111,6 +114,10 @@ spec fn has_spread_but_from(sheet: Sheet, labels: [Int], waiting: [Node]) -> Boo
   labels.size == node_count and every node: Node {
     if labels[node] != unlabeled { waiting.has(node) or has_spread(sheet, labels, node) }
   }
+}
+
+spec fn work_left(labels: [Int], waiting: [Node]) -> Int {
+  labels.count(label => label == unlabeled) + waiting.size
 }
 
 // The only change is that some nodes that had no label now have this one.
