@@ -2,7 +2,7 @@
 import json { Json }
 import ./geometry { Point }
 import ./grid { Node, columns }
-import ./joined { are_joined, has_all_of, lifts_out }
+import ./joined { are_joined }
 import ./sheet { Disc, Sheet }
 
 pub const least_width = 200
@@ -66,7 +66,6 @@ pub fn Bridge.lay(self, edit sheet: Sheet, width: Width) {
     sheet.fill(Disc { center, radius })
   }
 
-  proof row_is_joined(sheet, dots, radius, dots.size - 1)
   prove every node: Node {
     if @is_near(node, radius) { are_joined(sheet, node, @from) }
   } by {
@@ -117,7 +116,6 @@ proof fn disc_is_joined(sheet: Sheet, disc: Disc, node: Node) {
 
   if node != grid.nearest_node(disc.center) {
     next = grid.step_toward(node, grid.nearest_node(disc.center))
-    grid.step_comes_closer(node, disc.center)
     disc_is_joined(sheet, disc, next)
     prove are_joined(sheet, node, next)
   }

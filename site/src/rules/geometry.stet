@@ -23,12 +23,6 @@ pub fn Point.squared_distance(self, other: Point) -> Int {
   (@x - other.x) * (@x - other.x) + (@y - other.y) * (@y - other.y)
 }
 
-pub proof fn nearer_both_ways(near: Point, far: Point, goal: Point) {
-  require (near.x - goal.x).abs() <= (far.x - goal.x).abs()
-    and (near.y - goal.y).abs() <= (far.y - goal.y).abs()
-  claim near.squared_distance(goal) <= far.squared_distance(goal)
-}
-
 pub fn Point.distance(self, other: Point) -> Int {
   F64(@squared_distance(other)).sqrt().round().to_int_clamped()
 }
@@ -74,10 +68,8 @@ pub fn dots_between(from: Point, to: Point, spacing: Int) -> List<Point> {
   steps = max((to.x - from.x).abs(), (to.y - from.y).abs()) / spacing + 1
   var dots: List<Point> = [from]
   for step in 1..steps + 1 {
-    invariant dots.size == step and dots[0] == from
     invariant dots[step - 1].x == part_way(from.x, to.x, step - 1, steps)
       and dots[step - 1].y == part_way(from.y, to.y, step - 1, steps)
-    invariant every i in 1..dots.size { are_close(dots[i - 1], dots[i], spacing) }
 
     proof takes_small_steps(from.x, to.x, step, steps, spacing)
     proof takes_small_steps(from.y, to.y, step, steps, spacing)

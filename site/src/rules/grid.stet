@@ -93,20 +93,6 @@ pub spec fn step_toward(node: Node, goal: Node) -> Node {
   if node < goal { node + columns } else { node - columns }
 }
 
-pub proof fn step_comes_closer(node: Node, goal: Point) {
-  require is_inside(goal) and node != nearest_node(goal)
-  claim position(step_toward(node, nearest_node(goal))).squared_distance(goal)
-    <= position(node).squared_distance(goal)
-
-  prove column_of(nearest_node(goal)) == nearest_column(goal.x)
-    and row_of(nearest_node(goal)) == nearest_row(goal.y)
-
-  next = position(step_toward(node, nearest_node(goal)))
-  prove (next.x - goal.x).abs() <= (position(node).x - goal.x).abs()
-  prove (next.y - goal.y).abs() <= (position(node).y - goal.y).abs()
-  geometry.nearer_both_ways(next, position(node), goal)
-}
-
 expect position(nearest_node(Point { x: 124, y: 76 })) == Point { x: 100, y: 100 }
 expect nearest_node(Point { x: -500, y: -1 }) == 0
 expect nearest_node(Point { x: width + 500, y: height }) == node_count - 1

@@ -24,9 +24,3 @@ pub spec fn is_one_piece(sheet: Sheet) -> Bool {
     if sheet.has(node) { are_joined(sheet, node, 0) }
   }
 }
-
-pub spec fn has_all_of(larger: Sheet, smaller: Sheet) -> Bool {
-  every node: Node {
-    if smaller.has(node) { larger.has(node) }
-  }
-}

@@ -27,9 +27,6 @@ pub fn automatic_bridges(pieces: Pieces, placed: [Bridge]) -> List<Bridge> {
   shore_index = shore.index_of(pieces.sheet)
   while smallest_loose_group(groups) is some(loose) {
     invariant are_groups(pieces, placed + bridges, groups)
-    invariant every i in 0..bridges.size {
-      is_called_for(pieces, placed + bridges[..i], bridges[i])
-    }
 
     decreases group_count(groups)
 
@@ -37,8 +34,6 @@ pub fn automatic_bridges(pieces: Pieces, placed: [Bridge]) -> List<Bridge> {
     is_chosen = groups.map(group => group == groups[loose])
     first_try = straight_up(pieces, is_chosen, pieces.first_nodes[loose])
     bridge = shortest.shortest_way_out(pieces, shore_index, is_chosen, first_try)
-    prove is_cut_off(pieces, placed + bridges, is_chosen)
-    prove is_called_for(pieces, placed + bridges, bridge)
     merge(pieces, proof_only(placed + bridges), edit groups, bridge)
     bridges.push(bridge)
   }

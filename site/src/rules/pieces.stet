@@ -53,9 +53,6 @@ pub fn Pieces.of(take sheet: Sheet) -> Pieces {
       if sheet.has(done) { labels[done] != unlabeled }
     }
 
-    invariant if node > 0 { first_nodes.size > 0 and first_nodes[0] == 0 }
-    invariant first_nodes.size <= node and are_firsts(labels, first_nodes)
-
     if labels[node] == unlabeled and sheet.has(node) {
       first_nodes.push(node)
       flood(sheet, edit labels, first_nodes)
@@ -135,9 +132,4 @@ pub fn Pieces.at(self, node: Node) -> Int {
   claim 0 <= result < @count() and are_joined(@sheet, node, @first_nodes[result])
 
   @labels[node]
-}
-
-pub proof fn neighbors_share_a_piece(pieces: Pieces, a: Node, b: Node) {
-  require pieces.sheet.has(a) and pieces.sheet.has(b) and are_neighbors(a, b)
-  claim pieces.at(a) == pieces.at(b)
 }

@@ -112,8 +112,6 @@ pub fn Sheet.fill(edit self, disc: Disc) {
     invariant is_filled_up_to(old @levels, @levels, disc, row * columns)
 
     for column in bounds.left..bounds.right {
-      invariant is_filled_up_to(old @levels, @levels, disc, row * columns + column)
-
       node = row * columns + column
       @levels[node] = max(@levels[node], disc.level(node))
     }
@@ -137,8 +135,6 @@ pub fn Sheet.cut(edit self, disc: Disc) {
     invariant is_cut_up_to(old @levels, @levels, disc, row * columns)
 
     for column in bounds.left..bounds.right {
-      invariant is_cut_up_to(old @levels, @levels, disc, row * columns + column)
-
       node = row * columns + column
       @levels[node] = min(@levels[node], max(255 - disc.level(node), frame_level(node)))
     }

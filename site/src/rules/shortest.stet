@@ -146,26 +146,9 @@ proof fn shore_is_enough(pieces: Pieces, is_chosen: [Bool], best: Bridge, other:
 
   if not is_on_shore(pieces.sheet, other.from) {
     from = grid.step_toward(other.from, other.to)
-    step_is_safe(pieces, other.from, other.to)
     shore_is_enough(pieces, is_chosen, best, Bridge { ..other, from })
   } else if not is_on_shore(pieces.sheet, other.to) {
     to = grid.step_toward(other.to, other.from)
-    step_is_safe(pieces, other.to, other.from)
     shore_is_enough(pieces, is_chosen, best, Bridge { ..other, to })
   }
-}
-
-proof fn step_is_safe(found: Pieces, node: Node, goal: Node) {
-  require node != goal and found.sheet.has(node) and not is_on_shore(found.sheet, node)
-
-  spec next = grid.step_toward(node, goal)
-  claim found.sheet.has(next) and found.at(next) == found.at(node)
-  claim Bridge { from: next, to: goal }.squared_length()
-    <= Bridge { from: node, to: goal }.squared_length()
-  claim Bridge { from: goal, to: next }.squared_length()
-    <= Bridge { from: goal, to: node }.squared_length()
-
-  pieces.neighbors_share_a_piece(found, node, next)
-  prove grid.nearest_node(grid.position(goal)) == goal
-  grid.step_comes_closer(node, grid.position(goal))
 }

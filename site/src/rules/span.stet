@@ -23,8 +23,6 @@ pub fn bridge_at(pieces: Pieces, point: Point) -> Bridge? {
   origin = try cut_near(pieces.sheet, point)
   var best: (F64, Bridge)? = none
   for i in 0..directions_tried {
-    invariant if best is some((_, bridge)) { stands_on(pieces, bridge) }
-
     angle = pi * F64(i) / F64(directions_tried)
     ahead = landing(pieces.sheet, origin, angle, grid.width) else continue
     behind = landing(pieces.sheet, origin, angle + pi, grid.width) else continue

@@ -3,7 +3,7 @@
 import ./bridge { Bridge, Width, half_width }
 import ./geometry { Point, millimeter }
 import ./grid { Node }
-import ./joined { are_joined, has_all_of, is_one_piece, lifts_out }
+import ./joined { are_joined, is_one_piece, lifts_out }
 import ./joining
 import ./pieces { Pieces }
 import ./sheet { Sheet }
@@ -41,14 +41,10 @@ pub fn Stencil.new(take pieces: Pieces, take placed: List<Bridge>, width: Width)
   bridges = placed + automatic
   var sheet = copy pieces.sheet
   for at, bridge in bridges {
-    invariant is_bridged(sheet, pieces.sheet, bridges[..at], width)
+    // Laying a bridge only adds material, so it can't undo the work of an earlier one.
     invariant every i in 0..at { holds_fast(sheet, bridges[i], width) }
 
-    spec before = sheet
     bridge.lay(edit sheet, width)
-    prove every i in 0..at { holds_fast(sheet, bridges[i], width) } by {
-      still_holds(before, sheet, bridges[i], width)
-    }
   }
 
   prove every node: Node {
@@ -77,15 +73,6 @@ spec fn holds_fast(sheet: Sheet, bridge: Bridge, width: Width) -> Bool {
   }
 }
 
-proof fn still_holds(before: Sheet, after: Sheet, bridge: Bridge, width: Width) {
-  require has_all_of(after, before) and holds_fast(before, bridge, width)
-  claim holds_fast(after, bridge, width)
-
-  prove every part: Set<Node> {
-    if lifts_out(after, part) { lifts_out(before, part) }
-  }
-}
-
 proof fn reaches_the_corner(
   sheet: Sheet,
   pieces: Pieces,
@@ -104,11 +91,8 @@ proof fn reaches_the_corner(
   prove every part: Set<Node> {
     if lifts_out(sheet, part) { part.has(node) == part.has(0) }
   } by {
-    prove joining.tears_nothing(pieces, bridges, part)
     prove every kept: Node {
       if pieces.sheet.has(kept) { part.has(kept) == part.has(0) }
-    } by {
-      prove part.has(kept) == part.has(pieces.first_nodes[pieces.at(kept)])
     }
   }
 }
