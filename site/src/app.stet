@@ -87,7 +87,7 @@ view Help() {
     <h2>"How it holds together"</h2>
     <p>
       "Whatever you cut, the sheet stays in one piece. Each island gets the shortest bridge there is, in orange, unless you place a blue one of your own. "
-      "The frame outside the dashed line can't be cut, and crumbs of under 4 mm² go out with the waste."
+      "The frame outside the dashed line can't be cut, and crumbs of under about 4 mm² go out with the waste."
     </p>
     <p>"The sheet is 200 by 150 mm. Your design is kept in this browser."</p>
     <h3>"Keys"</h3>

@@ -67,3 +67,11 @@ test "the page fits a phone, with any tool in hand" {
     expect tab.bounding_box(css(".board")).width > 330.0
   }
 }
+
+test "clicking and typing at random breaks nothing" {
+  set_time_limit(3m)
+  tab = open_blank_sheet()
+  stroke(tab, square(40.0, 40.0, 50.0))
+  tab.run_random_steps(40)
+  expect tab.has_text(css(".counter"), "in one piece")
+}

@@ -128,3 +128,27 @@ test "a mirrored half closes into a loop, and a sixfold dot makes six holes" {
   stroke(tab, [(130.0, 75.0)])
   expect hole_count(tab) == 7 and is_cut_at(tab, 85.0, 101.0) and tab.count(css(".brush")) == 6
 }
+
+test "a placed bridge goes with its island, and a new island there doesn't bring it back" {
+  tab = open_blank_sheet()
+  stroke(tab, square(40.0, 40.0, 20.0))
+  tab.click("Bridge")
+  stroke(tab, [(60.0, 50.0)])
+  tab.click("Cut")
+  tab.type("Brush", "24")
+  stroke(tab, [(50.0, 50.0)])
+  expect tab.count(css(".bridge")) == 0
+
+  tab.click("Patch")
+  tab.type("Brush", "12")
+  stroke(tab, [(50.0, 50.0)])
+  expect tab.count(css(".bridge")) == 1 and tab.count(css(".bridge.automatic")) == 1
+}
+
+test "a loop that's so tight that it leaves only a crumb gets no bridge" {
+  tab = open_blank_sheet()
+  stroke(tab, square(40.0, 40.0, 7.0))
+  expect tab.count(css(".bridge")) == 0 and is_cut_at(tab, 43.5, 43.5)
+  stroke(tab, square(80.0, 40.0, 9.0))
+  expect tab.count(css(".bridge")) == 1 and not is_cut_at(tab, 84.5, 44.5)
+}
