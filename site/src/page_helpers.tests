@@ -1,14 +1,12 @@
 // Steps and questions that the page tests share. All their lengths are in millimeters.
-import test_tabs { BrowserTab, css, open_tab }
+import test_tabs { BrowserTab, css, open_blank_tab }
 
 pub const board = css(".board")
 
 pub fn open_blank_sheet() -> BrowserTab {
-  tab = open_tab("/")
-  tab.click("Blank sheet")
-
-  // Reloading leaves nothing to undo.
-  tab.reload()
+  tab = open_blank_tab()
+  tab.store(:local, "design", `{}`)
+  tab.visit("/")
   tab
 }
 

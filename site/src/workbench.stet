@@ -11,8 +11,11 @@ import ./rules/weak_spots as weakness
 
 const first_bridge_width: Width = 300
 
-live saved = storage.slot("design", Pattern.owl.design(), on.outside_change: forget_the_past())
+live saved = storage.slot("design", Design {}, on.outside_change: forget_the_past())
 live saved_width = storage.slot<Width>("bridge-width", first_bridge_width)
+
+// The owl takes a moment to cut, so it's only made on a visit that has nothing saved.
+live design = @saved.found else Pattern.owl.design()
 
 pub var history = History<Design>.new(max_steps: 200)
 
@@ -22,7 +25,7 @@ var draft: Design? = none
 pub live bridge_width: Width = @saved_width.value
 pub live is_drafting = @draft is not none
 
-live settled = @saved.value.stencil(@bridge_width)
+live settled = @design.stencil(@bridge_width)
 pub live stencil = if @draft is some(draft) { draft.stencil(@bridge_width) } else { @settled }
 pub live outlines = outline.outlines_of(@stencil.sheet)
 pub live material_path = outline.material_path(@outlines)
@@ -32,7 +35,7 @@ pub live weak_spots = weakness.weak_spots_of(@settled)
 
 pub fn set_bridge_width(width: Width) { @saved_width.set(width) }
 
-pub fn begin_draft() { @draft = @saved.value }
+pub fn begin_draft() { @draft = @design }
 
 pub fn draw(brush: Brush, lines: [List<Point>]) {
   if edit @draft is some(draft) { draft.draw(brush, lines) }
@@ -41,7 +44,7 @@ pub fn draw(brush: Brush, lines: [List<Point>]) {
 // Starts the draft afresh, with one bridge taken off and another placed. Either may be none.
 pub fn swap_bridge(taken_off: Bridge?, placed: Bridge?) {
   if @draft is none { return }
-  var changed = copy @saved.value
+  var changed = copy @design
   if taken_off is some(bridge) { changed.take_off(bridge) }
   if placed is some(bridge) { changed.place(@stencil.pieces, bridge) }
   @draft = changed
@@ -56,32 +59,32 @@ pub fn keep_draft() {
 pub fn drop_draft() { @draft = none }
 
 pub fn strengthen(spot: weakness.WeakSpot) {
-  var design = copy @saved.value
-  weakness.strengthen(edit design, [spot], @bridge_width)
-  change_to(design)
+  var changed = copy @design
+  weakness.strengthen(edit changed, [spot], @bridge_width)
+  change_to(changed)
 }
 
 pub fn strengthen_all() {
-  var design = copy @saved.value
-  weakness.strengthen_all(edit design, @bridge_width)
-  change_to(design)
+  var changed = copy @design
+  weakness.strengthen_all(edit changed, @bridge_width)
+  change_to(changed)
 }
 
 // Every change is one step for Undo, unless it changes nothing.
-pub fn change_to(design: Design) {
-  if design == @saved.value { return }
-  @history.record(@saved.value)
-  @saved.set(design)
+pub fn change_to(changed: Design) {
+  if changed == @design { return }
+  @history.record(@design)
+  @saved.set(changed)
 }
 
 pub fn undo() {
-  var design = copy @saved.value
-  if @history.undo(edit design) { @saved.set(design) }
+  var changed = copy @design
+  if @history.undo(edit changed) { @saved.set(changed) }
 }
 
 pub fn redo() {
-  var design = copy @saved.value
-  if @history.redo(edit design) { @saved.set(design) }
+  var changed = copy @design
+  if @history.redo(edit changed) { @saved.set(changed) }
 }
 
 // Another tab has changed the design. An old step or draft from this one would erase that work.

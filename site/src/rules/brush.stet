@@ -4,8 +4,8 @@ import ./grid { node_count }
 import ./pieces { Pieces, mainland }
 import ./sheet { Disc, Sheet }
 
-// A loose scrap of under about 4 mm², going by its nodes, is too small to hold. It goes out with the
-// waste, and isn't an island.
+// A loose scrap of under about 4 mm², going by its nodes, is too small to hold. It goes out with
+// the waste, and isn't an island.
 const least_island_nodes = 4 * millimeter * millimeter / (grid.pitch * grid.pitch)
 
 pub type Effect = cut | patch
