@@ -8,13 +8,13 @@ A page for making stencils. Cut freehand holes in a sheet, and it leaves just en
 - **Test dab** sponges paint over the stencil, and lifts it to show the print.
 - **Save outlines** gives an SVG at true size, 200 by 150 mm, for a laser, a plotter or a craft knife.
 
-A counter shows how much sheet is left. The design is kept in the browser, and every change to it can be undone until the page is reloaded. It works by mouse, touch or keyboard, and `?` lists the keys.
+A counter shows how much sheet is left. The design is kept in the browser, and Undo goes back up to 200 steps, until the page is reloaded. It works by mouse, touch or keyboard, and `?` lists the keys.
 
 It's written in Stet, whose pages are experimental. It has only been tried in Chromium, and no file from it has been through a real cutter.
 
     stet run --watch                   # serves it at http://127.0.0.1:8080, with Node 22.15 or later
     stet prove --thorough              # proves the claims
-    stet test --thorough --scripts     # runs the tests, for which the page's need Chromium
+    stet test --thorough --scripts     # runs the tests, some of them in Chromium
     stet release                       # writes the site to site/dist
 
 ## Where the brief left room
