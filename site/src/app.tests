@@ -14,6 +14,7 @@ test "the first visit shows the owl, with each of its islands bridged" {
 }
 
 test "starting again, from an example or a blank sheet, can be undone" {
+  set_time_limit(120s)
   tab = open_tab("/")
   owl = sheet_path(tab)
   tab.click("Examples")

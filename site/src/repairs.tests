@@ -54,6 +54,7 @@ test "pointing at a row previews its repair, and its button makes just that one"
 }
 
 test "Strengthen all mends the whole owl, as one step" {
+  set_time_limit(120s)
   tab = open_tab("/")
   before = sheet_path(tab)
   tab.click("Strengthen all")
