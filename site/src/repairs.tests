@@ -53,6 +53,22 @@ test "pointing at a row previews its repair, and its button makes just that one"
     and not is_cut_at(tab, 45.0, 45.4)
 }
 
+test "a middle that hangs by a thread is listed at every width, and can be widened at 6 mm" {
+  tab = open_blank_sheet()
+  stroke(tab, [(50.0, 50.0), (50.0, 61.0), (61.0, 61.0), (61.0, 50.0)])
+  stroke(tab, [(52.4, 50.0)])
+  stroke(tab, [(58.6, 50.0)])
+  for width in ["2", "5", "5.5", "6"] {
+    tab.type("Width", width)
+    expect tab.texts(css(".repairs li")) == ["1 Thin neck 0.2 mm wide Widen"]
+  }
+
+  tab.click("Widen spot 1")
+  expect tab.is_visible(all_clear)
+    and not is_cut_at(tab, 52.5, 50.0)
+    and not is_cut_at(tab, 58.5, 50.0)
+}
+
 test "Strengthen all mends the whole owl, as one step" {
   set_time_limit(120s)
   tab = open_tab("/")

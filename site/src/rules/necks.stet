@@ -7,6 +7,10 @@ import ./geometry { Point, millimeter, to_mm }
 // Material that's only this much narrower than a bridge isn't worth a warning.
 const tolerance = 30
 
+// In square millimeters. Whatever would be an island if it tore off is worth holding, however wide
+// the bridges are.
+const least_load = 4.0
+
 // `center` is where it's narrowest, and `middles` are dotted all along it.
 pub data Neck { center: Point, width: Int, middles: List<Point> }
 
@@ -33,7 +37,7 @@ pub fn necks_among(chords: [Chord], width: Width) -> List<Neck> {
     }
 
     narrowest =
-      narrow.filter(chord => bears_a_load(chord, width)).min_by(chord => chord.length) else continue
+      narrow.filter(chord => bears_a_load(chord)).min_by(chord => chord.length) else continue
     necks.push(Neck {
       center: narrowest.middle,
       width: narrowest.length,
@@ -46,8 +50,8 @@ pub fn necks_among(chords: [Chord], width: Width) -> List<Neck> {
 
 // A wall between two holes does, and so does a stalk that widens into a head. The point of a wedge
 // doesn't, since it only gets narrower.
-fn bears_a_load(chord: Chord, width: Width) -> Bool {
+fn bears_a_load(chord: Chord) -> Bool {
   lobe = chord.lobe else return true
   mean_width = lobe.area / (lobe.edge_length / 2.0)
-  lobe.area > to_mm(width) * to_mm(width) and mean_width > 1.2 * to_mm(chord.length)
+  lobe.area > least_load and mean_width > 1.2 * to_mm(chord.length)
 }

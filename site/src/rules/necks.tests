@@ -42,3 +42,22 @@ test "bridges and the points of wedges aren't necks" {
   cut_line(edit sheet, 4.0, [at(160.0, 90.0), at(90.0, 100.0), at(160.0, 110.0)])
   expect necks_in(sheet, width: each(200, 300, 600)).is_empty()
 }
+
+test "a small middle that hangs by a thread is a neck, at every width of bridge" {
+  var sheet = Sheet()
+  cut_line(edit sheet, 6.0, [at(50.0, 50.0), at(50.0, 61.0), at(61.0, 61.0), at(61.0, 50.0)])
+  for x in [52.4, 58.6] { cut_line(edit sheet, 6.0, [at(x, 50.0)]) }
+
+  necks = necks_in(sheet, width: 200 + 50 * each(0..9))
+  expect necks.map(neck => (neck.center, neck.width)) == [(at(55.5, 50.0), 20)]
+}
+
+test "a wall is a neck once it's over 0.3 mm narrower than the bridges, at every width" {
+  width = 200 + 50 * each(0..9)
+  for (shortfall, count) in [(25, 0), (35, 1)] {
+    var sheet = Sheet()
+    cut_disc(edit sheet, at(40.0, 50.0), 10.0)
+    cut_disc(edit sheet, at(60.0 + to_mm(width - shortfall), 50.0), 10.0)
+    expect necks_in(sheet, width: width).size == count
+  }
+}
