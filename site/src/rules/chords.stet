@@ -1,4 +1,5 @@
 // Measures how wide the material is, by straight lines across it from one edge to another.
+import ./bridge { most_width }
 import ./geometry { Point }
 import ./outline { Outline }
 import ./sheet { Sheet }
@@ -6,17 +7,33 @@ import ./sheet { Sheet }
 // Material that's wider than this is taken to be stiff.
 const longest_chord = 1200
 
-// A point of an outline, with the direction that leads from there into the material.
-pub data Edge { outline: Int, index: Int, point: Point, inward_x: F64, inward_y: F64 }
+// A head is twice as wide as its stalk, less a tenth, since it's only measured from some points.
+const least_head_ratio = 1.8
+
+// An outline may stray this far from the true edge.
+const roughness = 5.0
+
+// A point of an outline, with those on either side of it, and the direction that leads from there
+// into the material.
+pub data Edge {
+  outline: Int,
+  index: Int,
+  point: Point,
+  before: Point,
+  after: Point,
+  inward_x: F64,
+  inward_y: F64,
+}
 
 // What would come away if the material were cut along a chord. Its edge is `size` points of one
-// outline, beginning at `first`.
-pub data Lobe { outline: Int, first: Int, size: Int, area: F64, edge_length: F64 }
+// outline, beginning at `first`. It has a head if some of it is about twice as wide as the chord.
+pub data Lobe { outline: Int, first: Int, size: Int, area: F64, edge_length: F64, has_head: Bool }
 
 // A chord between two different holes cuts nothing off, so it has no lobe.
 pub data Chord { middle: Point, length: Int, lobe: Lobe? }
 
-// For each point of the outlines, the shortest chord to an edge that faces it, if there's one.
+// For each point of the outlines, the shortest chord to an edge that faces it, if there's one, and
+// a chord to each edge that it pinches the material against.
 pub fn chords_of(sheet: Sheet, outlines: [Outline]) -> List<Chord> {
   var squares = Map<(Int, Int), List<Edge>>()
   for number, outline in outlines {
@@ -27,44 +44,62 @@ pub fn chords_of(sheet: Sheet, outlines: [Outline]) -> List<Chord> {
     }
   }
 
-  totals = outlines.map(outline => running_totals(outline))
-  var chords = List<Chord>()
+  var surveys = outlines.map(outline => survey_of(outline))
+  var pairs = List<(Edge, Edge)>()
   for square, edges in squares {
     nearby = geometry.squares_round(square, 1).flat_map(other => squares.get(other) else [])
     for edge in edges {
-      opposite = nearest_facing(edge, nearby) else continue
-      if not stays_inside(sheet, edge.point, opposite.point) { continue }
-      chords.push(Chord {
-        middle: edge.point.halfway_to(opposite.point),
-        length: edge.point.distance(opposite.point),
-        lobe: lobe_between(edge, opposite, totals[edge.outline])
-          else lobe_between(opposite, edge, totals[edge.outline]),
-      })
+      outlook = outlook_from(edge, nearby)
+      surveys[edge.outline].rooms[edge.index] = outlook.room
+      for opposite in outlook.opposites {
+        if stays_inside(sheet, edge.point, opposite.point) { pairs.push((edge, opposite)) }
+      }
     }
   }
 
-  chords
+  // A lobe can only be measured once all of its rooms are known.
+  pairs.map(((edge, opposite)) => Chord {
+    middle: edge.point.halfway_to(opposite.point),
+    length: edge.point.distance(opposite.point),
+    lobe: lobe_between(edge, opposite, surveys[edge.outline])
+      else lobe_between(opposite, edge, surveys[edge.outline]),
+  })
 }
 
 fn edge_at(outline: Outline, number: Int, index: Int) -> Edge {
-  heading = outline.at(index - 1).angle_to(outline.at(index + 1))
+  (before, after) = (outline.at(index - 1), outline.at(index + 1))
+  heading = before.angle_to(after)
   Edge {
     outline: number,
     index,
     point: outline.at(index),
+    before,
+    after,
     inward_x: -heading.sin(),
     inward_y: heading.cos(),
   }
 }
 
-fn nearest_facing(edge: Edge, others: [Edge]) -> Edge? {
-  var nearest: Edge? = none, least = longest_chord * longest_chord
+// `room` is the diameter of the largest disc of material that touches the outline at a point, and
+// `opposites` are where that point's chords end.
+data Outlook { room: F64, opposites: List<Edge> }
+
+// Most of the search's time goes here, so it looks at each of the others only once.
+fn outlook_from(edge: Edge, others: [Edge]) -> Outlook {
+  var room = F64(longest_chord), opposites = List<Edge>()
+  var facing: Edge? = none, least = longest_chord * longest_chord
   for other in others {
     squared = edge.point.squared_distance(other.point)
-    if squared < least and face_each_other(edge, other) { (nearest, least) = (other, squared) }
+    if squared >= longest_chord * longest_chord { continue }
+
+    ahead = edge.distance_ahead(other.point) - roughness
+    if room * ahead > F64(squared) { room = F64(squared) / ahead }
+    if squared < least and face_each_other(edge, other) { (facing, least) = (other, squared) }
+    if squared < most_width * most_width and pinch(edge, other) { opposites.push(other) }
   }
 
-  nearest
+  if facing is some(other) and not opposites.has(other) { opposites.push(other) }
+  Outlook { room, opposites }
 }
 
 // The two edges are within 60 degrees of parallel, and each is in front of the other.
@@ -75,8 +110,31 @@ fn face_each_other(a: Edge, b: Edge) -> Bool {
 }
 
 fn is_in_front(edge: Edge, point: Point) -> Bool {
-  (x, y) = (F64(point.x - edge.point.x), F64(point.y - edge.point.y))
-  x * edge.inward_x + y * edge.inward_y > 0.6 * (x * x + y * y).sqrt()
+  edge.distance_ahead(point) > 0.6 * F64(edge.point.squared_distance(point)).sqrt()
+}
+
+fn Edge.distance_ahead(self, point: Point) -> F64 {
+  F64(point.x - @point.x) * @inward_x + F64(point.y - @point.y) * @inward_y
+}
+
+// Whether the material is at its narrowest between these two. The sharp tip of a cut faces no one
+// way, so a neck beside it is only found by this.
+fn pinch(a: Edge, b: Edge) -> Bool { is_nearest_to(a, b.point) and is_nearest_to(b, a.point) }
+
+// Whether the point is on the material's side, and no nearer to the outline just before or after.
+fn is_nearest_to(edge: Edge, point: Point) -> Bool {
+  squared = edge.point.squared_distance(point)
+  if edge.before.squared_distance(point) < squared or edge.after.squared_distance(point) < squared {
+    return false
+  }
+
+  sides = [is_on_right(edge.before, edge.point, point), is_on_right(edge.point, edge.after, point)]
+  is_corner_of_material = is_on_right(edge.before, edge.point, edge.after)
+  if is_corner_of_material { sides[0] and sides[1] } else { sides[0] or sides[1] }
+}
+
+fn is_on_right(from: Point, to: Point, point: Point) -> Bool {
+  (to.x - from.x) * (point.y - from.y) > (to.y - from.y) * (point.x - from.x)
 }
 
 fn stays_inside(sheet: Sheet, from: Point, to: Point) -> Bool {
@@ -84,31 +142,42 @@ fn stays_inside(sheet: Sheet, from: Point, to: Point) -> Bool {
 }
 
 // The area that's been swept and the length that's been walked, on the way to each point of an
-// outline. They go round it twice, so that a lobe may pass its start.
-data Totals { areas: List<F64>, lengths: List<F64> }
+// outline. They go round it twice, so that a lobe may pass its start. `rooms` has the room at each
+// point, for one way round.
+data Survey { areas: List<F64>, lengths: List<F64>, rooms: List<F64> }
 
-fn running_totals(traced: Outline) -> Totals {
-  var totals = Totals { areas: [0.0], lengths: [0.0] }
+fn survey_of(traced: Outline) -> Survey {
+  var survey = Survey { areas: [0.0], lengths: [0.0], rooms: List.filled(traced.points.size, 0.0) }
   for i in 0..2 * traced.points.size {
-    totals.areas.push(totals.areas[i] + outline.swept_area(traced.at(i), traced.at(i + 1)))
-    totals.lengths.push(totals.lengths[i] + geometry.to_mm(traced.at(i).distance(traced.at(i + 1))))
+    survey.areas.push(survey.areas[i] + outline.swept_area(traced.at(i), traced.at(i + 1)))
+    survey.lengths.push(survey.lengths[i] + geometry.to_mm(traced.at(i).distance(traced.at(i + 1))))
   }
 
-  totals
+  survey
 }
 
 // What's enclosed by following the outline from `first` to `last`, if that's material.
-fn lobe_between(first: Edge, last: Edge, totals: Totals) -> Lobe? {
+fn lobe_between(first: Edge, last: Edge, survey: Survey) -> Lobe? {
   if first.outline != last.outline { return none }
-  steps = (last.index - first.index).floor_mod(totals.areas.size / 2)
+  steps = (last.index - first.index).floor_mod(survey.rooms.size)
   (from, to) = (first.index, first.index + steps)
-  area = totals.areas[to] - totals.areas[from] + outline.swept_area(last.point, first.point)
+  area = survey.areas[to] - survey.areas[from] + outline.swept_area(last.point, first.point)
   if area <= 0.0 { return none }
   Lobe {
     outline: first.outline,
     first: from,
     size: steps + 1,
     area,
-    edge_length: totals.lengths[to] - totals.lengths[from],
+    edge_length: survey.lengths[to] - survey.lengths[from],
+    has_head: survey.has_room(from, to, least_head_ratio * F64(first.point.distance(last.point))),
   }
+}
+
+fn Survey.has_room(self, from: Int, to: Int, diameter: F64) -> Bool {
+  if diameter > F64(longest_chord) { return false }
+  for i in from..=to {
+    if @rooms[i % @rooms.size] >= diameter { return true }
+  }
+
+  false
 }

@@ -59,3 +59,34 @@ pub fn distance_to_line(point: Point, from: Point, to: Point) -> F64 {
   along = ((x * dx + y * dy) / max(dx * dx + dy * dy, 1.0)).clamp(0.0, 1.0)
   (x - along * dx).hypot(y - along * dy) / 100.0
 }
+
+// Whether a point is inside a closed path, by counting the edges to its left.
+pub fn encloses(path: [Point], point: Point) -> Bool {
+  var is_inside = false
+  for i, a in path {
+    b = path[(i + 1) % path.size]
+    if (a.y > point.y) == (b.y > point.y) { continue }
+    side = (a.x - point.x) * (b.y - a.y) + (b.x - a.x) * (point.y - a.y)
+    if (side < 0) == (b.y > a.y) { is_inside = not is_inside }
+  }
+
+  is_inside
+}
+
+// Short cuts and patches that crowd into a small space, and leave little heads, threads and cusps.
+pub fn doodle(seed: Int) -> Sheet {
+  var rng = random.new(seed), sheet = Sheet()
+  for _ in 0..30 {
+    start = Point { x: 1000 + rng.below(5000), y: 1000 + rng.below(4000) }
+    points = [start, start.moved(rng.float() * 6.3, rng.below(1500))]
+    width = F64(3 + rng.below(5))
+    if rng.below(5) == 0 {
+      patch_line(edit sheet, width, points)
+    } else {
+      cut_line(edit sheet, width, points)
+    }
+  }
+
+  brush.sweep_crumbs(edit sheet)
+  sheet
+}

@@ -48,10 +48,10 @@ pub fn necks_among(chords: [Chord], width: Width) -> List<Neck> {
   necks
 }
 
-// A wall between two holes does, and so does a stalk that widens into a head. The point of a wedge
-// doesn't, since it only gets narrower.
+// A wall between two holes does, and so does a stalk that widens, on the whole or into one head.
+// The point of a wedge doesn't, since it only gets narrower.
 fn bears_a_load(chord: Chord) -> Bool {
   lobe = chord.lobe else return true
   mean_width = lobe.area / (lobe.edge_length / 2.0)
-  lobe.area > least_load and mean_width > 1.2 * to_mm(chord.length)
+  lobe.area > least_load and (lobe.has_head or mean_width > 1.2 * to_mm(chord.length))
 }

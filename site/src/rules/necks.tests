@@ -1,6 +1,7 @@
-import ./helpers { at, cut_disc, cut_line, cut_ring, patch_line, stencil_of }
+import ./helpers { at, cut_disc, cut_line, cut_ring, doodle, patch_line, stencil_of }
 import ./outline
 import ./sheet { Sheet }
+import ./thin_places { thin_places }
 
 fn necks_in(sheet: Sheet, width: Width = 300) -> List<Neck> {
   bridged = stencil_of(sheet, width: width).sheet
@@ -59,5 +60,48 @@ test "a wall is a neck once it's over 0.3 mm narrower than the bridges, at every
     cut_disc(edit sheet, at(40.0, 50.0), 10.0)
     cut_disc(edit sheet, at(60.0 + to_mm(width - shortfall), 50.0), 10.0)
     expect necks_in(sheet, width: width).size == count
+  }
+}
+
+test "a stalk is a neck even if its head has a long thin tail" {
+  var sheet = Sheet()
+  cut_disc(edit sheet, at(70.0, 50.0), 30.0)
+  patch_line(edit sheet, 1.5, [at(38.0, 50.0), at(46.0, 50.0)])
+  patch_line(edit sheet, 4.0, [at(46.0, 50.0)])
+  patch_line(edit sheet, 1.0, [at(46.0, 50.0), at(70.0, 50.0)])
+  [neck] = necks_in(sheet) else panic("there should be one neck")
+  expect 4000 <= neck.center.x <= 4450 and (neck.width - 150).abs() <= 6
+}
+
+test "a thin tongue that never widens isn't a neck" {
+  var sheet = Sheet()
+  cut_disc(edit sheet, at(70.0, 50.0), 30.0)
+  patch_line(edit sheet, each(1.5, 3.0), [at(38.0, 50.0), at(60.0, each(50.0, 57.0))])
+  expect necks_in(sheet, width: 600).is_empty()
+}
+
+// Returns how many of the model's places were checked.
+fn expect_the_models_necks(sheet: Sheet, width: Width) -> Int {
+  places = thin_places(stencil_of(sheet, width: width).sheet, width - 30)
+  middles = necks_in(sheet, width: width).flat_map(neck => neck.middles)
+  expect places.filter(place => middles.all(dot => dot.distance(place.middle) > 50)) == []
+  places.size
+}
+
+test "every thin place that holds something is flagged, at every width" {
+  set_time_limit(120s)
+  width = 200 + 50 * each(0..9)
+  var checked = 0
+  for seed in 0..6 { checked += expect_the_models_necks(doodle(seed), width) }
+  expect checked >= 6
+}
+
+// Each of these is a doodle's seed, and a width.
+test "necks that were once missed are flagged" {
+  between_sharp_tips = [(24, 500), (132, 500), (144, 200)]
+  beside_a_nearer_edge = [(179, 600), (483, 500)]
+  under_a_ragged_head = [(134, 600), (403, 550), (614, 300)]
+  for (seed, width) in between_sharp_tips[..] + beside_a_nearer_edge + under_a_ragged_head {
+    expect expect_the_models_necks(doodle(seed), width) > 0
   }
 }

@@ -1,5 +1,6 @@
-import ./helpers { at, cut_disc, cut_line, cut_ring, scribble }
+import ./helpers { doodle, at, cut_disc, cut_line, cut_ring, scribble }
 import ./grid
+import ./thin_places { thin_places }
 
 fn spots_in(design: Design, width: Width = 300) -> List<WeakSpot> {
   weak_spots_of(design.stencil(width))
@@ -80,4 +81,13 @@ test "strengthening a scribble leaves no weak spots, and removes no material" {
   strengthen_all(edit design, width)
   expect spots_in(design, width: width).is_empty()
   expect grid.node_count.all_below(node => design.sheet.has(node) or not before.has(node))
+}
+
+test "strengthening a doodle leaves no thin place that holds anything, at every width" {
+  set_time_limit(120s)
+  seed = each(0..18)
+  width = 200 + seed % 9 * 50
+  var design = Design { sheet: doodle(seed) }
+  strengthen_all(edit design, width)
+  expect thin_places(design.stencil(width).sheet, width - 30) == []
 }
