@@ -26,3 +26,32 @@ test "a crumb is swept away, but an island of the smallest brush's size stays" {
   expect not sheet.has_point(at(45.0, 50.0))
   expect sheet.has_point(at(55.0, 50.0)) and Pieces.of(sheet).count() == 2
 }
+
+// A block that's four nodes wide, filled row by row from its top left corner.
+fn fill_nodes(edit sheet: Sheet, corner: Point, count: Int) {
+  for i in 0..count {
+    fill_disc(edit sheet, Point { x: corner.x + i % 4 * 50, y: corner.y + i / 4 * 50 }, 0.0)
+  }
+}
+
+test "a loose piece of 15 grid points is a crumb, and one of 16 is an island" {
+  var sheet = Sheet()
+  cut_disc(edit sheet, at(50.0, 50.0), 20.0)
+  fill_nodes(edit sheet, at(55.0, 50.0), 16)
+  without_crumb = copy sheet
+  fill_nodes(edit sheet, at(45.0, 50.0), 15)
+  expect Pieces.of(sheet).sizes()[1..] == [15, 16]
+
+  sweep_crumbs(edit sheet)
+  expect node_count.all_below(node => sheet.has(node) == without_crumb.has(node))
+}
+
+test "two crumbs that touch only at a corner don't add up to an island" {
+  var sheet = Sheet()
+  cut_disc(edit sheet, at(50.0, 50.0), 20.0)
+  fill_nodes(edit sheet, at(50.0, 50.0), 12)
+  fill_nodes(edit sheet, at(52.0, 51.5), 12)
+  expect Pieces.of(sheet).count() == 3
+  sweep_crumbs(edit sheet)
+  expect Pieces.of(sheet).count() == 1
+}

@@ -1,5 +1,5 @@
 // What it means for a sheet to hold together. This file has no code that runs.
-import ./grid { Node, are_neighbors }
+import ./grid { Node, are_neighbors, node_count }
 import ./sheet { Sheet }
 
 // Whether these nodes could be lifted out without tearing any material.
@@ -23,4 +23,9 @@ pub spec fn is_one_piece(sheet: Sheet) -> Bool {
   sheet.has(0) and every node: Node {
     if sheet.has(node) { are_joined(sheet, node, 0) }
   }
+}
+
+// How many nodes of material are joined to this one, counting itself.
+pub spec fn piece_size(sheet: Sheet, node: Node) -> Int {
+  range_list(0, node_count).count(other => sheet.has(other) and are_joined(sheet, other, node))
 }

@@ -133,3 +133,64 @@ pub fn Pieces.at(self, node: Node) -> Int {
 
   @labels[node]
 }
+
+// How many nodes each piece has.
+pub fn Pieces.sizes(self) -> List<Int> {
+  claim result.size == @count()
+  claim every node: Node {
+    if @sheet.has(node) { result[@at(node)] == joined.piece_size(@sheet, node) }
+  }
+
+  var sizes = List.filled(@count(), 0)
+  for node in 0..node_count {
+    invariant sizes.size == @count()
+      and every piece in 0..sizes.size { sizes[piece] == @size_before(piece, node) }
+
+    if @sheet.has(node) { sizes[@at(node)] += 1 }
+  }
+
+  prove every node: Node {
+    if @sheet.has(node) {
+      @size_before(@at(node), node_count) == joined.piece_size(@sheet, node)
+    }
+  } by {
+    prove every other: Node {
+      if @sheet.has(other) { (@at(other) == @at(node)) == are_joined(@sheet, other, node) }
+    } by {
+      pieces_are_apart(self, other, node)
+    }
+  }
+
+  sizes
+}
+
+spec fn Pieces.size_before(self, piece: Int, end: Int) -> Int {
+  require 0 <= end <= node_count
+
+  range_list(0, end).count(node => @sheet.has(node) and @at(node) == piece)
+}
+
+// Two nodes of material are in the same piece exactly when they're joined.
+pub proof fn pieces_are_apart(pieces: Pieces, a: Node, b: Node) {
+  require pieces.sheet.has(a) and pieces.sheet.has(b)
+  claim (pieces.at(a) == pieces.at(b)) == are_joined(pieces.sheet, a, b)
+
+  is_chosen = List.filled_by(pieces.count(), piece => piece == pieces.at(a))
+  prove joined.lifts_out(pieces.sheet, pieces.nodes_of(is_chosen, node_count))
+}
+
+// The material in the chosen pieces, as far as the node `end`.
+pub spec fn Pieces.nodes_of(self, is_chosen: [Bool], end: Int) -> Set<Node> {
+  require is_chosen.size == @count() and 0 <= end <= node_count
+  claim result.size <= end
+  claim every node: Node {
+    result.has(node) == (node < end and @sheet.has(node) and is_chosen[@at(node)])
+  }
+
+  decreases end
+
+  if end == 0 { return Set<Node>() }
+  var nodes = @nodes_of(is_chosen, end - 1)
+  if @sheet.has(end - 1) and is_chosen[@at(end - 1)] { nodes.add(end - 1) }
+  nodes
+}
