@@ -16,10 +16,20 @@ pub fn Design.stencil(self, width: Width) -> Stencil {
   claim terminates
   claim result.pieces.sheet == @sheet and result.width == width
 
-  // A bridge that the person placed is used, just where it is, for as long as it holds an island.
+  // A bridge that the person placed is used, just where it is, for as long as it holds an island or
+  // braces a cut.
   claim every pin in @pins {
-    if pins.holds_an_island(result.pieces, pin.bridge) { result.placed.has(pin.bridge) }
+    if pin.must_stay(result.pieces) { result.placed.has(pin.bridge) }
   }
+
+  // Every placed bridge is one that the person placed, and still has something to do.
+  claim every bridge in result.placed {
+    any pin in @pins { pin.may_become(result.pieces, bridge) }
+  }
+
+  // No pin is laid twice, and one that has found a new edge isn't lost.
+  claim result.placed == @pins.filter_map(pin => pin.refitted(result.pieces)).map(pin => pin.bridge)
+  claim result.placed.size <= @pins.size
 
   pieces = Pieces.of(@sheet)
   placed = @pins.filter_map(pin => pin.refitted(pieces)).map(pin => pin.bridge)

@@ -1,4 +1,4 @@
-import ./helpers { at, bridge_between, cut_disc, cut_line, cut_ring, patch_line }
+import ./helpers { at, bridge_between, cut_disc, cut_line, cut_ring, fill_disc, patch_line }
 
 // An O with a bridge that's placed on its right.
 fn pinned_o() -> Design {
@@ -52,4 +52,38 @@ test "a brace stays until its cut is patched, or one of its ends is cut away" {
   patch_line(edit patched.sheet, 10.0, [at(60.0, 50.0)])
   cut_disc(edit design.sheet, at(60.0, 54.0), 2.0)
   expect ends(patched).is_empty() and ends(design).is_empty()
+}
+
+test "an end stretches by 10 mm, but no further" {
+  var design = pinned_o()
+  cut_ring(edit design.sheet, at(50.0, 50.0), 10.0, 26.4)
+  expect ends(design) == [(at(60.0, 50.0), at(76.5, 50.0))]
+  cut_ring(edit design.sheet, at(50.0, 50.0), 10.0, 26.6)
+  expect design.stencil(300).placed.is_empty() and ends(design).size == 1
+}
+
+test "a slanting end doesn't stretch past 10 mm either" {
+  var design = Design {}
+  cut_ring(edit design.sheet, at(50.0, 50.0), 10.0, 16.0)
+  design.place(Pieces.of(design.sheet), bridge_between(at(59.5, 51.5), at(66.0, 53.0)))
+
+  // On that line, (75.5, 55) is 9.7 mm from the end, and the next node is 10.2 mm from it.
+  cut_ring(edit design.sheet, at(50.0, 50.0), 10.0, 25.9)
+  expect ends(design) == [(at(59.5, 51.5), at(75.5, 55.0))]
+  cut_ring(edit design.sheet, at(50.0, 50.0), 10.0, 26.2)
+  expect design.stencil(300).placed.is_empty()
+}
+
+test "a brace holds an island that's cut loose under it, and stays when that's joined on again" {
+  var design = Design {}
+  cut_line(edit design.sheet, 6.0, [at(30.0, 50.0), at(90.0, 50.0)])
+  design.place(Pieces.of(design.sheet), bridge_between(at(60.0, 46.5), at(60.0, 53.5)))
+  cut_line(edit design.sheet, 6.0, [at(30.0, 50.0), at(60.0, 90.0), at(90.0, 50.0)])
+  design.tidy()
+  expect design.stencil(300).island_count() == 1
+  expect ends(design) == [(at(60.0, 46.5), at(60.0, 53.5))]
+
+  fill_disc(edit design.sheet, at(45.0, 70.0), 6.0)
+  expect design.stencil(300).island_count() == 0
+  expect ends(design) == [(at(60.0, 46.5), at(60.0, 53.5))]
 }

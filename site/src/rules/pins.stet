@@ -2,9 +2,10 @@
 import json { Json }
 import ./bridge { Bridge }
 import ./geometry { Point }
-import ./grid { Node }
+import ./grid { Node, pitch }
+import ./joined { are_joined }
 import ./joining { stands_on }
-import ./pieces { Pieces }
+import ./pieces { Pieces, pieces_are_apart }
 import ./sheet { Sheet }
 import ./span
 
@@ -15,20 +16,64 @@ const most_stretch = 1000
 pub data Pin is Json { bridge: Bridge, is_brace: Bool }
 
 pub fn Pin.new(pieces: Pieces, bridge: Bridge) -> Pin {
+  claim result.bridge == bridge and result.is_brace == not holds_an_island(pieces, bridge)
+
   Pin { bridge, is_brace: not holds_an_island(pieces, bridge) }
 }
 
 pub fn holds_an_island(pieces: Pieces, bridge: Bridge) -> Bool {
-  stands_on(pieces, bridge) and pieces.at(bridge.from) != pieces.at(bridge.to)
+  claim result
+    == (pieces.sheet.has(bridge.from)
+      and pieces.sheet.has(bridge.to)
+      and not are_joined(pieces.sheet, bridge.from, bridge.to))
+
+  if not stands_on(pieces, bridge) { return false }
+  proof pieces_are_apart(pieces, bridge.from, bridge.to)
+  pieces.at(bridge.from) != pieces.at(bridge.to)
+}
+
+// The pin has to stay just where it is. Either it holds an island, or it's a brace that still has
+// both of its ends, and a cut under its center line.
+pub spec fn Pin.must_stay(self, pieces: Pieces) -> Bool {
+  holds_an_island(pieces, @bridge)
+    or (@is_brace
+      and stands_on(pieces, @bridge)
+      and any dot in @bridge.center_line() { not pieces.sheet.has_point(dot) })
+}
+
+// The pin could be laid as this bridge. A brace never moves, and has to have a cut under its center
+// line or within a grid step of it. Any other pin has to hold an island, and may stretch to do so.
+pub spec fn Pin.may_become(self, pieces: Pieces, bridge: Bridge) -> Bool {
+  if @is_brace {
+    bridge == @bridge
+      and stands_on(pieces, bridge)
+      and (holds_an_island(pieces, bridge) or passes_a_cut(pieces.sheet, bridge))
+  } else {
+    holds_an_island(pieces, bridge)
+      and may_move(pieces.sheet, @bridge.from, bridge.from)
+      and may_move(pieces.sheet, @bridge.to, bridge.to)
+  }
+}
+
+spec fn passes_a_cut(sheet: Sheet, bridge: Bridge) -> Bool {
+  any dot in bridge.center_line() {
+    any node: Node {
+      not sheet.has(node) and geometry.are_close(grid.position(node), dot, pitch)
+    }
+  }
+}
+
+// An end moves only if it's been cut away, and then by at most 10 mm.
+spec fn may_move(sheet: Sheet, end: Node, moved: Node) -> Bool {
+  moved == end
+    or (not sheet.has(end) and Bridge { from: end, to: moved }.squared_length() <= 1000 * 1000)
 }
 
 // The pin as it is on these pieces, or none if it no longer has anything to do.
 pub fn Pin.refitted(self, pieces: Pieces) -> Pin? {
-  claim if holds_an_island(pieces, @bridge) { result == self }
+  claim if @must_stay(pieces) { result == self }
   claim if result is some(pin) {
-    pin.is_brace == @is_brace
-      and stands_on(pieces, pin.bridge)
-      and (pin.is_brace or holds_an_island(pieces, pin.bridge))
+    pin.is_brace == @is_brace and @may_become(pieces, pin.bridge)
   }
 
   if holds_an_island(pieces, @bridge) { return self }
@@ -50,6 +95,14 @@ fn crosses_a_cut(sheet: Sheet, bridge: Bridge) -> Bool {
 }
 
 fn stretched(sheet: Sheet, end: Node, other_end: Point) -> Node? {
+  if sheet.has(end) { return end }
   origin = grid.position(end)
-  (try span.landing(sheet, origin, other_end.angle_to(origin), most_stretch)).node
+  found = try span.landing(sheet, origin, other_end.angle_to(origin), most_stretch)
+
+  // Rounding to a node can carry a slanting end a little too far.
+  if grid.position(found.node).squared_distance(origin) > most_stretch * most_stretch {
+    return none
+  }
+
+  found.node
 }
