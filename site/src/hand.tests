@@ -145,6 +145,22 @@ test "a placed bridge goes with its island, and a new island there doesn't bring
   expect tab.count(css(".bridge")) == 1 and tab.count(css(".bridge.automatic")) == 1
 }
 
+test "a brace goes when its gap is patched, and a new cut there doesn't bring it back" {
+  tab = open_blank_sheet()
+  stroke(tab, [(40.0, 50.0), (80.0, 50.0)])
+  tab.click("Bridge")
+  stroke(tab, [(60.0, 50.0)])
+  expect tab.count(css(".bridge.placed")) == 1
+
+  tab.click("Patch")
+  stroke(tab, [(60.0, 45.0), (60.0, 55.0)])
+  expect tab.count(css(".bridge")) == 0
+
+  tab.click("Cut")
+  stroke(tab, [(40.0, 50.0), (80.0, 50.0)])
+  expect tab.count(css(".bridge")) == 0 and is_cut_at(tab, 60.0, 50.0)
+}
+
 test "a loop that's so tight that it leaves only a crumb gets no bridge" {
   tab = open_blank_sheet()
   stroke(tab, square(40.0, 40.0, 7.0))

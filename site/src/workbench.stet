@@ -51,8 +51,7 @@ pub fn swap_bridge(taken_off: Bridge?, placed: Bridge?) {
 }
 
 pub fn keep_draft() {
-  var finished = @draft.take() else return
-  finished.tidy()
+  finished = @draft.take() else return
   change_to(finished)
 }
 
@@ -71,8 +70,15 @@ pub fn strengthen_all() {
 }
 
 // Every change is one step for Undo, unless it changes nothing.
-pub fn change_to(changed: Design) {
-  if changed == @design { return }
+pub fn change_to(take changed: Design) {
+  changed.tidy()
+  if changed != @design { record(changed) }
+}
+
+fn record(changed: Design) {
+  // A bridge that has gone is forgotten by now, so no later cut can bring it back.
+  proved require changed.is_tidy()
+
   @history.record(@design)
   @saved.set(changed)
 }

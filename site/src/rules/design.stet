@@ -19,17 +19,20 @@ pub fn Design.stencil(self, width: Width) -> Stencil {
   // A bridge that the person placed is used, just where it is, for as long as it holds an island or
   // braces a cut.
   claim every pin in @pins {
-    if pin.must_stay(result.pieces) { result.placed.has(pin.bridge) }
+    if pin.must_stay(@sheet) { result.placed.has(pin.bridge) }
   }
 
   // Every placed bridge is one that the person placed, and still has something to do.
   claim every bridge in result.placed {
-    any pin in @pins { pin.may_become(result.pieces, bridge) }
+    any pin in @pins { pin.may_become(@sheet, bridge) }
   }
 
-  // No pin is laid twice, and one that has found a new edge isn't lost.
+  // Each pin is laid once at most, and one that has found a new edge isn't lost.
   claim result.placed == @pins.filter_map(pin => pin.refitted(result.pieces)).map(pin => pin.bridge)
   claim result.placed.size <= @pins.size
+
+  // A tidy design shows all of its pins.
+  claim if @is_tidy() { result.placed == @pins.map(pin => pin.bridge) }
 
   pieces = Pieces.of(@sheet)
   placed = @pins.filter_map(pin => pin.refitted(pieces)).map(pin => pin.bridge)
@@ -37,19 +40,51 @@ pub fn Design.stencil(self, width: Width) -> Stencil {
 }
 
 pub fn Design.draw(edit self, with_brush: Brush, lines: [List<Point>]) {
+  claim @pins == old @pins
+
   for line in lines { with_brush.draw(edit @sheet, line) }
   brush.sweep_crumbs(edit @sheet)
 }
 
-// Forgets the pins that have nothing left to do, so that a later cut can't bring them back.
+// Every pin is in use just as it is, so none lies hidden for a later cut to bring back.
+pub spec fn Design.is_tidy(self) -> Bool {
+  every pin in @pins { pin.is_settled(@sheet) }
+}
+
+// Forgets the pins that have nothing left to do, and keeps the rest as the stencil lays them.
 pub fn Design.tidy(edit self) {
+  claim @is_tidy() and @sheet == old @sheet
+  claim every pin in old @pins {
+    if pin.must_stay(@sheet) { @pins.has(pin) }
+  }
+
+  claim every pin in @pins {
+    any before in old @pins {
+      pin.is_brace == before.is_brace and before.may_become(@sheet, pin.bridge)
+    }
+  }
+
   if @pins.is_empty() { return }
   pieces = Pieces.of(@sheet)
   @pins = @pins.filter_map(pin => pin.refitted(pieces))
 }
 
 pub fn Design.place(edit self, pieces: Pieces, bridge: Bridge) {
+  claim @sheet == old @sheet
+  claim if (old @pins).any(pin => pin.bridge == bridge) {
+    @pins == old @pins
+  } else {
+    @pins == old @pins + [Pin(pieces, bridge)]
+  }
+
   if not @pins.any(pin => pin.bridge == bridge) { @pins.push(Pin(pieces, bridge)) }
 }
 
-pub fn Design.take_off(edit self, bridge: Bridge) { @pins.retain(pin => pin.bridge != bridge) }
+pub fn Design.take_off(edit self, bridge: Bridge) {
+  claim @sheet == old @sheet
+  claim every pin: Pin {
+    @pins.has(pin) == ((old @pins).has(pin) and pin.bridge != bridge)
+  }
+
+  @pins.retain(pin => pin.bridge != bridge)
+}

@@ -65,12 +65,12 @@ test "an end stretches by 10 mm, but no further" {
 test "a slanting end doesn't stretch past 10 mm either" {
   var design = Design {}
   cut_ring(edit design.sheet, at(50.0, 50.0), 10.0, 16.0)
-  design.place(Pieces.of(design.sheet), bridge_between(at(59.5, 51.5), at(66.0, 53.0)))
+  design.place(Pieces.of(design.sheet), bridge_between(at(59.5, 51.5), at(66.5, 53.0)))
 
-  // On that line, (75.5, 55) is 9.7 mm from the end, and the next node is 10.2 mm from it.
-  cut_ring(edit design.sheet, at(50.0, 50.0), 10.0, 25.9)
-  expect ends(design) == [(at(59.5, 51.5), at(75.5, 55.0))]
-  cut_ring(edit design.sheet, at(50.0, 50.0), 10.0, 26.2)
+  // On that line, (76, 55) is 9.7 mm from the end, and the next node is 10.2 mm from it.
+  cut_ring(edit design.sheet, at(50.0, 50.0), 10.0, 26.4)
+  expect ends(design) == [(at(59.5, 51.5), at(76.0, 55.0))]
+  cut_ring(edit design.sheet, at(50.0, 50.0), 10.0, 26.5)
   expect design.stencil(300).placed.is_empty()
 }
 

@@ -22,37 +22,48 @@ pub fn Pin.new(pieces: Pieces, bridge: Bridge) -> Pin {
 }
 
 pub fn holds_an_island(pieces: Pieces, bridge: Bridge) -> Bool {
-  claim result
-    == (pieces.sheet.has(bridge.from)
-      and pieces.sheet.has(bridge.to)
-      and not are_joined(pieces.sheet, bridge.from, bridge.to))
+  claim result == joins_two_pieces(pieces.sheet, bridge)
 
   if not stands_on(pieces, bridge) { return false }
   proof pieces_are_apart(pieces, bridge.from, bridge.to)
   pieces.at(bridge.from) != pieces.at(bridge.to)
 }
 
+spec fn has_ends(sheet: Sheet, bridge: Bridge) -> Bool {
+  sheet.has(bridge.from) and sheet.has(bridge.to)
+}
+
+spec fn joins_two_pieces(sheet: Sheet, bridge: Bridge) -> Bool {
+  has_ends(sheet, bridge) and not are_joined(sheet, bridge.from, bridge.to)
+}
+
 // The pin has to stay just where it is. Either it holds an island, or it's a brace that still has
 // both of its ends, and a cut under its center line.
-pub spec fn Pin.must_stay(self, pieces: Pieces) -> Bool {
-  holds_an_island(pieces, @bridge)
+pub spec fn Pin.must_stay(self, sheet: Sheet) -> Bool {
+  joins_two_pieces(sheet, @bridge)
     or (@is_brace
-      and stands_on(pieces, @bridge)
-      and any dot in @bridge.center_line() { not pieces.sheet.has_point(dot) })
+      and has_ends(sheet, @bridge)
+      and any dot in @bridge.center_line() { not sheet.has_point(dot) })
 }
 
 // The pin could be laid as this bridge. A brace never moves, and has to have a cut under its center
 // line or within a grid step of it. Any other pin has to hold an island, and may stretch to do so.
-pub spec fn Pin.may_become(self, pieces: Pieces, bridge: Bridge) -> Bool {
+pub spec fn Pin.may_become(self, sheet: Sheet, bridge: Bridge) -> Bool {
   if @is_brace {
     bridge == @bridge
-      and stands_on(pieces, bridge)
-      and (holds_an_island(pieces, bridge) or passes_a_cut(pieces.sheet, bridge))
+      and has_ends(sheet, bridge)
+      and (joins_two_pieces(sheet, bridge) or passes_a_cut(sheet, bridge))
   } else {
-    holds_an_island(pieces, bridge)
-      and may_move(pieces.sheet, @bridge.from, bridge.from)
-      and may_move(pieces.sheet, @bridge.to, bridge.to)
+    joins_two_pieces(sheet, bridge)
+      and may_move(sheet, @bridge.from, bridge.from)
+      and may_move(sheet, @bridge.to, bridge.to)
   }
+}
+
+// Refitting would leave the pin as it is.
+pub spec fn Pin.is_settled(self, sheet: Sheet) -> Bool {
+  joins_two_pieces(sheet, @bridge)
+    or (@is_brace and has_ends(sheet, @bridge) and crosses_a_cut(sheet, @bridge))
 }
 
 spec fn passes_a_cut(sheet: Sheet, bridge: Bridge) -> Bool {
@@ -71,9 +82,11 @@ spec fn may_move(sheet: Sheet, end: Node, moved: Node) -> Bool {
 
 // The pin as it is on these pieces, or none if it no longer has anything to do.
 pub fn Pin.refitted(self, pieces: Pieces) -> Pin? {
-  claim if @must_stay(pieces) { result == self }
+  claim if @must_stay(pieces.sheet) or @is_settled(pieces.sheet) { result == self }
   claim if result is some(pin) {
-    pin.is_brace == @is_brace and @may_become(pieces, pin.bridge)
+    pin.is_brace == @is_brace
+      and @may_become(pieces.sheet, pin.bridge)
+      and pin.is_settled(pieces.sheet)
   }
 
   if holds_an_island(pieces, @bridge) { return self }
