@@ -1,4 +1,7 @@
-import ./helpers { at, bridge_between, cut_disc, cut_line, cut_ring, fill_disc, patch_line }
+import ./helpers {
+  at, bridge_between, cut_disc, cut_line, cut_ring, distance_to_line, fill_disc, patch_line,
+}
+import ./sessions { session, session_count, width_for }
 
 // An O with a bridge that's placed on its right.
 fn pinned_o() -> Design {
@@ -86,4 +89,31 @@ test "a brace holds an island that's cut loose under it, and stays when that's j
   fill_disc(edit design.sheet, at(45.0, 70.0), 6.0)
   expect design.stencil(300).island_count() == 0
   expect ends(design) == [(at(60.0, 46.5), at(60.0, 53.5))]
+}
+
+test "tidying changes nothing that's shown, and a stroke leaves no crumbs" {
+  set_time_limit(120s)
+  seed = each(0..session_count)
+  for design in session(seed, width_for(seed)).designs() {
+    var tidied = copy design
+    tidied.tidy()
+    expect tidied.stencil(300) == design.stencil(300)
+    expect Pieces.of(design.sheet).sizes().all(size => size >= 16)
+  }
+}
+
+test "whichever way a bridge lies, it stretches along its own line" {
+  angle = F64(15 * each(0..24)).to_radians()
+  center = at(50.0, 50.0)
+  var design = Design {}
+  cut_ring(edit design.sheet, center, 10.0, 16.0)
+  placed = bridge_between(center.moved(angle, 950), center.moved(angle, 1650))
+  design.place(Pieces.of(design.sheet), placed)
+  cut_ring(edit design.sheet, center, 7.0, 22.0)
+
+  [bridge] = design.stencil(300).placed else panic("the bridge should stay")
+  expect 1500 <= bridge.length() <= 1650
+  for end in [placed.start(), placed.end()] {
+    expect distance_to_line(end, bridge.start(), bridge.end()) < 0.36
+  }
 }

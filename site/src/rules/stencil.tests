@@ -1,6 +1,7 @@
 import ./helpers {
   at, bridge_between, cut_disc, cut_ring, fill_disc, patch_line, scribble, stencil_of,
 }
+import ./sessions { session, session_count, width_for }
 
 fn letter_o() -> Sheet {
   var sheet = Sheet()
@@ -89,6 +90,14 @@ fn least_tree(gaps: [List<Int>]) -> List<Int> {
   lengths.sorted()
 }
 
+// The squared length of the shortest automatic bridge that has an end on this island.
+fn shortest_from(stencil: Stencil, island: Int) -> Int? {
+  own = stencil.automatic.filter(
+    bridge => stencil.pieces.at(bridge.from) == island or stencil.pieces.at(bridge.to) == island
+  )
+  own.map(bridge => bridge.squared_length()).min()
+}
+
 test "in a scribble, each island has its shortest bridge, and no set of bridges is shorter" {
   seed = each(0..12)
   stencil = stencil_of(scribble(seed))
@@ -96,10 +105,26 @@ test "in a scribble, each island has its shortest bridge, and no set of bridges 
   expect stencil.island_count() >= 2
   expect stencil.automatic.map(bridge => bridge.squared_length()).sorted() == least_tree(gaps)
 
-  for island in 1..gaps.size {
-    own = stencil.automatic.filter(
-      bridge => stencil.pieces.at(bridge.from) == island or stencil.pieces.at(bridge.to) == island
-    )
-    expect own.map(bridge => bridge.squared_length()).min() == gaps[island].min()
+  for island in 1..gaps.size { expect shortest_from(stencil, island) == gaps[island].min() }
+}
+
+test "with placed bridges, the automatic ones are the least that would hold the rest" {
+  set_time_limit(120s)
+  seed = each(0..session_count)
+  for design in session(seed, width_for(seed)).designs() {
+    stencil = design.stencil(width_for(seed))
+    var gaps = gaps_between(stencil.pieces)
+
+    // A gap that the person has bridged costs nothing to cross.
+    for bridge in stencil.placed {
+      (a, b) = (stencil.pieces.at(bridge.from), stencil.pieces.at(bridge.to))
+      if a != b { (gaps[a][b], gaps[b][a]) = (0, 0) }
+    }
+
+    expect stencil.automatic.map(bridge => bridge.squared_length()).sorted()
+      == least_tree(gaps).filter(gap => gap > 0)
+    for island in 1..gaps.size {
+      if not gaps[island].has(0) { expect shortest_from(stencil, island) == gaps[island].min() }
+    }
   }
 }

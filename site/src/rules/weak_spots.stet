@@ -37,11 +37,12 @@ pub fn strengthen(edit design: Design, spots: [WeakSpot], width: Width) {
     }
   }
 
-  if not braces.is_empty() { add_braces(edit design, braces, width) }
   if not dots.is_empty() {
     design.draw(Brush { effect: :patch, width: width + spare_width }, dots)
   }
 
+  // A patch can join two pieces, and a bridge that was placed between them first would then go.
+  if not braces.is_empty() { add_braces(edit design, braces, width) }
   design.tidy()
 }
 
