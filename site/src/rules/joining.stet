@@ -80,7 +80,7 @@ pub spec fn is_called_for(pieces: Pieces, earlier: [Bridge], bridge: Bridge) -> 
 }
 
 // The chosen pieces are all islands, and no bridge joins one of them to a piece that isn't chosen.
-spec fn is_cut_off(pieces: Pieces, bridges: [Bridge], is_chosen: [Bool]) -> Bool {
+pub spec fn is_cut_off(pieces: Pieces, bridges: [Bridge], is_chosen: [Bool]) -> Bool {
   is_chosen.size == pieces.count() and not is_chosen[mainland] and every bridge in bridges {
     stands_on(pieces, bridge)
       and is_chosen[pieces.at(bridge.from)] == is_chosen[pieces.at(bridge.to)]

@@ -1,6 +1,7 @@
 // A stencil is a cut sheet with its bridges laid. The claims on its type are the page's rules, and
 // the page only draws, counts and saves what it gets from one.
 import ./bridge { Bridge, Width, half_width }
+import ./fewest
 import ./geometry { Point, millimeter }
 import ./grid { Node }
 import ./joined { are_joined, is_one_piece, lifts_out }
@@ -25,6 +26,11 @@ pub type Stencil {
   claim every i in 0..@automatic.size {
     joining.is_called_for(@pieces, @placed + @automatic[..i], @automatic[i])
   }
+  // Each island, and each group of islands, has the shortest bridge there is, unless the person has
+  // placed one from it.
+  claim fewest.are_shortest(@pieces, @placed, @automatic)
+  // No automatic bridge could be left out, even with all the others there.
+  claim every i in 0..@automatic.size { fewest.is_needed(@pieces, @placed, @automatic, i) }
 
 spec fn is_bridged(sheet: Sheet, cut: Sheet, bridges: [Bridge], width: Width) -> Bool {
   every node: Node {
@@ -38,6 +44,7 @@ pub fn Stencil.new(take pieces: Pieces, take placed: List<Bridge>, width: Width)
   claim result.pieces == old pieces and result.placed == old placed and result.width == width
 
   automatic = joining.automatic_bridges(pieces, placed)
+  proof fewest.are_the_least(pieces, placed, automatic)
   bridges = placed + automatic
   var sheet = copy pieces.sheet
   for at, bridge in bridges {
@@ -64,6 +71,27 @@ pub fn Stencil.island_count(self) -> Int { @pieces.count() - 1 }
 pub fn Stencil.placed_at(self, point: Point) -> Bridge? {
   reach = @width / 2 + millimeter
   @placed.last_where(bridge => bridge.center_line().any(dot => dot.distance(point) <= reach))
+}
+
+// The brief's own rule, for one island: whatever `other` bridge could hold it, the island has one
+// of the person's, or an automatic one that's no longer.
+pub proof fn each_island_has_its_shortest(stencil: Stencil, island: Int, other: Bridge) {
+  require leaves(stencil.pieces, island, other)
+  claim (any bridge in stencil.placed { leaves(stencil.pieces, island, bridge) })
+    or any bridge in stencil.automatic {
+      leaves(stencil.pieces, island, bridge) and bridge.squared_length() <= other.squared_length()
+    }
+
+  sides = List.filled_by(stencil.pieces.count(), piece => piece == island)
+  prove every bridge: Bridge {
+    fewest.crosses(stencil.pieces, sides, bridge) == leaves(stencil.pieces, island, bridge)
+  }
+}
+
+// The bridge has one end on the island, and the other on another piece.
+spec fn leaves(pieces: Pieces, island: Int, bridge: Bridge) -> Bool {
+  joining.stands_on(pieces, bridge)
+    and (pieces.at(bridge.from) == island) != (pieces.at(bridge.to) == island)
 }
 
 // The whole of the bridge is joined to its first end.
