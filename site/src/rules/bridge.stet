@@ -24,11 +24,27 @@ pub fn Bridge.end(self) -> Point { grid.position(@to) }
 
 pub fn Bridge.middle(self) -> Point { @start().halfway_to(@end()) }
 
-pub fn Bridge.squared_length(self) -> Int { @start().squared_distance(@end()) }
+pub fn Bridge.squared_length(self) -> Int {
+  // The claims about the shortest bridge all measure by this, so it's checked against the grid.
+  spec across = (@from % columns - @to % columns) * 50
+  spec down = (@from / columns - @to / columns) * 50
+  claim result == across * across + down * down
+
+  @start().squared_distance(@end())
+}
 
 pub fn Bridge.length(self) -> Int { @start().distance(@end()) }
 
 pub fn Bridge.center_line(self) -> List<Point> {
+  // The claims about a bridge's width all measure from these dots. They run straight from end to
+  // end, at most 0.2 mm apart.
+  claim result.size >= 2 and result[0] == @start() and result[result.size - 1] == @end()
+  claim every i in 1..result.size { geometry.are_close(result[i - 1], result[i], 20) }
+  claim every i, dot in result {
+    geometry.is_rounded_from(dot.x, @start().x, @end().x, i, result.size - 1)
+      and geometry.is_rounded_from(dot.y, @start().y, @end().y, i, result.size - 1)
+  }
+
   geometry.dots_between(@start(), @end(), disc_spacing)
 }
 
@@ -39,7 +55,7 @@ pub spec fn Bridge.is_near(self, node: Node, reach: Int) -> Bool {
 
 // The strip that's laid for a bridge reaches this far to each side.
 pub fn half_width(width: Width) -> Int {
-  claim width <= 2 * result <= width + 2 * spare_radius
+  claim width <= 2 * result <= width + 10
 
   width / 2 + spare_radius
 }

@@ -65,11 +65,22 @@ pub fn dots_between(from: Point, to: Point, spacing: Int) -> List<Point> {
     is_between(dot.x, from.x, to.x) and is_between(dot.y, from.y, to.y)
   }
 
+  // The line is straight.
+  claim every i, dot in result {
+    is_rounded_from(dot.x, from.x, to.x, i, result.size - 1)
+      and is_rounded_from(dot.y, from.y, to.y, i, result.size - 1)
+  }
+
   steps = max((to.x - from.x).abs(), (to.y - from.y).abs()) / spacing + 1
   var dots: List<Point> = [from]
   for step in 1..steps + 1 {
     invariant dots[step - 1].x == part_way(from.x, to.x, step - 1, steps)
       and dots[step - 1].y == part_way(from.y, to.y, step - 1, steps)
+
+    invariant dots.size == step and every i, dot in dots {
+      is_rounded_from(dot.x, from.x, to.x, i, steps)
+        and is_rounded_from(dot.y, from.y, to.y, i, steps)
+    }
 
     proof takes_small_steps(from.x, to.x, step, steps, spacing)
     proof takes_small_steps(from.y, to.y, step, steps, spacing)
@@ -84,9 +95,14 @@ pub fn dots_between(from: Point, to: Point, spacing: Int) -> List<Point> {
 
 pub spec fn is_between(value: Int, a: Int, b: Int) -> Bool { min(a, b) <= value <= max(a, b) }
 
+// The value is less than one unit from the place that's exactly `step / steps` of the way.
+pub spec fn is_rounded_from(value: Int, from: Int, to: Int, step: Int, steps: Int) -> Bool {
+  -steps < (value - from) * steps - (to - from) * step < steps
+}
+
 fn part_way(from: Length, to: Length, step: Int, steps: Int) -> Length {
   require 0 <= step <= steps and 0 < steps <= 2 * farthest + 1
-  claim is_between(result, from, to)
+  claim is_between(result, from, to) and is_rounded_from(result, from, to, step, steps)
   claim if step == 0 { result == from }
   claim if step == steps { result == to }
 
