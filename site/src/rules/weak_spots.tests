@@ -27,6 +27,16 @@ test "a tongue is floppy only if it's both long and slender" {
   expect (tongue.reach - 7000).abs() < 150 and tongue.tip.y > 8900
 }
 
+test "a tongue has to reach 30 mm and six times its root, which is under 12 mm" {
+  for (width, length) in [(4.0, 29.0), (10.0, 58.0), (12.5, 100.0)] {
+    expect spots_in(tongue_of(width, length)).is_empty()
+  }
+
+  for (width, length) in [(4.0, 31.0), (10.0, 62.0), (11.5, 100.0)] {
+    expect spots_in(tongue_of(width, length)) is [:tongue(_)]
+  }
+}
+
 test "a tongue is strengthened by one short brace near its tip" {
   var design = tongue_of(6.0, 60.0)
   strengthen(edit design, spots_in(design), 300)
