@@ -87,7 +87,5 @@ proof fn frame_is_joined(sheet: Sheet, node: Node) {
     }
 
     frame_is_joined(sheet, next)
-    prove is_in_frame(next) and grid.are_neighbors(node, next)
-    prove are_joined(sheet, node, next)
   }
 }

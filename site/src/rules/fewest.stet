@@ -90,7 +90,6 @@ pub proof fn are_the_least(pieces: Pieces, placed: [Bridge], automatic: [Bridge]
         is_needed(pieces, placed, automatic, i)
       }
     } by {
-      only_it_crosses(pieces, placed, automatic, i, loose)
       stays_needed(pieces, placed, automatic, loose, i, i + 1)
     }
   }
@@ -131,6 +130,8 @@ proof fn is_shortest_either_way(pieces: Pieces, loose: [Bool], bridge: Bridge, o
 
   back = Bridge { from: other.to, to: other.from }
   prove back.squared_length() == other.squared_length()
+
+  // A bridge that leads in is one that leads out, turned round.
   prove leads_out(pieces, loose, other) or leads_out(pieces, loose, back)
 }
 
@@ -197,7 +198,6 @@ proof fn stays_needed(
         is_needed(pieces, placed, automatic, index)
       }
     } by {
-      only_it_crosses(pieces, placed, automatic, next, loose)
       stays_needed(pieces, placed, automatic, moved_over(sides, loose), index, next + 1)
     }
   }
