@@ -23,20 +23,33 @@ It's written in Stet, whose pages are experimental. It has only been tried in Ch
 - **The shortest bridge** may go to another island, which is then held in turn. It's measured on a grid of 0.5 mm. Among equals, the one on the broadest footing wins, but a shortest bridge can still land on a narrow point, which is then flagged as a neck.
 - **A bridge holds the pieces that its two ends stand on.** Brushing a third with its side doesn't count, since that join could be thinner than the chosen width.
 - **Your own bridge** stays while it joins two separate pieces, so an O can have two. If you widen its cut, each end stretches by up to 10 mm. One that you place between two parts of the same piece is a brace, and stays until an end is cut away or its gap is patched.
-- **A neck** is over 0.3 mm narrower than the bridges, and holds something. **A tongue** reaches at least 30 mm, and six times the width of its root, which is under 12 mm. A large island on one bridge counts. Bracing it makes its automatic bridge yours too, so that it keeps both.
+- **A neck** is over 0.3 mm narrower than the bridges, and holds something. It's a wall between two holes, or a stalk that leads to more than 4 mm² which has a head twice as wide as the stalk, or is wider on the whole. What counts as a load doesn't depend on the bridges' width.
+- **A tongue** reaches at least 30 mm, and six times the width of its root, which is under 12 mm. A large island on one bridge counts. Bracing it makes its automatic bridge yours too, so that it keeps both.
 
 ## The rules, and what's proved
 
-The sheet is stored as a grid of points 0.5 mm apart, and the proofs are about that grid. They cover every sheet, every set of placed bridges and every width from 2 to 6 mm. The main claims are in [stencil.stet](site/src/rules/stencil.stet) and [design.stet](site/src/rules/design.stet).
+The sheet is stored as a grid of points 0.5 mm apart, and the proofs are about that grid. They cover every sheet, every set of placed bridges and every width from 2 to 6 mm. The main claims are in [stencil.stet](site/src/rules/stencil.stet), [design.stet](site/src/rules/design.stet) and [brush.stet](site/src/rules/brush.stet).
 
 | Rule | Proved | Only tested |
 |-|-|-|
 | The sheet is always exactly one piece | It is, and a touch at a corner doesn't count. Bridging always finishes and never panics. It removes nothing, and adds nothing but the bridges. | That the smooth outlines, which are drawn and saved, follow the grid and free no piece |
-| Each island gets the shortest bridge, unless you've placed one | Each automatic bridge holds islands that your bridges and the earlier automatic ones leave loose, and no bridge from those islands is shorter. Your own stays where it is while it joins two pieces. | That every single island has its own shortest bridge, and that the total is the least possible. Both are compared with a brute-force search. |
-| No bridge is thinner than the chosen width | Every grid point within half that width of a bridge's center line is sheet. The line is a row of dots from end to end, at most 0.2 mm apart each way. | That the line is straight, and that the outlines keep the full width |
-| Bridges that aren't needed disappear | There's no automatic bridge that holds nothing loose, as above. One of yours, apart from a brace, is only refitted and kept if it joins two separate pieces. | That braces go, and that a bridge that has gone doesn't come back |
+| Each island gets the shortest bridge, unless you've placed one | Each island, and each group of islands, has either one of your bridges leading off it, or an automatic one that's as short as any could be. | That the automatic bridges' total length is the least possible |
+| Your bridges stay | One that joins two separate pieces stays just where it is. So does a brace that has both of its ends, and a cut under its center line. | That a bridge whose end is cut away finds the new edge, along its own line |
+| No bridge is thinner than the chosen width | Every grid point within half that width of a bridge's center line is sheet. The line is a straight row of dots from end to end, at most 0.2 mm apart each way. | That the outlines keep the full width |
+| Bridges that aren't needed disappear | Each automatic bridge is all that holds some island. Each blue bridge comes from one that was placed, by you or by a repair, and joins two separate pieces, or else is a brace with a cut within one grid step of its center line. A brace never moves. Another's end moves only if it's cut away, and a check in the code holds that to 10 mm. | |
+| A bridge that has gone doesn't come back | A change that's recorded for Undo leaves the design with no placed bridge that isn't shown. This one proof relies on Stet's experimental model of a page. | That every handler records its change in that way, and that Undo and Redo restore what was kept |
+| Only crumbs are swept away | Sweeping takes every loose piece of under 16 grid points, changes nothing else, and never panics. | That each stroke ends with a sweep |
+| Weak spots are flagged, and can be mended | Nothing | All of it |
 
-Sweeping up crumbs, finding and mending weak spots, working out where a click puts a bridge, the counter, the test dab, the saved file, Undo and all the handlers are only tested. The page tests read the drawing back and compare it with sizes that were worked out by hand. Weak spots are a rule of thumb about shape, and know nothing of your material.
+Working out where a click puts a bridge, the counter, the test dab, the saved file, Undo and the rest of the handlers are only tested too. No rule is left to a `tested claim`, or to a check that panics.
+
+The tests that stand in for proofs use scribbles from fixed seeds, at every width that the slider offers:
+
+- **The saved file** is read back from designs that have automatic, placed and stretched bridges, braces and mended necks. Its lines have to free only waste, agree with every grid point, and keep half the width clear of each bridge and repair.
+- **The automatic bridges** are compared with a brute-force search, with and without placed ones.
+- **The necks** are compared with a slow model, which tries every pair of points on the outlines. Each wall, and each stalk with a head twice its width, has to be flagged. That nothing else is flagged, and the tongues, are tested on shapes made by hand. Weak spots are a rule of thumb about shape, and know nothing of your material.
+
+The page tests read the drawing back and compare it with sizes that were worked out by hand.
 
 ## The code
 
@@ -47,6 +60,7 @@ site/src/rules/ has no vars or views. From the bottom up:
 | geometry, grid, sheet, brush, symmetry | The material, and cutting it |
 | joined, pieces | What "one piece" means, and finding the islands |
 | bridge, shore, shortest, joining, stencil | Choosing and laying the bridges |
+| fewest | The proof that no automatic bridge could be shorter, or left out |
 | span, pins, design, patterns | Placed bridges, the saved design and the examples |
 | outline, cutting_file, sponge | The outlines, the file and the sponge's marks |
 | chords, necks, tongues, weak_spots | Finding and mending weak spots |
