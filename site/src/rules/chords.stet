@@ -7,6 +7,10 @@ import ./sheet { Sheet }
 // Material that's wider than this is taken to be stiff.
 const longest_chord = 1200
 
+// The outlines' points are sorted into squares, so that each is only compared with those that are
+// up to two squares away.
+const square_size = longest_chord / 2
+
 // A head is twice as wide as its stalk, less a tenth, since it's only measured from some points.
 const least_head_ratio = 1.8
 
@@ -32,22 +36,21 @@ pub data Lobe { outline: Int, first: Int, size: Int, area: F64, edge_length: F64
 // A chord between two different holes cuts nothing off, so it has no lobe.
 pub data Chord { middle: Point, length: Int, lobe: Lobe? }
 
-// For each point of the outlines, the shortest chord to an edge that faces it, if there's one, and
-// a chord to each edge that it pinches the material against.
+// For each point of the outlines, the shortest chord to an edge that faces it, if there's one.
+// There's a chord across each place where the material is pinched, too.
 pub fn chords_of(sheet: Sheet, outlines: [Outline]) -> List<Chord> {
   var squares = Map<(Int, Int), List<Edge>>()
   for number, outline in outlines {
     for index in 0..outline.points.size {
       edge = edge_at(outline, number, index)
-      squares.get_or_insert((edge.point.x / longest_chord, edge.point.y / longest_chord), [])
-        .push(edge)
+      squares.get_or_insert((edge.point.x / square_size, edge.point.y / square_size), []).push(edge)
     }
   }
 
   var surveys = outlines.map(outline => survey_of(outline))
   var pairs = List<(Edge, Edge)>()
   for square, edges in squares {
-    nearby = geometry.squares_round(square, 1).flat_map(other => squares.get(other) else [])
+    nearby = geometry.squares_round(square, 2).flat_map(other => squares.get(other) else [])
     for edge in edges {
       outlook = outlook_from(edge, nearby)
       surveys[edge.outline].rooms[edge.index] = outlook.room
@@ -88,17 +91,23 @@ data Outlook { room: F64, opposites: List<Edge> }
 fn outlook_from(edge: Edge, others: [Edge]) -> Outlook {
   var room = F64(longest_chord), opposites = List<Edge>()
   var facing: Edge? = none, least = longest_chord * longest_chord
+  (here, inward_x, inward_y) = (edge.point, edge.inward_x, edge.inward_y)
   for other in others {
-    squared = edge.point.squared_distance(other.point)
+    (x, y) = (other.point.x - here.x, other.point.y - here.y)
+    squared = x * x + y * y
     if squared >= longest_chord * longest_chord { continue }
 
-    ahead = edge.distance_ahead(other.point) - roughness
-    if room * ahead > F64(squared) { room = F64(squared) / ahead }
-    if squared < least and face_each_other(edge, other) { (facing, least) = (other, squared) }
-    if squared < most_width * most_width and pinch(edge, other) { opposites.push(other) }
+    ahead = F64(x) * inward_x + F64(y) * inward_y
+    if room * (ahead - roughness) > F64(squared) { room = F64(squared) / (ahead - roughness) }
+    if squared < least and ahead > 0.0 and face_each_other(edge, other) {
+      (facing, least) = (other, squared)
+    }
+
+    // A pinch is the same from either end, so it's only looked for from the upper one.
+    if squared < most_width * most_width and y >= 0 and pinch(edge, other) { opposites.push(other) }
   }
 
-  if facing is some(other) and not opposites.has(other) { opposites.push(other) }
+  if facing is some(other) { opposites.push(other) }
   Outlook { room, opposites }
 }
 
