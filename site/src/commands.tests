@@ -1,5 +1,7 @@
 import test_tabs { css, role }
-import ./page_helpers { begin_stroke, board, hole_count, is_cut_at, open_blank_sheet, stroke }
+import ./page_helpers {
+  begin_stroke, board, hole_count, is_cut_at, open_blank_sheet, sheet_path, stroke,
+}
 
 with test_tabs
 
@@ -57,4 +59,15 @@ test "the help opens and closes" {
   expect tab.has_text(role(:dialog), "Larger brush")
   tab.click("Close")
   expect tab.count(role(:dialog)) == 0
+}
+
+test "saving in the middle of a keyboard stroke keeps it, and the file has it" {
+  tab = open_blank_sheet()
+  stroke(tab, [(30.0, 30.0)])
+  tab.focus(board)
+  for key in ["shift+right", "shift+right", "space", "shift+down", "ctrl+s"] { tab.press(key) }
+  expect hole_count(tab) == 2 and is_cut_at(tab, 50.0, 35.0)
+
+  [file] = tab.downloads() else panic("there should be one download")
+  expect file.text().contains(sheet_path(tab))
 }
