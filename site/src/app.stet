@@ -15,6 +15,10 @@ import ./rules/patterns { Pattern }
 import ./toolbar { Toolbar }
 import ./workbench
 
+// A stroke that's dropped is gone for good. So only Escape, Undo and a touch that the browser
+// interrupts may drop one.
+claim never uses workbench.drop_draft except [commands.drop_stroke, commands.undo, hand.interrupt]
+
 view Page() {
   var listener = shortcuts.Listener()
 

@@ -11,7 +11,7 @@ pub type Action = choose(Tool) | resize_brush(Int) | cancel | undo | redo | save
 
 pub var is_help_open = false
 
-pub live list = [
+pub const list = [
   Command { id: Action.choose(:cut), label: "Cut", keys: "c" },
   Command { id: Action.choose(:patch), label: "Patch", keys: "p" },
   Command { id: Action.choose(:bridge), label: "Bridge", keys: "b" },
@@ -29,13 +29,15 @@ pub fn run(chosen: Action) {
   match chosen {
     :choose(tool) => hand.choose(tool)
     :resize_brush(step) => hand.set_brush_mm(hand.brush_mm + step)
-    :cancel => hand.cancel()
+    :cancel => drop_stroke()
     :undo => undo()
     :redo => redo()
     :save => save()
     :show_help => show_help()
   }
 }
+
+pub fn drop_stroke() { hand.cancel() }
 
 // In the middle of a stroke, that stroke is the thing to take back.
 pub fn undo() {

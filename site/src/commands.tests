@@ -71,3 +71,27 @@ test "saving in the middle of a keyboard stroke keeps it, and the file has it" {
   [file] = tab.downloads() else panic("there should be one download")
   expect file.text().contains(sheet_path(tab))
 }
+
+test "of all the shortcuts, only Escape and Undo take back a stroke that's under way" {
+  set_time_limit(120s)
+  tab = open_blank_sheet()
+  is_by_keyboard = each(true, false)
+  for command in list {
+    tab.click("Blank sheet")
+    tab.point_at(board, 80.0, 40.0)
+    tab.focus(board)
+    if is_by_keyboard { tab.press("space") } else { tab.pointer_down() }
+    tab.press(command.keys.replace("mod", "ctrl"))
+    if not is_by_keyboard { tab.pointer_up() }
+    if command.id == :show_help { tab.click("Close") }
+    expect (command.label, is_cut_at(tab, 80.0, 40.0)) == (command.label, command.id is not :cancel | :undo)
+  }
+}
+
+test "a keyboard stroke that's under way survives a reload" {
+  tab = open_blank_sheet()
+  tab.focus(board)
+  for key in ["space", "shift+right"] { tab.press(key) }
+  tab.reload()
+  expect is_cut_at(tab, 105.0, 75.0)
+}
