@@ -46,13 +46,13 @@ pub fn undo() {
   if not was_drafting { workbench.undo() }
 }
 
+// A stroke that's under way is the latest change, so there's nothing after it to redo.
 pub fn redo() {
-  hand.cancel()
-  workbench.redo()
+  if not workbench.is_drafting { workbench.redo() }
 }
 
 pub fn show_help() {
-  hand.cancel()
+  hand.finish()
   @is_help_open = true
 }
 
@@ -64,7 +64,7 @@ pub fn start_from(design: Design) {
 }
 
 pub fn save() {
-  hand.cancel()
+  hand.finish()
   if workbench.outlines.is_empty() {
     return toasts.show("There's nothing to save yet. Cut a hole first.")
   }

@@ -28,12 +28,14 @@ test "Undo in the middle of a stroke takes back only that stroke" {
   expect hole_count(tab) == 1
 }
 
-test "changing tools in the middle of a stroke drops it" {
+test "changing tools in the middle of a stroke ends it there" {
   tab = open_blank_sheet()
   begin_stroke(tab, [(80.0, 40.0)])
   tab.press("b")
   tab.point_at(board, 90.0, 40.0)
   tab.pointer_up()
+  expect hole_count(tab) == 1 and not is_cut_at(tab, 90.0, 40.0) and tab.count(css(".bridge")) == 0
+  tab.click("Undo")
   expect hole_count(tab) == 0 and tab.is_disabled("Undo")
 }
 
@@ -84,7 +86,8 @@ test "of all the shortcuts, only Escape and Undo take back a stroke that's under
     tab.press(command.keys.replace("mod", "ctrl"))
     if not is_by_keyboard { tab.pointer_up() }
     if command.id == :show_help { tab.click("Close") }
-    expect (command.label, is_cut_at(tab, 80.0, 40.0)) == (command.label, command.id is not :cancel | :undo)
+    expect (command.label, is_cut_at(tab, 80.0, 40.0))
+      == (command.label, command.id is not :cancel | :undo)
   }
 }
 

@@ -50,7 +50,7 @@ pub live bridge_to_place = if @aim is some(point) and @bridge_to_take_off is non
 live aim: Point? = if @tool == :bridge and @pressed is none { @position } else { none }
 
 pub fn choose(tool: Tool) {
-  cancel()
+  finish()
   @tool = tool
   if tool == :dab { printing.dab_all_over() } else { printing.clear() }
 }
@@ -87,6 +87,11 @@ pub fn release(pointer: Int) {
   ended = @pressed else return
   if ended.pointer != pointer { return }
   if ended.held is not none and not ended.is_drag { workbench.swap_bridge(ended.held, none) }
+  finish()
+}
+
+// Lifts the tool, and keeps what it has done so far.
+pub fn finish() {
   let_go()
   workbench.keep_draft()
 }
@@ -125,6 +130,14 @@ pub fn press_or_release() {
 
 // A stroke that the keyboard began would otherwise stay unfinished, and lock out the pointer.
 pub fn release_keyboard() { release(keyboard) }
+
+// The keyboard leaves the tool down, so the page can be closed in the middle of a long stroke.
+task finish_on_leaving {
+  loop {
+    await Window.wait_for(["pagehide"])
+    finish()
+  }
+}
 
 fn apply(from: Point, to: Point) {
   current = @pressed else return

@@ -10,12 +10,14 @@ import ./workbench
 var previewed: Int? = none
 
 fn strengthen(spot: WeakSpot) {
-  hand.cancel()
-  workbench.strengthen(spot)
+  hand.finish()
+
+  // The stroke that has just ended may have changed the spot.
+  if workbench.weak_spots.has(spot) { workbench.strengthen(spot) }
 }
 
 fn strengthen_all() {
-  hand.cancel()
+  hand.finish()
   workbench.strengthen_all()
 }
 
