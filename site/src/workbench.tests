@@ -31,6 +31,16 @@ test "a stroke that changes nothing isn't a step" {
   expect tab.is_disabled("Undo")
 }
 
+test "a stray click on the frame doesn't lose what could be redone" {
+  tab = open_blank_sheet()
+  stroke(tab, [(40.0, 40.0)])
+  tab.click("Undo")
+  stroke(tab, [(4.0, 40.0)])
+  expect tab.is_disabled("Undo")
+  tab.click("Redo")
+  expect is_cut_at(tab, 40.0, 40.0)
+}
+
 test "the cuts, the placed bridges and their width survive a reload" {
   tab = open_blank_sheet()
   stroke(tab, square(40.0, 40.0, 40.0))
