@@ -41,6 +41,25 @@ test "a stray click on the frame doesn't lose what could be redone" {
   expect is_cut_at(tab, 40.0, 40.0)
 }
 
+test "a dot is a step for Undo just when it changes the outlines, however near an edge it is" {
+  set_time_limit(120s)
+  tab = open_blank_sheet()
+  tab.type("Brush", "20")
+  stroke(tab, [(60.0, 60.0)])
+  tab.reload()
+  before = sheet_path(tab)
+
+  // A brush of 6 mm closes in on the frame's edge, or on the hole's from either side. It first
+  // reaches over that edge at the fifth dot.
+  (tool, start, step) = each(("Cut", 3.6, 0.4), ("Cut", 65.6, 0.4), ("Patch", 74.4, -0.4))
+  tab.click(tool)
+  for i in 0..6 {
+    stroke(tab, [(start + step * F64(i), 60.0)])
+    is_changed = sheet_path(tab) != before
+    expect is_changed == (i >= 4) and tab.is_disabled("Undo") == not is_changed
+  }
+}
+
 test "the cuts, the placed bridges and their width survive a reload" {
   tab = open_blank_sheet()
   stroke(tab, square(40.0, 40.0, 40.0))
