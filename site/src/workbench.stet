@@ -52,7 +52,12 @@ pub fn swap_bridge(taken_off: Bridge?, placed: Bridge?) {
 
 pub fn keep_draft() {
   finished = @draft.take() else return
-  change_to(finished)
+
+  // A brush that only comes near an edge changes the sheet's levels, but nothing that's cut.
+  if finished.pins != @design.pins
+      or outline.outlines_of(finished.sheet) != outline.outlines_of(@design.sheet) {
+    change_to(finished)
+  }
 }
 
 pub fn drop_draft() { @draft = none }

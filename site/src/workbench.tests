@@ -50,8 +50,8 @@ test "a dot is a step for Undo just when it changes the outlines, however near a
   before = sheet_path(tab)
 
   // A brush of 6 mm closes in on the frame's edge, or on the hole's from either side. It first
-  // reaches over that edge at the fifth dot.
-  (tool, start, step) = each(("Cut", 3.6, 0.4), ("Cut", 65.6, 0.4), ("Patch", 74.4, -0.4))
+  // changes the outlines at the fifth dot.
+  (tool, start, step) = each(("Cut", 4.0, 0.4), ("Cut", 65.6, 0.4), ("Patch", 74.4, -0.4))
   tab.click(tool)
   for i in 0..6 {
     stroke(tab, [(start + step * F64(i), 60.0)])
