@@ -117,3 +117,12 @@ test "whichever way a bridge lies, it stretches along its own line" {
     expect distance_to_line(end, bridge.start(), bridge.end()) < 0.36
   }
 }
+
+test "an island that's patched onto a placed bridge gets no second bridge" {
+  var design = Design {}
+  cut_disc(edit design.sheet, at(60.0, 60.0), 20.0)
+  design.place(Pieces.of(design.sheet), bridge_between(at(39.5, 60.0), at(80.5, 60.0)))
+  patch_line(edit design.sheet, 8.0, [at(60.0, 62.0)])
+  expect design.stencil(300).island_count() == 1
+  expect ends(design) == [(at(39.5, 60.0), at(80.5, 60.0))]
+}
