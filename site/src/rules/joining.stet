@@ -57,6 +57,56 @@ pub fn stands_on(pieces: Pieces, bridge: Bridge) -> Bool {
   pieces.sheet.has(bridge.from) and pieces.sheet.has(bridge.to)
 }
 
+// A placed bridge holds every piece that its center line passes over, and not just those at its
+// ends. So it counts as a bridge from its first end to each node of material along the way.
+pub fn holds_of(pieces: Pieces, placed: [Bridge]) -> List<Bridge> {
+  claim every bridge in placed { has_holds_of(pieces, bridge, result) }
+  claim every hold in result {
+    any bridge in placed { is_hold_of(pieces, bridge, hold) }
+  }
+
+  var holds = List<Bridge>()
+  for at, bridge in placed {
+    invariant every i in 0..at { has_holds_of(pieces, placed[i], holds) }
+    invariant every hold in holds {
+      any earlier in placed { is_hold_of(pieces, earlier, hold) }
+    }
+
+    holds.append(holds_along(pieces, bridge))
+  }
+
+  holds
+}
+
+fn holds_along(pieces: Pieces, bridge: Bridge) -> List<Bridge> {
+  claim has_holds_of(pieces, bridge, result)
+  claim every hold in result { is_hold_of(pieces, bridge, hold) }
+
+  var holds = List<Bridge>()
+  dots = bridge.center_line()
+  for at, dot in dots {
+    invariant every i in 0..at {
+      if pieces.sheet.has_point(dots[i]) { holds.has(bridge.as_far_as(dots[i])) }
+    }
+
+    invariant every hold in holds { is_hold_of(pieces, bridge, hold) }
+
+    if pieces.sheet.has_point(dot) { holds.push(bridge.as_far_as(dot)) }
+  }
+
+  holds
+}
+
+spec fn has_holds_of(pieces: Pieces, bridge: Bridge, holds: [Bridge]) -> Bool {
+  every dot in bridge.center_line() {
+    if pieces.sheet.has_point(dot) { holds.has(bridge.as_far_as(dot)) }
+  }
+}
+
+pub spec fn is_hold_of(pieces: Pieces, bridge: Bridge, hold: Bridge) -> Bool {
+  pieces.sheet.has(hold.to) and any dot in bridge.center_line() { hold == bridge.as_far_as(dot) }
+}
+
 // Whatever is lifted out without tearing a piece or a bridge takes every piece, or none.
 pub spec fn are_enough(pieces: Pieces, bridges: [Bridge]) -> Bool {
   every part: Set<Node> {

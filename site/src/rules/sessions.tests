@@ -14,6 +14,7 @@ pub data Session {
   widened: Design,  // In the middle of a stroke, which has widened the cuts under some of those.
   spots: List<WeakSpot>,  // The weak spots after that stroke.
   mended: Design,  // Once they've been strengthened.
+  beaded: Design,  // The first of these, with a small patch on the middle of each placed bridge.
 }
 
 pub fn session(seed: Int, width: Width) -> Session {
@@ -36,10 +37,13 @@ pub fn session(seed: Int, width: Width) -> Session {
   design.tidy()
   spots = weak_spots.weak_spots_of(design.stencil(width))
   weak_spots.strengthen(edit design, spots, width)
-  Session { placed, widened, spots, mended: design }
+
+  var beaded = copy placed
+  beaded.draw(Brush { effect: :patch, width: 300 }, placed.pins.map(pin => [pin.bridge.middle()]))
+  Session { placed, widened, spots, mended: design, beaded }
 }
 
-pub fn Session.designs(self) -> List<Design> { [@placed, @widened, @mended] }
+pub fn Session.designs(self) -> List<Design> { [@placed, @widened, @mended, @beaded] }
 
 // The tests that use sessions take their seeds from 0 to 17, which has every width twice.
 pub const session_count = 18

@@ -5,7 +5,7 @@ import ./fewest
 import ./geometry { Point, millimeter }
 import ./grid { Node }
 import ./joined { are_joined, is_one_piece, lifts_out }
-import ./joining
+import ./joining { holds_of }
 import ./pieces { Pieces }
 import ./sheet { Sheet }
 
@@ -24,13 +24,15 @@ pub type Stencil {
   // Each automatic bridge holds something that's still loose without it, and is the shortest that
   // could.
   claim every i in 0..@automatic.size {
-    joining.is_called_for(@pieces, @placed + @automatic[..i], @automatic[i])
+    joining.is_called_for(@pieces, holds_of(@pieces, @placed) + @automatic[..i], @automatic[i])
   }
   // Each island, and each group of islands, has the shortest bridge there is, unless the person has
-  // placed one from it.
-  claim fewest.are_shortest(@pieces, @placed, @automatic)
+  // placed one from it or through it.
+  claim fewest.are_shortest(@pieces, holds_of(@pieces, @placed), @automatic)
   // No automatic bridge could be left out, even with all the others there.
-  claim every i in 0..@automatic.size { fewest.is_needed(@pieces, @placed, @automatic, i) }
+  claim every i in 0..@automatic.size {
+    fewest.is_needed(@pieces, holds_of(@pieces, @placed), @automatic, i)
+  }
 
 spec fn is_bridged(sheet: Sheet, cut: Sheet, bridges: [Bridge], width: Width) -> Bool {
   every node: Node {
@@ -77,7 +79,9 @@ pub fn Stencil.placed_at(self, point: Point) -> Bridge? {
 // of the person's, or an automatic one that's no longer.
 pub proof fn each_island_has_its_shortest(stencil: Stencil, island: Int, other: Bridge) {
   require leaves(stencil.pieces, island, other)
-  claim (any bridge in stencil.placed { leaves(stencil.pieces, island, bridge) })
+  claim (any hold in holds_of(stencil.pieces, stencil.placed) {
+    leaves(stencil.pieces, island, hold)
+  })
     or any bridge in stencil.automatic {
       leaves(stencil.pieces, island, bridge) and bridge.squared_length() <= other.squared_length()
     }

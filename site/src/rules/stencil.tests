@@ -117,8 +117,11 @@ test "with placed bridges, the automatic ones are the least that would hold the 
 
     // A gap that the person has bridged costs nothing to cross.
     for bridge in stencil.placed {
-      (a, b) = (stencil.pieces.at(bridge.from), stencil.pieces.at(bridge.to))
-      if a != b { (gaps[a][b], gaps[b][a]) = (0, 0) }
+      a = stencil.pieces.at(bridge.from)
+      for dot in bridge.center_line().filter(it => design.sheet.has_point(it)) {
+        b = stencil.pieces.at(grid.nearest_node(dot))
+        if a != b { (gaps[a][b], gaps[b][a]) = (0, 0) }
+      }
     }
 
     expect stencil.automatic.map(bridge => bridge.squared_length()).sorted()
