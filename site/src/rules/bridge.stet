@@ -99,6 +99,13 @@ pub fn Bridge.lay(self, edit sheet: Sheet, width: Width) {
   }
 }
 
+pub proof fn Bridge.covers_its_center_line(self, dot: Point, width: Width) {
+  require @center_line().has(dot)
+  claim @is_near(grid.nearest_node(dot), half_width(width))
+
+  covers_what_is_close(Disc { center: dot, radius: half_width(width) }, grid.nearest_node(dot))
+}
+
 spec fn has_disc(sheet: Sheet, disc: Disc) -> Bool {
   every node: Node {
     if disc.covers(node) { sheet.has(node) }

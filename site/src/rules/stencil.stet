@@ -45,8 +45,9 @@ pub fn Stencil.new(take pieces: Pieces, take placed: List<Bridge>, width: Width)
   require every bridge in placed { joining.stands_on(pieces, bridge) }
   claim result.pieces == old pieces and result.placed == old placed and result.width == width
 
-  automatic = joining.automatic_bridges(pieces, placed)
-  proof fewest.are_the_least(pieces, placed, automatic)
+  holds = holds_of(pieces, placed)
+  automatic = joining.automatic_bridges(pieces, holds)
+  proof fewest.are_the_least(pieces, holds, automatic)
   bridges = placed + automatic
   var sheet = copy pieces.sheet
   for at, bridge in bridges {
@@ -56,10 +57,18 @@ pub fn Stencil.new(take pieces: Pieces, take placed: List<Bridge>, width: Width)
     bridge.lay(edit sheet, width)
   }
 
+  prove every hold in holds { are_joined(sheet, hold.to, hold.from) } by {
+    prove every bridge in placed {
+      if joining.is_hold_of(pieces, bridge, hold) { are_joined(sheet, hold.to, hold.from) }
+    } by {
+      holds_along_its_length(sheet, bridge, width)
+    }
+  }
+
   prove every node: Node {
     if sheet.has(node) { are_joined(sheet, node, 0) }
   } by {
-    reaches_the_corner(sheet, pieces, bridges, width, node)
+    reaches_the_corner(sheet, pieces, bridges, holds + automatic, width, node)
   }
 
   Stencil { pieces, width, placed, automatic, sheet }
@@ -105,14 +114,25 @@ spec fn holds_fast(sheet: Sheet, bridge: Bridge, width: Width) -> Bool {
   }
 }
 
+proof fn holds_along_its_length(sheet: Sheet, bridge: Bridge, width: Width) {
+  require holds_fast(sheet, bridge, width)
+  claim every dot in bridge.center_line() {
+    are_joined(sheet, grid.nearest_node(dot), bridge.from)
+  } by {
+    bridge.covers_its_center_line(dot, width)
+  }
+}
+
 proof fn reaches_the_corner(
   sheet: Sheet,
   pieces: Pieces,
   bridges: [Bridge],
+  links: [Bridge],
   width: Width,
   node: Node,
 ) {
-  require is_bridged(sheet, pieces.sheet, bridges, width) and joining.are_enough(pieces, bridges)
+  require is_bridged(sheet, pieces.sheet, bridges, width) and joining.are_enough(pieces, links)
+  require every link in links { are_joined(sheet, link.to, link.from) }
   require every bridge in bridges {
     joining.stands_on(pieces, bridge) and holds_fast(sheet, bridge, width)
   }
