@@ -1,5 +1,6 @@
 import ./helpers { doodle, at, cut_disc, cut_line, cut_ring, scribble }
 import ./grid
+import ./patterns { Pattern }
 import ./thin_places { thin_places }
 
 fn spots_in(design: Design, width: Width = 300) -> List<WeakSpot> {
@@ -100,4 +101,11 @@ test "strengthening a doodle leaves no thin place that holds anything, at every 
   var design = Design { sheet: doodle(seed) }
   strengthen_all(edit design, width)
   expect thin_places(design.stencil(width).sheet, width - 30) == []
+}
+
+test "bracing the fish's tongue leaves the bridge of its head automatic" {
+  var design = Pattern.fish.design()
+  head = design.stencil(300).automatic.filter(bridge => bridge.middle() == at(63.75, 70.75))
+  strengthen(edit design, spots_in(design)[..1], 300)
+  expect head.size == 1 and not design.stencil(300).placed.has(head[0])
 }
