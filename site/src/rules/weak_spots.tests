@@ -109,3 +109,37 @@ test "bracing the fish's tongue leaves the bridge of its head automatic" {
   strengthen(edit design, spots_in(design)[..1], 300)
   expect head.size == 1 and not design.stencil(300).placed.has(head[0])
 }
+
+// Returns how many automatic bridges the braces made the person's.
+fn expect_no_needless_pins(design: Design, width: Width) -> Int {
+  before = design.stencil(width)
+  var pinned = 0
+  for spot in weak_spots_of(before).filter(it => it is :tongue(_)) {
+    var braced = copy design
+    strengthen(edit braced, [spot], width)
+    after = braced.stencil(width)
+
+    // The brace is one more bridge, and doesn't take the place of another.
+    expect after.bridges().size == before.bridges().size + 1
+
+    // Each bridge that was pinned would have gone, with no other in its place.
+    for bridge in after.placed.filter(it => before.automatic.has(it)) {
+      var without = copy braced
+      without.take_off(bridge)
+      expect without.stencil(width).automatic.size == after.automatic.size
+      pinned += 1
+    }
+  }
+
+  pinned
+}
+
+test "a brace pins the automatic bridges that it would replace, and no others" {
+  set_time_limit(120s)
+  var pinned = 0
+  for seed in 0..24 {
+    pinned += expect_no_needless_pins(Design { sheet: scribble(seed) }, 200 + seed % 9 * 50)
+  }
+
+  expect pinned >= 24
+}
