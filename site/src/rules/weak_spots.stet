@@ -1,11 +1,14 @@
 // The places where a stencil would tear or flap, and how each is strengthened.
+import graph
 import ./bridge { Bridge, Width }
 import ./brush { Brush }
 import ./chords
 import ./design { Design }
 import ./geometry { Point }
+import ./joining
 import ./necks { Neck }
 import ./outline
+import ./pieces { Pieces }
 import ./stencil { Stencil }
 import ./tongues { Tongue }
 
@@ -47,15 +50,22 @@ pub fn strengthen(edit design: Design, spots: [WeakSpot], width: Width) {
 }
 
 // A placed bridge would replace an automatic one, and the island would still hang by one thread.
-// So the bridges that would go are pinned in place too.
+// So the automatic bridges that a brace makes a loop with are pinned in place too.
 fn add_braces(edit design: Design, braces: [Bridge], width: Width) {
   before = design.stencil(width)
-  var adding: List<Bridge> = braces
-  while not adding.is_empty() {
-    for bridge in adding { design.place(before.pieces, bridge) }
-    kept = design.stencil(width).bridges()
-    adding = before.automatic.filter(bridge => not kept.has(bridge))
+  links = joining.holds_of(before.pieces, before.placed + braces) + before.automatic
+  spare = before.automatic.filter(bridge => is_in_a_loop(before.pieces, links, bridge))
+  for bridge in braces + spare { design.place(before.pieces, bridge) }
+}
+
+// Whether the other links join the pieces at this one's two ends.
+fn is_in_a_loop(pieces: Pieces, links: [Bridge], link: Bridge) -> Bool {
+  var groups = graph.UnionFind.new()
+  for other in links {
+    if other != link { _ = groups.union(pieces.at(other.from), pieces.at(other.to)) }
   }
+
+  groups.find(pieces.at(link.from)) == groups.find(pieces.at(link.to))
 }
 
 pub fn strengthen_all(edit design: Design, width: Width) {
