@@ -143,3 +143,13 @@ test "a brace pins the automatic bridges that it would replace, and no others" {
 
   expect pinned >= 24
 }
+
+test "a tongue is still floppy with a row of holes or a slit along it" {
+  var dotted = tongue_of(11.0, 90.0), slit = tongue_of(11.0, 90.0)
+  for y in 20..108 by 8 { cut_disc(edit dotted.sheet, at(55.5, F64(y)), 1.5) }
+  cut_line(edit slit.sheet, 3.0, [at(55.5, 20.0), at(55.5, 105.0)])
+  for design in [dotted, slit] {
+    [:tongue(tongue)] = spots_in(design) else panic("there should be one tongue")
+    expect (tongue.reach - 9000).abs() < 150 and tongue.tip.y > 10900
+  }
+}
