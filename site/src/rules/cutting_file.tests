@@ -1,6 +1,6 @@
 // These read the saved file back, since its lines are what gets cut.
 import ./geometry { Point }
-import ./helpers { distance_to_line, encloses }
+import ./helpers { cross, distance_to_line, encloses, lines_of }
 import ./outline { Outline }
 import ./sessions { session, session_count, width_for }
 import ./sheet { Sheet }
@@ -14,19 +14,6 @@ fn holes_in(file: Str) -> List<Outline> {
       Point.from_mm(numbers[0], numbers[1])
     }),
   })
-}
-
-fn lines_of(holes: [Outline]) -> List<(Point, Point)> {
-  holes.flat_map(hole => List.filled_by(hole.points.size, i => (hole.at(i), hole.at(i + 1))))
-}
-
-fn side_of(line: (Point, Point), point: Point) -> Int {
-  (from, to) = line
-  ((to.x - from.x) * (point.y - from.y) - (to.y - from.y) * (point.x - from.x)).clamp(-1, 1)
-}
-
-fn cross(a: (Point, Point), b: (Point, Point)) -> Bool {
-  side_of(a, b.0) * side_of(a, b.1) < 0 and side_of(b, a.0) * side_of(b, a.1) < 0
 }
 
 // In millimeters, from a strip's center line to the nearest cut. It's 0 if that line is in a hole.

@@ -4,6 +4,7 @@ import ./bridge { Bridge, Width }
 import ./brush { Brush }
 import ./geometry { Point, from_mm }
 import ./grid
+import ./outline { Outline }
 import ./pieces { Pieces }
 import ./sheet { Disc, Sheet }
 import ./stencil { Stencil }
@@ -73,6 +74,19 @@ pub fn encloses(path: [Point], point: Point) -> Bool {
   is_inside
 }
 
+pub fn lines_of(holes: [Outline]) -> List<(Point, Point)> {
+  holes.flat_map(hole => List.filled_by(hole.points.size, i => (hole.at(i), hole.at(i + 1))))
+}
+
+fn side_of(line: (Point, Point), point: Point) -> Int {
+  (from, to) = line
+  ((to.x - from.x) * (point.y - from.y) - (to.y - from.y) * (point.x - from.x)).clamp(-1, 1)
+}
+
+pub fn cross(a: (Point, Point), b: (Point, Point)) -> Bool {
+  side_of(a, b.0) * side_of(a, b.1) < 0 and side_of(b, a.0) * side_of(b, a.1) < 0
+}
+
 // Short cuts and patches that crowd into a small space, and leave little heads, threads and cusps.
 pub fn doodle(seed: Int) -> Sheet {
   var rng = random.new(seed), sheet = Sheet()
@@ -88,5 +102,24 @@ pub fn doodle(seed: Int) -> Sheet {
   }
 
   brush.sweep_crumbs(edit sheet)
+  sheet
+}
+
+// A long tongue that lies any way round, with dots and slits cut in it.
+pub fn decorated_tongue(seed: Int) -> Sheet {
+  var rng = random.new(seed), sheet = Sheet()
+  (angle, width, length) = (rng.float() * 6.3, 800 + rng.below(250), 7500 + rng.below(2000))
+  root = at(100.0, 75.0).moved(angle, -length / 2)
+  left = root.moved(angle + 90.0.to_radians(), width / 2 + 200)
+  right = root.moved(angle - 90.0.to_radians(), width / 2 + 200)
+  cut_line(edit sheet, 4.0, [left, left.moved(angle, length), right.moved(angle, length), right])
+
+  var along = 0
+  while along < length - 1000 {
+    end = min(along + rng.below(2) * rng.below(3000), length - 1000)
+    cut_line(edit sheet, 3.0, [root.moved(angle, along), root.moved(angle, end)])
+    along = end + 500 + rng.below(600)
+  }
+
   sheet
 }

@@ -1,4 +1,5 @@
-import ./helpers { doodle, at, cut_disc, cut_line, cut_ring, scribble }
+import ./helpers { doodle, at, cut_disc, cut_line, cut_ring, decorated_tongue, scribble }
+import ./floppy_parts { floppy_parts }
 import ./grid
 import ./patterns { Pattern }
 import ./thin_places { thin_places }
@@ -152,4 +153,37 @@ test "a tongue is still floppy with a row of holes or a slit along it" {
     [:tongue(tongue)] = spots_in(design) else panic("there should be one tongue")
     expect (tongue.reach - 9000).abs() < 150 and tongue.tip.y > 10900
   }
+}
+
+// Each of the model's floppy parts has to share some edge with a tongue that's flagged. Returns how
+// many there were.
+fn expect_the_models_tongues(design: Design, width: Width) -> Int {
+  edges = spots_in(design, width: width)
+    .filter_map(spot => if spot is :tongue(tongue) { tongue.edge } else { none })
+  flagged = Set.of(edges.flat_map(edge => edge))
+  parts = floppy_parts(design.stencil(width).sheet)
+  missed = parts.first_where(part => not part.edge.any(point => flagged.has(point)))
+  expect missed.map(part => part.root) == none
+  parts.size
+}
+
+test "every floppy part of a scribble is flagged" {
+  set_time_limit(4m)
+  var checked = 0
+  for seed in 0..6 {
+    checked += expect_the_models_tongues(Design { sheet: scribble(seed) }, 200 + seed % 5 * 100)
+  }
+
+  expect checked >= 6
+}
+
+test "a decorated tongue is flagged, and can be mended" {
+  set_time_limit(120s)
+  seed = each(0..18)
+  width = 200 + seed % 9 * 50
+  var design = Design { sheet: decorated_tongue(seed) }
+  expect expect_the_models_tongues(design, width) > 0
+  strengthen_all(edit design, width)
+  expect spots_in(design, width: width).is_empty()
+    and floppy_parts(design.stencil(width).sheet).is_empty()
 }
