@@ -33,11 +33,13 @@ pub data Edge {
 // outline, beginning at `first`. It has a head if some of it is about twice as wide as the chord.
 pub data Lobe { outline: Int, first: Int, size: Int, area: F64, edge_length: F64, has_head: Bool }
 
-// A chord between two different holes cuts nothing off, so it has no lobe.
-pub data Chord { middle: Point, length: Int, lobe: Lobe? }
+// A chord between two different holes cuts nothing off, so it has no lobe. One that isn't solid
+// passes over some other hole, as the root of a tongue may if it has holes in it.
+pub data Chord { middle: Point, length: Int, lobe: Lobe?, is_solid: Bool }
 
-// For each point of the outlines, the shortest chord to an edge that faces it, if there's one.
-// There's a chord across each place where the material is pinched, too.
+// For each point of the outlines, the shortest chord to an edge that faces it, and the shortest to
+// such an edge of its own hole. There's a chord across each place where the material is pinched,
+// too.
 pub fn chords_of(sheet: Sheet, outlines: [Outline]) -> List<Chord> {
   var squares = Map<(Int, Int), List<Edge>>()
   for number, outline in outlines {
@@ -48,24 +50,28 @@ pub fn chords_of(sheet: Sheet, outlines: [Outline]) -> List<Chord> {
   }
 
   var surveys = outlines.map(outline => survey_of(outline))
-  var pairs = List<(Edge, Edge)>()
+  var pairs = List<(Edge, Edge, Bool)>()
   for square, edges in squares {
     nearby = geometry.squares_round(square, 2).flat_map(other => squares.get(other) else [])
     for edge in edges {
       outlook = outlook_from(edge, nearby)
       surveys[edge.outline].rooms[edge.index] = outlook.room
       for opposite in outlook.opposites {
-        if stays_inside(sheet, edge.point, opposite.point) { pairs.push((edge, opposite)) }
+        is_solid = stays_inside(sheet, edge.point, opposite.point)
+        if is_solid or passes_only_other_holes(edge, opposite, nearby) {
+          pairs.push((edge, opposite, is_solid))
+        }
       }
     }
   }
 
   // A lobe can only be measured once all of its rooms are known.
-  pairs.map(((edge, opposite)) => Chord {
+  pairs.map(((edge, opposite, is_solid)) => Chord {
     middle: edge.point.halfway_to(opposite.point),
     length: edge.point.distance(opposite.point),
     lobe: lobe_between(edge, opposite, surveys[edge.outline])
       else lobe_between(opposite, edge, surveys[edge.outline]),
+    is_solid,
   })
 }
 
@@ -91,6 +97,7 @@ data Outlook { room: F64, opposites: List<Edge> }
 fn outlook_from(edge: Edge, others: [Edge]) -> Outlook {
   var room = F64(longest_chord), opposites = List<Edge>()
   var facing: Edge? = none, least = longest_chord * longest_chord
+  var own_facing: Edge? = none, own_least = longest_chord * longest_chord
   (here, inward_x, inward_y) = (edge.point, edge.inward_x, edge.inward_y)
   for other in others {
     (x, y) = (other.point.x - here.x, other.point.y - here.y)
@@ -99,8 +106,12 @@ fn outlook_from(edge: Edge, others: [Edge]) -> Outlook {
 
     ahead = F64(x) * inward_x + F64(y) * inward_y
     if room * (ahead - roughness) > F64(squared) { room = F64(squared) / (ahead - roughness) }
-    if squared < least and ahead > 0.0 and face_each_other(edge, other) {
-      (facing, least) = (other, squared)
+    is_own = other.outline == edge.outline
+    if squared < (if is_own { own_least } else { least })
+        and ahead > 0.0
+        and face_each_other(edge, other) {
+      if is_own { (own_facing, own_least) = (other, squared) }
+      if squared < least { (facing, least) = (other, squared) }
     }
 
     // A pinch is the same from either end, so it's only looked for from the upper one.
@@ -108,6 +119,7 @@ fn outlook_from(edge: Edge, others: [Edge]) -> Outlook {
   }
 
   if facing is some(other) { opposites.push(other) }
+  if own_facing is some(other) and own_least > least { opposites.push(other) }
   Outlook { room, opposites }
 }
 
@@ -148,6 +160,19 @@ fn is_on_right(from: Point, to: Point, point: Point) -> Bool {
 
 fn stays_inside(sheet: Sheet, from: Point, to: Point) -> Bool {
   geometry.dots_between(from, to, geometry.millimeter).all(dot => sheet.depth_at(dot) > -25.0)
+}
+
+// Whether these are points of one hole, and the line between them keeps out of it.
+fn passes_only_other_holes(a: Edge, b: Edge, nearby: [Edge]) -> Bool {
+  a.outline == b.outline
+    and not nearby.any(other => other.outline == a.outline and goes_across(other, a.point, b.point))
+}
+
+// Whether the outline crosses the line from `from` to `to`, between this point and the next.
+fn goes_across(edge: Edge, from: Point, to: Point) -> Bool {
+  is_on_right(from, to, edge.point) != is_on_right(from, to, edge.after)
+    and is_on_right(edge.point, edge.after, from) != is_on_right(edge.point, edge.after, to)
+    and not [from, to].any(end => end == edge.point or end == edge.after)
 }
 
 // The area that's been swept and the length that's been walked, on the way to each point of an

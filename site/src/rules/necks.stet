@@ -17,7 +17,7 @@ pub data Neck { center: Point, width: Int, middles: List<Point> }
 pub fn necks_among(chords: [Chord], width: Width) -> List<Neck> {
   var squares = Map<(Int, Int), List<Chord>>()
   for chord in chords {
-    if chord.length < width - tolerance {
+    if chord.is_solid and chord.length < width - tolerance {
       squares.get_or_insert((chord.middle.x / millimeter, chord.middle.y / millimeter), [])
         .push(chord)
     }
