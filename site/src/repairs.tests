@@ -78,3 +78,11 @@ test "Strengthen all mends the whole owl, as one step" {
   tab.click("Undo")
   expect sheet_path(tab) == before
 }
+
+test "a preview ends with its row, and doesn't come back with the next weak spot" {
+  tab = open_weak_sheet()
+  tab.hover("Brace spot 2")
+  tab.press("ctrl+z")
+  stroke(tab, [(120.0, 30.0), (120.0, 90.0), (132.0, 90.0), (132.0, 30.0)])
+  expect tab.count(css(".mark")) == 2 and tab.count(css(".previewed")) == 0
+}
