@@ -1,5 +1,5 @@
 import test_tabs { BrowserTab, css, open_tab }
-import ./page_helpers { is_cut_at, open_blank_sheet, sheet_path, stroke }
+import ./page_helpers { board, is_cut_at, open_blank_sheet, sheet_path, stroke }
 
 with test_tabs
 
@@ -84,5 +84,20 @@ test "a preview ends with its row, and doesn't come back with the next weak spot
   tab.hover("Brace spot 2")
   tab.press("ctrl+z")
   stroke(tab, [(120.0, 30.0), (120.0, 90.0), (132.0, 90.0), (132.0, 30.0)])
+  expect tab.count(css(".mark")) == 2 and tab.count(css(".previewed")) == 0
+}
+
+test "however a row is previewed, and however it goes, its preview goes too" {
+  set_time_limit(120s)
+  tab = open_weak_sheet()
+  if each(true, false) { tab.hover("Brace spot 2") } else { tab.focus("Brace spot 2") }
+  expect tab.count(css(".previewed")) == 1
+
+  // Undo takes the last row away, and so does another tab's change.
+  design = tab.stored(:local, "design") else panic("the design should be saved")
+  if each(true, false) { tab.press("ctrl+z") } else { tab.store(:local, "design", `{}`) }
+  expect tab.count(css(".repairs li")) < 2
+  tab.point_at(board, 5.0, 5.0)
+  tab.store(:local, "design", design)
   expect tab.count(css(".mark")) == 2 and tab.count(css(".previewed")) == 0
 }
