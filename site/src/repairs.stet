@@ -9,6 +9,13 @@ import ./workbench
 // The row that has the pointer or the focus. The sheet shows what would be done to its spot.
 var previewed: Int? = none
 
+// A row that's removed never hears the pointer or the focus leave it.
+task end_preview_with_its_row {
+  restart on workbench.weak_spots.size
+
+  if @previewed is some(index) and index >= workbench.weak_spots.size { @previewed = none }
+}
+
 fn strengthen(spot: WeakSpot) {
   hand.finish()
 
