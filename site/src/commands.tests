@@ -98,3 +98,13 @@ test "a keyboard stroke that's under way survives a reload" {
   tab.reload()
   expect is_cut_at(tab, 105.0, 75.0)
 }
+
+test "the keyboard can reach any point of the grid, as the mouse can" {
+  tab = open_blank_sheet()
+  tab.focus(board)
+  for key in ["alt+right", "alt+down", "alt+down", "alt+down", "space", "space"] { tab.press(key) }
+  by_keyboard = sheet_path(tab)
+  tab.click("Undo")
+  stroke(tab, [(100.5, 76.5)])
+  expect by_keyboard == sheet_path(tab)
+}
