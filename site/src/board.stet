@@ -24,14 +24,14 @@ fn point_of(event: PointerEvent) -> Point {
 }
 
 fn steer(event: KeyEvent) {
-  if event.ctrl or event.meta or event.alt { return }
-  step = if event.shift { 10 * millimeter } else { 2 * millimeter }
+  if event.ctrl or event.meta { return }
+  step = if event.shift { 10 * millimeter } else if event.alt { grid.pitch } else { 2 * millimeter }
   match event.key {
     "ArrowLeft" => hand.nudge(-step, 0)
     "ArrowRight" => hand.nudge(step, 0)
     "ArrowUp" => hand.nudge(0, -step)
     "ArrowDown" => hand.nudge(0, step)
-    " " | "Enter" => if not event.repeat { hand.press_or_release() }
+    " " | "Enter" if not event.alt => if not event.repeat { hand.press_or_release() }
     else => return
   }
 
