@@ -24,6 +24,24 @@ test "each stroke and each placed bridge is one step for Undo and Redo" {
   expect sheet_path(tab) == with_bridge
 }
 
+test "Undo goes back 200 steps, and no further" {
+  set_time_limit(10m)
+  tab = open_blank_sheet()
+  tab.focus(board)
+
+  // The first dot stays, and another is cut and patched over beside it a hundred times.
+  for key in ["space", "space", "shift+right"] { tab.press(key) }
+  first = sheet_path(tab)
+  for i in 0..200 {
+    for key in [if i % 2 == 0 { "c" } else { "p" }, "space", "space"] { tab.press(key) }
+  }
+
+  for _ in 0..199 { tab.press("ctrl+z") }
+  expect hole_count(tab) == 2
+  tab.click("Undo")
+  expect sheet_path(tab) == first and tab.is_disabled("Undo")
+}
+
 test "a stroke that changes nothing isn't a step" {
   tab = open_blank_sheet()
   tab.click("Patch")
