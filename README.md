@@ -8,7 +8,7 @@ A page for making stencils. Cut freehand holes in a sheet, and it leaves just en
 - **Test dab** sponges paint over the stencil, and lifts it to show the print.
 - **Save outlines** gives an SVG at true size, 200 by 150 mm, for a laser, a plotter or a craft knife.
 
-A counter shows how much sheet is left. The design is kept in the browser, and Undo goes back up to 200 steps, until the page is reloaded. It works by mouse, touch or keyboard, and `?` lists the keys.
+A counter shows how much sheet is left. The design is kept in the browser, and Undo goes back up to 200 steps, until the page is reloaded. A stroke that's under way is kept if you save, change tools or leave, and only Escape, Undo, an interrupted touch or a change from another tab drops it. It works by mouse, touch or keyboard, and `?` lists the keys.
 
 It's written in Stet, whose pages are experimental. It has only been tried in Chromium, and no file from it has been through a real cutter.
 
@@ -17,14 +17,22 @@ It's written in Stet, whose pages are experimental. It has only been tried in Ch
     stet test --thorough --scripts     # runs the tests, some of them in Chromium
     stet release                       # writes the site to site/dist
 
+## Open questions for the owner
+
+- **Should a bridge hold an island that only its side touches, or land on another bridge?** It does neither, so now and then an orange bridge stays where the sheet would hold without it. Counting every touch would leave fewer bridges, but some islands would hang by less than the chosen width, flagged as necks.
+- **Should the shortest bridge avoid narrow points?** It doesn't, so the owl opens with a 2.5 mm neck beside a 3 mm bridge. Keeping to broad footing would make some bridges longer than the shortest.
+- **Should your bridge stay once its island is joined on?** It goes, since it's no longer needed, even if the join is a thread or comes from **Widen**. It could become a brace instead.
+- **Should a short, thin tongue be flagged?** One that never widens and reaches under 30 mm is neither a neck nor floppy, however thin it is.
+- **Should an example or a blank sheet ask first?** Each replaces the only saved design, which can't be brought back after a reload. A saved SVG can't be opened again.
+
 ## Where the brief left room
 
 - **An island** is any loose piece of at least 16 grid points, which is about 4 mm². Smaller crumbs go out with the waste, or scribbling would leave bridges to specks. An 8 mm frame can't be cut, so there's always a sheet.
 - **The shortest bridge** may go to another island, which is then held in turn. It's measured on a grid of 0.5 mm. Among equals, the one on the broadest footing wins, but a shortest bridge can still land on a narrow point, which is then flagged as a neck.
-- **A bridge holds the pieces that its two ends stand on.** Brushing a third with its side doesn't count, since that join could be thinner than the chosen width.
+- **A bridge holds the pieces that its two ends stand on,** and one of yours also holds any that its center line passes over. Brushing a piece with its side doesn't count, since that join could be thinner than the chosen width.
 - **Your own bridge** stays while it joins two separate pieces, so an O can have two. If you widen its cut, each end stretches by up to 10 mm. One that you place between two parts of the same piece is a brace, and stays until an end is cut away or its gap is patched.
 - **A neck** is over 0.3 mm narrower than the bridges, and holds something. It's a wall between two holes, or a stalk that leads to more than 4 mm² which has a head twice as wide as the stalk, or is wider on the whole. What counts as a load doesn't depend on the bridges' width.
-- **A tongue** reaches at least 30 mm, and six times the width of its root, which is under 12 mm. A large island on one bridge counts. Bracing it makes its automatic bridge yours too, so that it keeps both.
+- **A tongue** reaches at least 30 mm, and six times the width of its root, which is under 12 mm. The root is measured across any holes that are in it. A large island on one bridge counts. Bracing a tongue makes a loop, and the automatic bridges in that loop become yours too, so that none of them goes.
 
 ## The rules, and what's proved
 
@@ -33,12 +41,13 @@ The sheet is stored as a grid of points 0.5 mm apart, and the proofs are about t
 | Rule | Proved | Only tested |
 |-|-|-|
 | The sheet is always exactly one piece | It is, and a touch at a corner doesn't count. Bridging always finishes and never panics. It removes nothing, and adds nothing but the bridges. | That the smooth outlines, which are drawn and saved, follow the grid and free no piece |
-| Each island gets the shortest bridge, unless you've placed one | Each island, and each group of islands, has either one of your bridges leading off it, or an automatic one that's as short as any could be. | That the automatic bridges' total length is the least possible |
+| Each island gets the shortest bridge, unless you've placed one | Each island, and each group of islands, has either one of your bridges leading off it or through it, or an automatic one that's as short as any could be. | That the automatic bridges' total length is the least possible |
 | Your bridges stay | One that joins two separate pieces stays just where it is. So does a brace that has both of its ends, and a cut under its center line. | That a bridge whose end is cut away finds the new edge, along its own line |
 | No bridge is thinner than the chosen width | Every grid point within half that width of a bridge's center line is sheet. The line is a straight row of dots from end to end, at most 0.2 mm apart each way. | That the outlines keep the full width |
-| Bridges that aren't needed disappear | Each automatic bridge is all that holds some island. Each blue bridge comes from one that was placed, by you or by a repair, and joins two separate pieces, or else is a brace with a cut within one grid step of its center line. A brace never moves. Another's end moves only if it's cut away, and a check in the code holds that to 10 mm. | |
+| Bridges that aren't needed disappear | Each automatic bridge is all that holds some island, if a touch by a bridge's side isn't counted. Each blue bridge comes from one that was placed, by you or by a repair, and joins two separate pieces, or else is a brace with a cut within one grid step of its center line. A brace never moves. Another's end moves only if it's cut away, and a check in the code holds that to 10 mm. | |
 | A bridge that has gone doesn't come back | A change that's recorded for Undo leaves the design with no placed bridge that isn't shown. This one proof relies on Stet's experimental model of a page. | That every handler records its change in that way, and that Undo and Redo restore what was kept |
-| Only crumbs are swept away | Sweeping takes every loose piece of under 16 grid points, changes nothing else, and never panics. | That each stroke ends with a sweep |
+| Only crumbs are swept away | Sweeping takes every loose piece of under 16 grid points, changes nothing else, and never panics. | That a stroke cuts or patches where it's drawn, and ends with a sweep |
+| A stroke isn't thrown away | Only Escape, Undo and an interrupted touch call the function that drops one. | That everything else keeps it, and that another tab's change drops it |
 | Weak spots are flagged, and can be mended | Nothing | All of it |
 
 Working out where a click puts a bridge, the counter, the test dab, the saved file, Undo and the rest of the handlers are only tested too. No rule is left to a `tested claim`, or to a check that panics.
@@ -47,7 +56,10 @@ The tests that stand in for proofs use scribbles from fixed seeds, at every widt
 
 - **The saved file** is read back from designs that have automatic, placed and stretched bridges, braces and mended necks. Its lines have to free only waste, agree with every grid point, and keep half the width clear of each bridge and repair.
 - **The automatic bridges** are compared with a brute-force search, with and without placed ones.
-- **The necks** are compared with a slow model, which tries every pair of points on the outlines. Each wall, and each stalk with a head twice its width, has to be flagged. That nothing else is flagged, and the tongues, are tested on shapes made by hand. Weak spots are a rule of thumb about shape, and know nothing of your material.
+- **The necks** are compared with a slow model, which tries every pair of points on the outlines. Each wall, and each stalk with a head twice its width, has to be flagged.
+- **The tongues** have a slow model too. Each part that's a tenth past the limits has to overlap a tongue that's flagged, with or without holes in it.
+
+That nothing else is flagged is tested on shapes made by hand. Weak spots are a rule of thumb about shape, and know nothing of your material.
 
 The page tests read the drawing back and compare it with sizes that were worked out by hand.
 
