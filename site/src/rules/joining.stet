@@ -66,14 +66,7 @@ pub fn holds_of(pieces: Pieces, placed: [Bridge]) -> List<Bridge> {
   }
 
   var holds = List<Bridge>()
-  for at, bridge in placed {
-    invariant every i in 0..at { has_holds_of(pieces, placed[i], holds) }
-    invariant every hold in holds {
-      any earlier in placed { is_hold_of(pieces, earlier, hold) }
-    }
-
-    holds.append(holds_along(pieces, bridge))
-  }
+  for bridge in placed { holds.append(holds_along(pieces, bridge)) }
 
   holds
 }
@@ -83,14 +76,7 @@ fn holds_along(pieces: Pieces, bridge: Bridge) -> List<Bridge> {
   claim every hold in result { is_hold_of(pieces, bridge, hold) }
 
   var holds = List<Bridge>()
-  dots = bridge.center_line()
-  for at, dot in dots {
-    invariant every i in 0..at {
-      if pieces.sheet.has_point(dots[i]) { holds.has(bridge.as_far_as(dots[i])) }
-    }
-
-    invariant every hold in holds { is_hold_of(pieces, bridge, hold) }
-
+  for dot in bridge.center_line() {
     if pieces.sheet.has_point(dot) { holds.push(bridge.as_far_as(dot)) }
   }
 
