@@ -28,6 +28,19 @@ pub fn square(x: F64, y: F64, side: F64) -> List<(F64, F64)> {
   [(x, y), (x + side, y), (x + side, y + side), (x, y + side), (x, y)]
 }
 
+pub fn ring(x: F64, y: F64, radius: F64) -> List<(F64, F64)> {
+  List.filled_by(25, step => {
+    angle = F64(15 * step).to_radians()
+    (x + radius * angle.cos(), y + radius * angle.sin())
+  })
+}
+
+// Presses Blank sheet, or chooses the example of that name.
+pub fn ask_for(tab: BrowserTab, label: Str) {
+  if label != "Blank sheet" { tab.click("Examples") }
+  tab.click(label)
+}
+
 pub fn number_of(tab: BrowserTab, target: Str, attribute: Str) -> F64 {
   (tab.attribute(target, attribute) else "").to_float() else panic("{attribute} isn't a number")
 }
