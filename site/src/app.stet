@@ -19,12 +19,17 @@ import ./workbench
 // interrupts may drop one.
 claim never uses workbench.drop_draft except [commands.drop_stroke, commands.undo, hand.interrupt]
 
+// Only one design is kept, so the person's own work is never replaced unless they agree to it.
+claim before workbench.replace_design(_) {
+  workbench.holds_own_work returned false or dialog.confirm returned true
+}
+
 view Page() {
   var listener = shortcuts.Listener()
 
   <div
     class="app"
-    on.keydown={if @listener.press(event, commands.list) is some(chosen) { commands.run(chosen) }}
+    on.keydown={if @listener.press(event, commands.list()) is some(chosen) { commands.run(chosen) }}
   >
     <Header/>
     <main>
@@ -98,7 +103,7 @@ view Help() {
     <p>
       "On the sheet, the arrows move the tool by 2 mm, or 10 mm with Shift, or 0.5 mm with Alt. Space puts it down or lifts it."
     </p>
-    <shortcuts.Sheet commands={commands.list}/>
+    <shortcuts.Sheet commands={commands.list()}/>
     <footer><button class="primary" on.click={commands.close_help()}>"Close"</button></footer>
   </dialog.Dialog>
 }

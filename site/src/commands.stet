@@ -11,19 +11,22 @@ pub type Action = choose(Tool) | resize_brush(Int) | cancel | undo | redo | save
 
 pub var is_help_open = false
 
-pub const list = [
-  Command { id: Action.choose(:cut), label: "Cut", keys: "c" },
-  Command { id: Action.choose(:patch), label: "Patch", keys: "p" },
-  Command { id: Action.choose(:bridge), label: "Bridge", keys: "b" },
-  Command { id: Action.choose(:dab), label: "Test dab", keys: "t" },
-  Command { id: Action.resize_brush(-1), label: "Smaller brush", keys: "[" },
-  Command { id: Action.resize_brush(1), label: "Larger brush", keys: "]" },
-  Command { id: Action.cancel, label: "Drop this stroke", keys: "escape" },
-  Command { id: Action.undo, label: "Undo", keys: "mod+z" },
-  Command { id: Action.redo, label: "Redo", keys: "mod+shift+z" },
-  Command { id: Action.save, label: "Save outlines", keys: "mod+s" },
-  Command { id: Action.show_help, label: "Help", keys: "?" },
-]
+// This isn't a const, since the claims in app.stet couldn't then be proved past its keys' `where`.
+pub fn list() -> List<Command<Action>> {
+  [
+    Command { id: Action.choose(:cut), label: "Cut", keys: "c" },
+    Command { id: Action.choose(:patch), label: "Patch", keys: "p" },
+    Command { id: Action.choose(:bridge), label: "Bridge", keys: "b" },
+    Command { id: Action.choose(:dab), label: "Test dab", keys: "t" },
+    Command { id: Action.resize_brush(-1), label: "Smaller brush", keys: "[" },
+    Command { id: Action.resize_brush(1), label: "Larger brush", keys: "]" },
+    Command { id: Action.cancel, label: "Drop this stroke", keys: "escape" },
+    Command { id: Action.undo, label: "Undo", keys: "mod+z" },
+    Command { id: Action.redo, label: "Redo", keys: "mod+shift+z" },
+    Command { id: Action.save, label: "Save outlines", keys: "mod+s" },
+    Command { id: Action.show_help, label: "Help", keys: "?" },
+  ]
+}
 
 pub fn run(chosen: Action) {
   match chosen {
@@ -60,7 +63,7 @@ pub fn close_help() { @is_help_open = false }
 
 pub fn start_from(design: Design) {
   hand.choose(:cut)
-  workbench.change_to(design)
+  workbench.replace_design(design)
 }
 
 pub fn save() {

@@ -78,7 +78,7 @@ test "of all the shortcuts, only Escape and Undo take back a stroke that's under
   set_time_limit(120s)
   tab = open_blank_sheet()
   is_by_keyboard = each(true, false)
-  for command in list {
+  for command in list() {
     tab.click("Blank sheet")
     tab.point_at(board, 80.0, 40.0)
     tab.focus(board)

@@ -1,6 +1,8 @@
 // Blank sheet and the examples, which replace the only design that's kept.
-import test_tabs { BrowserTab, css }
-import ./page_helpers { ask_for, is_cut_at, open_blank_sheet, ring, sheet_path, stroke }
+import test_tabs { BrowserTab, css, open_tab }
+import ./page_helpers {
+  ask_for, begin_stroke, board, is_cut_at, middle_of, open_blank_sheet, ring, sheet_path, stroke,
+}
 
 with test_tabs
 
@@ -30,4 +32,47 @@ test "Blank sheet and an example ask first, and Escape or Keep it changes nothin
   tab.click("Keep it")
   tab.reload()
   expect sheet_path(tab) == with_dot and is_cut_at(tab, 150.0, 30.0)
+}
+
+const replacements: List<Text> = ["Blank sheet", "Owl", "Fish", "Flower"]
+
+type Work = dot | patch | bridge | repair | keyboard_stroke | held_stroke
+
+// Makes one small change to the owl.
+fn do_work(tab: BrowserTab, work: Work) {
+  match work {
+    :dot => stroke(tab, [(110.0, 105.0)])
+    :patch => {
+      tab.click("Patch")
+      stroke(tab, [(112.0, 24.0)])
+    }
+    :bridge => {
+      tab.click("Bridge")
+      stroke(tab, [(104.0, 70.0)])
+    }
+    :repair => tab.click("Widen spot 1")
+    :keyboard_stroke => {
+      tab.focus(board)
+      for key in ["space", "shift+down"] { tab.press(key) }
+    }
+    :held_stroke => tab.finger_down(board, 110.0, 105.0, finger: 2)
+  }
+}
+
+test "no kind of work is lost to any replacement, unless Replace is pressed" {
+  set_time_limit(4m)
+  tab = open_tab("/")
+  owl = sheet_path(tab)
+  do_work(tab, each(Work.all))
+  worked = sheet_path(tab)
+  expect worked != owl
+
+  for label in replacements {
+    ask_for(tab, label)
+    expect is_asking(tab) and sheet_path(tab) == worked
+    tab.click("Keep it")
+  }
+
+  tab.reload()
+  expect sheet_path(tab) == worked
 }

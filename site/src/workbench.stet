@@ -52,12 +52,7 @@ pub fn swap_bridge(taken_off: Bridge?, placed: Bridge?) {
 
 pub fn keep_draft() {
   finished = @draft.take() else return
-
-  // A brush that only comes near an edge changes the sheet's levels, but nothing that's cut.
-  if finished.pins != @design.pins
-      or outline.outlines_of(finished.sheet) != outline.outlines_of(@design.sheet) {
-    change_to(finished)
-  }
+  if finished.differs_from(@design) { change_to(finished) }
 }
 
 pub fn drop_draft() { @draft = none }
@@ -74,8 +69,13 @@ pub fn strengthen_all() {
   change_to(changed)
 }
 
+pub fn holds_own_work() -> Bool { patterns.is_own_work(@design) }
+
+// This is the only way for another file to put a whole design in this one's place.
+pub fn replace_design(design: Design) { change_to(design) }
+
 // Every change is one step for Undo, unless it changes nothing.
-pub fn change_to(take changed: Design) {
+fn change_to(take changed: Design) {
   changed.tidy()
   if changed != @design { record(changed) }
 }

@@ -3,6 +3,7 @@ import json { Json }
 import ./bridge { Bridge, Width }
 import ./brush { Brush }
 import ./geometry { Point }
+import ./outline
 import ./pieces { Pieces }
 import ./pins { Pin }
 import ./sheet { Sheet }
@@ -44,6 +45,11 @@ pub fn Design.draw(edit self, with_brush: Brush, lines: [List<Point>]) {
 
   for line in lines { with_brush.draw(edit @sheet, line) }
   brush.sweep_crumbs(edit @sheet)
+}
+
+// A brush that only comes near an edge changes the sheet's levels, but nothing that's cut.
+pub fn Design.differs_from(self, other: Design) -> Bool {
+  @pins != other.pins or outline.outlines_of(@sheet) != outline.outlines_of(other.sheet)
 }
 
 // Every pin is in use just as it is, so none lies hidden for a later cut to bring back.

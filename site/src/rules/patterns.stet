@@ -27,6 +27,12 @@ pub fn Pattern.design(self) -> Design {
   design
 }
 
+// Whether replacing this design would lose something that no button can bring back.
+pub fn is_own_work(design: Design) -> Bool {
+  design.differs_from(Design {})
+    and Pattern.all.all(pattern => design.differs_from(pattern.design()))
+}
+
 fn cut_owl(edit design: Design) {
   body = curve(at(56.0, 31.0), at(42.0, 31.0), at(26.0, 20.0))
     + curve(at(26.0, 20.0), at(27.0, 30.0), at(24.0, 42.0))
