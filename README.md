@@ -10,6 +10,8 @@ A page for making stencils. Cut freehand holes in a sheet, and it leaves just en
 
 A counter shows how much sheet is left. The design is kept in the browser, and Undo goes back up to 200 steps, until the page is reloaded. A stroke that's under way is kept if you save, change tools or leave, and only Escape, Undo, an interrupted touch or a change from another tab drops it. It works by mouse, touch or keyboard, and `?` lists the keys.
 
+Only one design is kept, so **Blank sheet** and the **Examples** ask before they replace your own work. That's any design whose outlines or placed bridges differ from a blank sheet's and from each example's, counting a stroke that's under way, but not the bridges' width. **Keep it** or Escape changes nothing, and **Replace** is one step for Undo. If another tab changes the design meanwhile, the question closes and nothing is replaced.
+
 It's written in Stet, whose pages are experimental. It has only been tried in Chromium, and no file from it has been through a real cutter.
 
     stet run --watch                   # serves it at http://127.0.0.1:8080, with Node 22.15 or later
@@ -23,7 +25,6 @@ It's written in Stet, whose pages are experimental. It has only been tried in Ch
 - **Should the shortest bridge avoid narrow points?** It doesn't, so the owl opens with a 2.5 mm neck beside a 3 mm bridge. Keeping to broad footing would make some bridges longer than the shortest.
 - **Should your bridge stay once its island is joined on?** It goes, since it's no longer needed, even if the join is a thread or comes from **Widen**. It could become a brace instead.
 - **Should a short, thin tongue be flagged?** One that never widens and reaches under 30 mm is neither a neck nor floppy, however thin it is.
-- **Should an example or a blank sheet ask first?** Each replaces the only saved design, which can't be brought back after a reload. A saved SVG can't be opened again.
 
 ## Where the brief left room
 
@@ -45,9 +46,10 @@ The sheet is stored as a grid of points 0.5 mm apart, and the proofs are about t
 | Your bridges stay | One that joins two separate pieces stays just where it is. So does a brace that has both of its ends, and a cut under its center line. | That a bridge whose end is cut away finds the new edge, along its own line |
 | No bridge is thinner than the chosen width | Every grid point within half that width of a bridge's center line is sheet. The line is a straight row of dots from end to end, at most 0.2 mm apart each way. | That the outlines keep the full width |
 | Bridges that aren't needed disappear | Each automatic bridge is all that holds some island, if a touch by a bridge's side isn't counted. Each blue bridge comes from one that was placed, by you or by a repair, and joins two separate pieces, or else is a brace with a cut within one grid step of its center line. A brace never moves. Another's end moves only if it's cut away, and a check in the code holds that to 10 mm. | |
-| A bridge that has gone doesn't come back | A change that's recorded for Undo leaves the design with no placed bridge that isn't shown. This one proof relies on Stet's experimental model of a page. | That every handler records its change in that way, and that Undo and Redo restore what was kept |
+| A bridge that has gone doesn't come back | A change that's recorded for Undo leaves the design with no placed bridge that isn't shown. This proof relies on Stet's experimental model of a page. | That every handler records its change in that way, and that Undo and Redo restore what was kept |
 | Only crumbs are swept away | Sweeping takes every loose piece of under 16 grid points, changes nothing else, and never panics. | That a stroke cuts or patches where it's drawn, and ends with a sweep |
 | A stroke isn't thrown away | Only Escape, Undo and an interrupted touch call the function that drops one. | That everything else keeps it, and that another tab's change drops it |
+| Your work is never replaced unless you press Replace | The one function that puts in a blank sheet or an example is only called after a check that found no work of yours, or after a yes to a question. This relies on Stet's experimental model of a page. | What counts as your work, that the yes is the Replace button, and that another tab's change closes the question |
 | Weak spots are flagged, and can be mended | Nothing | All of it |
 
 Working out where a click puts a bridge, the counter, the test dab, the saved file, Undo and the rest of the handlers are only tested too. No rule is left to a `tested claim`, or to a check that panics.

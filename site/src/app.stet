@@ -43,6 +43,7 @@ view Page() {
       <Repairs/>
     </aside>
     if commands.is_help_open { <Help/> }
+    <dialog.ConfirmDialog/>
     <toasts.ToastList/>
     <tooltips.Tooltips/>
   </div>

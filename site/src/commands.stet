@@ -1,5 +1,6 @@
 // What the header's buttons and the keyboard's shortcuts do.
 import browser
+import widgets/dialog
 import widgets/shortcuts { Command }
 import widgets/toasts
 import ./hand { Tool }
@@ -61,9 +62,32 @@ pub fn show_help() {
 
 pub fn close_help() { @is_help_open = false }
 
-pub fn start_from(design: Design) {
+pub action start_from(design: Design) {
+  skip if running
+
+  // A stroke that's under way is work too.
+  hand.finish()
+  if workbench.holds_own_work() {
+    is_agreed = await dialog.confirm(
+      "Replace your design?",
+      detail: "Only one design is kept. Undo can bring yours back, but not once the page is closed or reloaded.",
+      accept: "Replace",
+      decline: "Keep it",
+      is_destructive: true,
+    )
+
+    if not is_agreed { return }
+  }
+
   hand.choose(:cut)
   workbench.replace_design(design)
+}
+
+// The question was about the design as it was before another tab changed it.
+task withdraw_the_question {
+  restart on workbench.outside_changes
+
+  start_from.stop()
 }
 
 pub fn save() {

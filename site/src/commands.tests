@@ -79,7 +79,9 @@ test "of all the shortcuts, only Escape and Undo take back a stroke that's under
   tab = open_blank_sheet()
   is_by_keyboard = each(true, false)
   for command in list() {
+    has_work = hole_count(tab) > 0
     tab.click("Blank sheet")
+    if has_work { tab.click("Replace") }
     tab.point_at(board, 80.0, 40.0)
     tab.focus(board)
     if is_by_keyboard { tab.press("space") } else { tab.pointer_down() }

@@ -1,8 +1,6 @@
 // Blank sheet and the examples, which replace the only design that's kept.
 import test_tabs { BrowserTab, css, open_tab }
-import ./page_helpers {
-  ask_for, begin_stroke, board, is_cut_at, middle_of, open_blank_sheet, ring, sheet_path, stroke,
-}
+import ./page_helpers { ask_for, board, is_cut_at, open_blank_sheet, ring, sheet_path, stroke }
 
 with test_tabs
 
@@ -75,4 +73,69 @@ test "no kind of work is lost to any replacement, unless Replace is pressed" {
 
   tab.reload()
   expect sheet_path(tab) == worked
+}
+
+test "Replace is one step for Undo, and an example is then replaced with no question" {
+  set_time_limit(120s)
+  tab = open_blank_sheet()
+  stroke(tab, ring(60.0, 60.0, 20.0))
+  with_ring = sheet_path(tab)
+  tab.click("Patch")
+  ask_for(tab, "Fish")
+  tab.click("Replace")
+  expect tab.is_visible("6 islands") and tab.attribute("Cut", "aria-pressed") == "true"
+  tab.click("Undo")
+  expect sheet_path(tab) == with_ring
+
+  tab.click("Redo")
+  ask_for(tab, "Blank sheet")
+  expect not is_asking(tab) and tab.texts(css(".counter strong")) == ["100.0%"]
+}
+
+test "a width isn't work, but repairs are, and another tab's change closes the question" {
+  set_time_limit(3m)
+  tab = open_tab("/")
+  tab.type("Width", "5")
+  tab.reload()
+  ask_for(tab, "Flower")
+  expect not is_asking(tab) and tab.is_visible("13 islands")
+
+  ask_for(tab, "Owl")
+  tab.type("Width", "3")
+  tab.click("Strengthen all")
+  tab.reload()
+  ask_for(tab, "Blank sheet")
+  expect is_asking(tab)
+
+  // The width isn't part of the design.
+  other = open_tab("/")
+  other.type("Width", "2.5")
+  expect is_asking(tab) and tab.value(css("#bridge-width")) == "2.5"
+
+  stroke(other, [(110.0, 105.0)])
+  expect not is_asking(tab) and sheet_path(tab) == sheet_path(other)
+  expect is_cut_at(tab, 110.0, 105.0) and is_cut_at(tab, 42.0, 52.0)
+
+  ask_for(tab, "Blank sheet")
+  tab.click("Replace")
+  expect other.texts(css(".counter strong")) == ["100.0%"]
+}
+
+test "a first stroke that's still under way is asked about, and kept" {
+  tab = open_blank_sheet()
+  tab.focus(board)
+  for key in ["space", "shift+right", "shift+right"] { tab.press(key) }
+  ask_for(tab, "Blank sheet")
+  expect is_asking(tab)
+  if each(true, false) { tab.click("Keep it") } else { tab.press("escape") }
+  expect is_cut_at(tab, 100.0, 75.0) and is_cut_at(tab, 120.0, 75.0)
+}
+
+test "no shortcut works behind the question, and Enter keeps the design" {
+  tab = open_blank_sheet()
+  stroke(tab, [(40.0, 40.0)])
+  ask_for(tab, "Blank sheet")
+  for key in ["ctrl+z", "p", "?", "enter"] { tab.press(key) }
+  expect tab.count(css("dialog")) == 0 and is_cut_at(tab, 40.0, 40.0)
+  expect tab.attribute("Cut", "aria-pressed") == "true"
 }

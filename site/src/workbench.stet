@@ -19,6 +19,9 @@ live design = @saved.found else Pattern.owl.design()
 
 pub var history = History<Design>.new(max_steps: 200)
 
+// How many times another tab has changed the design.
+pub var outside_changes = 0
+
 // A gesture works on a copy, so that one that's interrupted leaves nothing behind.
 var draft: Design? = none
 
@@ -102,4 +105,5 @@ pub fn redo() {
 fn forget_the_past() {
   @history.clear()
   @draft = none
+  @outside_changes += 1
 }
