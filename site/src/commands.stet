@@ -62,12 +62,19 @@ pub fn show_help() {
 
 pub fn close_help() { @is_help_open = false }
 
+// The question is about the design as it was then, so it lapses if another tab changes that.
+var changes_when_asked = 0
+live is_question_stale = workbench.outside_changes != @changes_when_asked
+
 pub action start_from(design: Design) {
   skip if running
+
+  workbench.catch_up()
 
   // A stroke that's under way is work too.
   hand.finish()
   if workbench.holds_own_work() {
+    @changes_when_asked = workbench.outside_changes
     is_agreed = await dialog.confirm(
       "Replace your design?",
       detail: "Only one design is kept. Undo can bring yours back, but not once the page is closed or reloaded.",
@@ -76,16 +83,16 @@ pub action start_from(design: Design) {
       is_destructive: true,
     )
 
-    if not is_agreed { return }
+    workbench.catch_up()
+    if not is_agreed or @is_question_stale { return }
   }
 
   hand.choose(:cut)
   workbench.replace_design(design)
 }
 
-// The question was about the design as it was before another tab changed it.
 task withdraw_the_question {
-  restart on workbench.outside_changes
+  run while @is_question_stale
 
   start_from.stop()
 }

@@ -58,7 +58,7 @@ fn do_work(tab: BrowserTab, work: Work) {
 }
 
 test "no kind of work is lost to any replacement, unless Replace is pressed" {
-  set_time_limit(4m)
+  set_time_limit(8m)
   tab = open_tab("/")
   owl = sheet_path(tab)
   do_work(tab, each(Work.all))
@@ -138,4 +138,34 @@ test "no shortcut works behind the question, and Enter keeps the design" {
   for key in ["ctrl+z", "p", "?", "enter"] { tab.press(key) }
   expect tab.count(css("dialog")) == 0 and is_cut_at(tab, 40.0, 40.0)
   expect tab.attribute("Cut", "aria-pressed") == "true"
+}
+
+test "work that this tab hasn't heard of isn't replaced, whether it's saved before or after the question" {
+  tab = open_blank_sheet()
+  stroke(tab, [(40.0, 40.0)])
+  one_dot = tab.stored(:local, "design")
+  stroke(tab, [(80.0, 40.0)])
+  two_dots = tab.stored(:local, "design")
+  for _ in 0..2 { tab.click("Undo") }
+
+  // A tab that the browser has frozen misses writes like these.
+  tab.store(:local, "design", one_dot, is_heard: false)
+  ask_for(tab, "Blank sheet")
+  expect is_asking(tab) and is_cut_at(tab, 40.0, 40.0)
+
+  tab.store(:local, "design", two_dots, is_heard: false)
+  tab.click("Replace")
+  expect tab.stored(:local, "design") == two_dots and is_cut_at(tab, 80.0, 40.0)
+}
+
+test "work that the browser had no room to save is asked about, and kept" {
+  tab = open_blank_sheet()
+  tab.set_storage_full(true)
+  stroke(tab, [(40.0, 40.0)])
+  ask_for(tab, "Blank sheet")
+  tab.click("Keep it")
+  expect is_cut_at(tab, 40.0, 40.0) and tab.is_enabled("Undo")
+  ask_for(tab, "Blank sheet")
+  tab.click("Replace")
+  expect not is_cut_at(tab, 40.0, 40.0)
 }

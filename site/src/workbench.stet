@@ -72,6 +72,9 @@ pub fn strengthen_all() {
   change_to(changed)
 }
 
+// A tab that the browser had frozen may not have heard of another's change.
+pub fn catch_up() { @saved.read_again() }
+
 pub fn holds_own_work() -> Bool { patterns.is_own_work(@design) }
 
 // This is the only way for another file to put a whole design in this one's place.
