@@ -14,6 +14,13 @@ fn open_weak_sheet() -> BrowserTab {
   tab
 }
 
+// Two passes of the brush, which leave a hair that's 1 mm wide and ends 3 mm short of `x`.
+fn open_hairpin(x: F64) -> BrowserTab {
+  tab = open_blank_sheet()
+  stroke(tab, [(60.0, 71.5), (x, 71.5), (x, 78.5), (60.0, 78.5)])
+  tab
+}
+
 // To the nearest millimeter.
 fn flag_position(tab: BrowserTab, number: Str) -> (Int, Int) {
   transform = tab.attribute(css(".flag", text: number), "transform") else ""
@@ -100,4 +107,14 @@ test "however a row is previewed, and however it goes, its preview goes too" {
   tab.point_at(board, 5.0, 5.0)
   tab.store(:local, "design", design)
   expect tab.count(css(".mark")) == 2 and tab.count(css(".previewed")) == 0
+}
+
+test "a hair is listed as a sliver, and saving warns of it" {
+  tab = open_hairpin(88.0)
+
+  // The gap between the brush's round ends is 1.5 mm wide at x = 58.8, and the tip is at 85.
+  expect tab.texts(css(".repairs li")) == ["1 Thin sliver 26 mm long Widen"]
+  expect flag_position(tab, "1") is (85, 74..=76) and not tab.is_visible(all_clear)
+  tab.click("Save outlines")
+  expect tab.has_text(css(".toast"), "It still has 1 weak spot.")
 }
