@@ -123,3 +123,27 @@ pub fn decorated_tongue(seed: Int) -> Sheet {
 
   sheet
 }
+
+// Pairs of strokes that nearly overlap, and are joined at one end. They lie any way round, bend,
+// taper and sometimes run into each other, and what they leave is near both of a sliver's limits.
+pub fn hairs(seed: Int) -> Sheet {
+  var rng = random.new(seed), sheet = Sheet()
+  for _ in 0..5 {
+    start = Point { x: 2500 + rng.below(9000), y: 2500 + rng.below(6000) }
+    (angle, bend, width) = (rng.float() * 6.3, rng.below(2) * (rng.below(21) - 10), 300 + rng.below(500))
+    (first_gap, last_gap, step) = (30 + rng.below(170), rng.below(160), 100 + rng.below(200))
+    var middle = start, left = List<Point>(), right = List<Point>()
+    for i in 0..=10 {
+      heading = angle + F64(bend * i) / 60.0
+      aside = (width + first_gap + (last_gap - first_gap) * i / 10) / 2
+      left.push(middle.moved(heading + 90.0.to_radians(), aside))
+      right.push(middle.moved(heading - 90.0.to_radians(), aside))
+      middle = middle.moved(heading, step)
+    }
+
+    cut_line(edit sheet, geometry.to_mm(width), left + right.reversed())
+  }
+
+  brush.sweep_crumbs(edit sheet)
+  sheet
+}
