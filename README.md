@@ -4,7 +4,7 @@ A page for making stencils. Cut freehand holes in a sheet, and it leaves just en
 
 - **Cut** with the brush. Close a loop, as in a letter O, and an orange bridge appears to hold its middle. **Patch** puts sheet back. Both can be mirrored, or repeated six times round.
 - **Bridge** places a blue bridge of your own. Drag it to move it, or click it to take it off.
-- **Weak spots** flags thin necks and floppy tongues. Point at one to see its repair, and press to make it.
+- **Weak spots** flags thin necks, floppy tongues and thin slivers. Point at one to see its repair, and press to make it.
 - **Test dab** sponges paint over the stencil, and lifts it to show the print.
 - **Save outlines** gives an SVG at true size, 200 by 150 mm, for a laser, a plotter or a craft knife.
 
@@ -24,7 +24,6 @@ It's written in Stet, whose pages are experimental. It has only been tried in Ch
 - **Should a bridge hold an island that only its side touches, or land on another bridge?** It does neither, so now and then an orange bridge stays where the sheet would hold without it. Counting every touch would leave fewer bridges, but some islands would hang by less than the chosen width, flagged as necks.
 - **Should the shortest bridge avoid narrow points?** It doesn't, so the owl opens with a 2.5 mm neck beside a 3 mm bridge. Keeping to broad footing would make some bridges longer than the shortest.
 - **Should your bridge stay once its island is joined on?** It goes, since it's no longer needed, even if the join is a thread or comes from **Widen**. It could become a brace instead.
-- **Should a short, thin tongue be flagged?** One that never widens and reaches under 30 mm is neither a neck nor floppy, however thin it is.
 
 ## Where the brief left room
 
@@ -34,6 +33,7 @@ It's written in Stet, whose pages are experimental. It has only been tried in Ch
 - **Your own bridge** stays while it joins two separate pieces, so an O can have two. If you widen its cut, each end stretches by up to 10 mm. One that you place between two parts of the same piece is a brace, and stays until an end is cut away or its gap is patched.
 - **A neck** is over 0.3 mm narrower than the bridges, and holds something. It's a wall between two holes, or a stalk that leads to more than 4 mm² which has a head twice as wide as the stalk, or is wider on the whole. What counts as a load doesn't depend on the bridges' width.
 - **A tongue** reaches at least 30 mm, and six times the width of its root, which is under 12 mm. The root is measured across any holes that are in it. A large island on one bridge counts. Bracing a tongue makes a loop, and the automatic bridges in that loop become yours too, so that none of them goes.
+- **A sliver** reaches at least 10 mm from a root under 1.5 mm wide, whatever the bridges' width. It gets no row of its own if its root is in a neck, or if it's part of a tongue, as a hair on a large island is until that's braced. Slivers are listed after the necks and tongues, longest first. **Widen** makes one as wide as the bridges from root to tip, along with any narrow sheet behind its root, which would otherwise become a neck. It only adds sheet, and rounds off the tip, so a sliver of nearly 30 mm may then be flagged as a tongue.
 
 ## The rules, and what's proved
 
@@ -60,8 +60,9 @@ The tests that stand in for proofs use scribbles from fixed seeds, at every widt
 - **The automatic bridges** are compared with a brute-force search, with and without placed ones.
 - **The necks** are compared with a slow model, which tries every pair of points on the outlines. Each wall, and each stalk with a head twice its width, has to be flagged.
 - **The tongues** have a slow model too. Each part that's a tenth past the limits has to overlap a tongue that's flagged, with or without holes in it.
+- **The slivers** have one that tries a root between every two points of an outline, with no margin. Each part that it finds has to be flagged in some way, and each sliver that's flagged has to be one of them, to within 0.5 mm of length and 0.05 mm of root. Widen is measured on hairs that lie every way round.
 
-That nothing else is flagged is tested on shapes made by hand. Weak spots are a rule of thumb about shape, and know nothing of your material.
+That nothing else is flagged as a neck or a tongue is tested on shapes made by hand. Weak spots are a rule of thumb about shape, and know nothing of your material.
 
 The page tests read the drawing back and compare it with sizes that were worked out by hand.
 
@@ -77,7 +78,7 @@ site/src/rules/ has no vars or views. From the bottom up:
 | fewest | The proof that no automatic bridge could be shorter, or left out |
 | span, pins, design, patterns | Placed bridges, the saved design and the examples |
 | outline, cutting_file, sponge | The outlines, the file and the sponge's marks |
-| chords, necks, tongues, weak_spots | Finding and mending weak spots |
+| chords, necks, tongues, slivers, weak_spots | Finding and mending weak spots |
 
 In site/src/, workbench, hand, printing and commands hold the state, and the rest are views.
 

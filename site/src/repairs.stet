@@ -2,7 +2,9 @@
 import icons { Icon }
 import ./hand
 import ./rules/geometry { to_mm }
+import ./rules/necks { Neck }
 import ./rules/outline
+import ./rules/slivers { Sliver }
 import ./rules/weak_spots { WeakSpot }
 import ./workbench
 
@@ -52,6 +54,7 @@ view Row(index: Int, spot: WeakSpot) {
   live words = match spot {
     :neck(neck) => ("Thin neck", "{to_mm(max(neck.width, 10)).to_fixed(1)} mm wide", "Widen")
     :tongue(tongue) => ("Floppy tongue", "{to_mm(tongue.reach).to_fixed(0)} mm long", "Brace")
+    :sliver(sliver) => ("Thin sliver", "{to_mm(sliver.reach).to_fixed(0)} mm long", "Widen")
   }
 
   <li on.pointerenter={@previewed = index} on.pointerleave={@previewed = none}>
@@ -83,8 +86,8 @@ view Mark(spot: WeakSpot) {
   live width = to_mm(workbench.bridge_width)
 
   match spot {
-    :neck(neck) => {
-      dots = neck.middles.map(middle => "{outline.line_through([middle])}h0").join("")
+    :neck(Neck { middles, .. }) | :sliver(Sliver { middles, .. }) => {
+      dots = middles.map(middle => "{outline.line_through([middle])}h0").join("")
       <path class="neck" d={dots} stroke-width={@width} clip-path="url(#material)"/>
       <path class="repair patch" d={dots} stroke-width={@width}/>
     }
@@ -105,6 +108,7 @@ pub view Flags() {
     at = match spot {
       :neck(neck) => neck.center
       :tongue(tongue) => tongue.tip
+      :sliver(sliver) => sliver.tip
     }
     <g class="flag" transform="translate({to_mm(at.x)} {to_mm(at.y)})">
       <path d="M0 0L-2 -3.3A2.6 2.6 0 1 1 2 -3.3Z"/>

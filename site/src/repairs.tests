@@ -1,5 +1,5 @@
 import test_tabs { BrowserTab, css, open_tab }
-import ./page_helpers { board, is_cut_at, open_blank_sheet, sheet_path, stroke }
+import ./page_helpers { board, has_hole_at, is_cut_at, open_blank_sheet, sheet_path, stroke }
 
 with test_tabs
 
@@ -117,4 +117,37 @@ test "a hair is listed as a sliver, and saving warns of it" {
   expect flag_position(tab, "1") is (85, 74..=76) and not tab.is_visible(all_clear)
   tab.click("Save outlines")
   expect tab.has_text(css(".toast"), "It still has 1 weak spot.")
+}
+
+test "Widen is previewed, makes a sliver as wide as the bridges, and is one step for Undo" {
+  tab = open_hairpin(88.0)
+  before = sheet_path(tab)
+  tab.hover("Widen spot 1")
+  expect tab.is_visible(css(".previewed .repair")) and sheet_path(tab) == before
+
+  tab.click("Widen spot 1")
+  expect tab.is_visible(all_clear) and is_cut_at(tab, 72.0, 73.0) and is_cut_at(tab, 72.0, 77.0)
+  path = sheet_path(tab)
+  for x in 60..=84 {
+    for y in [73.5, 75.0, 76.5] { expect not has_hole_at(path, F64(x), y) }
+  }
+
+  expect not has_hole_at(path, 85.5, 75.0)
+  tab.click("Undo")
+  expect sheet_path(tab) == before
+  expect tab.texts(css(".repairs li")) == ["1 Thin sliver 26 mm long Widen"]
+}
+
+test "a short hair is a sliver at any width, a shorter one is fine, and a long one is a tongue" {
+  set_time_limit(120s)
+  (x, row) = each(
+    (70.0, ""),
+    (74.0, "1 Thin sliver 12 mm long Widen"),
+    (98.0, "1 Floppy tongue 35 mm long Brace"),
+  )
+  tab = open_hairpin(x)
+  for width in ["2", "3", "6"] {
+    tab.type("Width", width)
+    expect tab.texts(css(".repairs li")).join(", ") == row
+  }
 }

@@ -33,6 +33,17 @@ pub data Edge {
 // outline, beginning at `first`. It has a head if some of it is about twice as wide as the chord.
 pub data Lobe { outline: Int, first: Int, size: Int, area: F64, edge_length: F64, has_head: Bool }
 
+pub fn Lobe.edge(self, traced: Outline) -> List<Point> {
+  List.filled_by(@size, step => traced.at(@first + step))
+}
+
+pub fn Lobe.overlaps(self, other: Lobe, outlines: [Outline]) -> Bool {
+  size = outlines[@outline].points.size
+  @outline == other.outline
+    and ((other.first - @first).floor_mod(size) < @size
+      or (@first - other.first).floor_mod(size) < other.size)
+}
+
 // A chord between two different holes cuts nothing off, so it has no lobe. One that isn't solid
 // passes over some other hole, as the root of a tongue may if it has holes in it.
 pub data Chord { middle: Point, length: Int, lobe: Lobe?, is_solid: Bool }

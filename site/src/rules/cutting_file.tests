@@ -1,9 +1,13 @@
 // These read the saved file back, since its lines are what gets cut.
+import ./design { Design }
 import ./geometry { Point }
-import ./helpers { cross, distance_to_line, encloses, lines_of }
+import ./helpers { cross, distance_to_line, encloses, hairs, lines_of }
+import ./necks { Neck }
 import ./outline { Outline }
 import ./sessions { session, session_count, width_for }
 import ./sheet { Sheet }
+import ./slivers { Sliver }
+import ./weak_spots
 
 fn holes_in(file: Str) -> List<Outline> {
   (path, _) = (file.cut_text(` d="`).1 else "").cut('"')
@@ -70,7 +74,7 @@ fn expect_repairs_to_be_wide(seed: Int) {
   holes = holes_in(text_of(worked.mended.stencil(width)))
   for spot in worked.spots {
     match spot {
-      :neck(neck) => for middle in neck.middles {
+      :neck(Neck { middles, .. }) | :sliver(Sliver { middles, .. }) => for middle in middles {
         expect clearance(holes, middle, middle) >= to_mm(width) / 2.0
       }
       :tongue(tongue) => {
@@ -89,4 +93,21 @@ test "in the file, a mended neck is as wide as a bridge, and so is a tongue's br
 
 test "a brace isn't lost when a neck's repair joins the two pieces that it stands on" {
   expect_repairs_to_be_wide(each(53, 107, 138))
+}
+
+test "after each repair of a sheet of hairs, the file is one piece with bridges of full width" {
+  set_time_limit(120s)
+  seed = each(0..9)
+  width = width_for(seed)
+  design = Design { sheet: hairs(seed) }
+  for spot in weak_spots.weak_spots_of(design.stencil(width)) {
+    var mended = copy design
+    weak_spots.strengthen(edit mended, [spot], width)
+    stencil = mended.stencil(width)
+    holes = holes_in(text_of(stencil))
+    expect_only_waste_is_freed(holes)
+    for bridge in stencil.bridges() {
+      expect clearance(holes, bridge.start(), bridge.end()) >= to_mm(width) / 2.0
+    }
+  }
 }

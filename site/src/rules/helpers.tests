@@ -130,7 +130,8 @@ pub fn hairs(seed: Int) -> Sheet {
   var rng = random.new(seed), sheet = Sheet()
   for _ in 0..5 {
     start = Point { x: 2500 + rng.below(9000), y: 2500 + rng.below(6000) }
-    (angle, bend, width) = (rng.float() * 6.3, rng.below(2) * (rng.below(21) - 10), 300 + rng.below(500))
+    (angle, bend, width) =
+      (rng.float() * 6.3, rng.below(2) * (rng.below(21) - 10), 300 + rng.below(500))
     (first_gap, last_gap, step) = (30 + rng.below(170), rng.below(160), 100 + rng.below(200))
     var middle = start, left = List<Point>(), right = List<Point>()
     for i in 0..=10 {

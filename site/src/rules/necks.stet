@@ -17,7 +17,7 @@ pub data Neck { center: Point, width: Int, middles: List<Point> }
 pub fn necks_among(chords: [Chord], width: Width) -> List<Neck> {
   var squares = Map<(Int, Int), List<Chord>>()
   for chord in chords {
-    if chord.is_solid and chord.length < width - tolerance {
+    if is_narrow(chord, width) {
       squares.get_or_insert((chord.middle.x / millimeter, chord.middle.y / millimeter), [])
         .push(chord)
     }
@@ -46,6 +46,10 @@ pub fn necks_among(chords: [Chord], width: Width) -> List<Neck> {
   }
 
   necks
+}
+
+pub fn is_narrow(chord: Chord, width: Width) -> Bool {
+  chord.is_solid and chord.length < width - tolerance
 }
 
 // A wall between two holes does, and so does a stalk that widens, on the whole or into one head.

@@ -24,7 +24,7 @@ pub fn tongues_among(found: [Chord], outlines: [Outline], cut: Sheet) -> List<To
   // Every chord along a tongue cuts off some of it, so only the floppiest is kept.
   var kept = List<Candidate>()
   for candidate in candidates {
-    if not kept.any(other => overlap(other.lobe, candidate.lobe, outlines)) { kept.push(candidate) }
+    if not kept.any(other => other.lobe.overlaps(candidate.lobe, outlines)) { kept.push(candidate) }
   }
 
   kept.filter_map(it => braced(it, outlines[it.lobe.outline], cut))
@@ -45,16 +45,9 @@ fn floppy_part(root: Chord, outlines: [Outline]) -> Candidate? {
   Candidate { root, lobe, reach }
 }
 
-fn overlap(a: Lobe, b: Lobe, outlines: [Outline]) -> Bool {
-  size = outlines[a.outline].points.size
-  a.outline == b.outline
-    and ((b.first - a.first).floor_mod(size) < a.size
-      or (a.first - b.first).floor_mod(size) < b.size)
-}
-
 fn braced(candidate: Candidate, traced: Outline, cut: Sheet) -> Tongue? {
   (lobe, root) = (candidate.lobe, candidate.root.middle)
-  edge = List.filled_by(lobe.size, step => traced.at(lobe.first + step))
+  edge = lobe.edge(traced)
   rest =
     List.filled_by(traced.points.size - lobe.size, step => traced.at(lobe.first + lobe.size + step))
   tip = try edge.max_by(point => point.squared_distance(root))

@@ -9,25 +9,32 @@ import ./joining
 import ./necks { Neck }
 import ./outline
 import ./pieces { Pieces }
+import ./slivers { Sliver }
 import ./stencil { Stencil }
 import ./tongues { Tongue }
 
-// A neck is widened to a little more than a bridge's width, so that it's clearly mended.
+// A neck or a sliver is widened to a little more than a bridge's width, so that it's clearly
+// mended.
 const spare_width = 40
 
 // One repair can show up another, as on each turn of a spiral, so they're made in rounds.
 const most_rounds = 12
 
-pub type WeakSpot = neck(Neck) | tongue(Tongue)
+pub type WeakSpot = neck(Neck) | tongue(Tongue) | sliver(Sliver)
 
-// Necks come first, with the narrowest at the top, and then the tongues, longest first.
+// Necks come first, with the narrowest at the top, then the tongues and then the slivers, each
+// longest first.
 pub fn weak_spots_of(stencil: Stencil) -> List<WeakSpot> {
   outlines = outline.outlines_of(stencil.sheet)
   found = chords.chords_of(stencil.sheet, outlines)
   narrow = necks.necks_among(found, stencil.width).sorted_by(neck => neck.width)
   floppy =
     tongues.tongues_among(found, outlines, stencil.pieces.sheet).sorted_by(tongue => -tongue.reach)
-  narrow.map(neck => WeakSpot.neck(neck)) + floppy.map(tongue => WeakSpot.tongue(tongue))
+  thin = slivers.slivers_among(found, outlines, stencil.width, narrow, floppy)
+    .sorted_by(sliver => -sliver.reach)
+  narrow.map(neck => WeakSpot.neck(neck))
+    + floppy.map(tongue => WeakSpot.tongue(tongue))
+    + thin.map(sliver => WeakSpot.sliver(sliver))
 }
 
 // These spots have to have been found on this design, at this width.
@@ -35,7 +42,8 @@ pub fn strengthen(edit design: Design, spots: [WeakSpot], width: Width) {
   var braces = List<Bridge>(), dots = List<List<Point>>()
   for spot in spots {
     match spot {
-      :neck(neck) => dots.append(neck.middles.map(middle => [middle]))
+      :neck(Neck { middles, .. }) | :sliver(Sliver { middles, .. }) =>
+        dots.append(middles.map(middle => [middle]))
       :tongue(tongue) => braces.push(tongue.brace)
     }
   }
@@ -74,7 +82,7 @@ pub fn strengthen_all(edit design: Design, width: Width) {
     if spots.is_empty() { return }
 
     // Widening a neck often stiffens a tongue, which then needs no brace.
-    narrow = spots.filter(spot => spot is :neck(_))
+    narrow = spots.filter(spot => spot is not :tongue(_))
     strengthen(edit design, if narrow.is_empty() { spots } else { narrow }, width)
   }
 }
