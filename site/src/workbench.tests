@@ -1,6 +1,6 @@
-import test_tabs { css, open_tab }
+import test_tabs { BrowserTab, css, open_tab, wait }
 import ./page_helpers {
-  begin_stroke, board, hole_count, is_cut_at, middle_of, open_blank_sheet, sheet_path, square,
+  begin_stroke, board, hole_count, is_cut_at, middle_of, open_blank_sheet, ring, sheet_path, square,
   stroke,
 }
 
@@ -115,4 +115,25 @@ test "a saved design that's damaged doesn't stop the page" {
   tab.reload()
   stroke(tab, [(15.0, 15.0)])
   expect is_cut_at(tab, 15.0, 15.0)
+}
+
+const unreadable_notice = "Your saved design couldn't be read, so this is an example."
+
+fn has_notice(tab: BrowserTab) -> Bool { tab.has_text(css("body"), unreadable_notice) }
+
+test "a design that's been cut short opens as the owl, with a notice that stays until a change" {
+  set_time_limit(120s)
+  tab = open_blank_sheet()
+  stroke(tab, ring(60.0, 60.0, 20.0))
+  text = tab.stored(:local, "design") else panic("the design should be saved")
+  tab.store(:local, "design", text[..5000], is_heard: false)
+  tab.reload()
+  expect tab.is_visible("10 islands") and tab.is_visible(unreadable_notice)
+  wait(1m)
+  expect tab.is_visible(unreadable_notice)
+
+  stroke(tab, [(110.0, 105.0)])
+  expect not has_notice(tab)
+  tab.reload()
+  expect tab.is_visible("10 islands") and is_cut_at(tab, 110.0, 105.0) and not has_notice(tab)
 }
