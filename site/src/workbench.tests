@@ -1,8 +1,10 @@
+import codec
 import test_tabs { BrowserTab, css, open_tab, wait }
 import ./page_helpers {
   begin_stroke, board, hole_count, is_cut_at, middle_of, open_blank_sheet, ring, sheet_path, square,
   stroke,
 }
+import ./rules/grid
 
 with test_tabs
 
@@ -136,4 +138,33 @@ test "a design that's been cut short opens as the owl, with a notice that stays 
   expect not has_notice(tab)
   tab.reload()
   expect tab.is_visible("10 islands") and is_cut_at(tab, 110.0, 105.0) and not has_notice(tab)
+}
+
+// These are empty, not JSON, the wrong shape, too small, off the grid and without a frame.
+fn damaged_designs() -> List<Text> {
+  [
+    "",
+    "owl",
+    "[]",
+    `{"sheet":{"levels":"AAAA"},"pins":[]}`,
+    `{"pins":[{"bridge":{"from":0,"to":999999},"is_brace":true}]}`,
+    `{"sheet":{"levels":"` + codec.base64(List.filled(grid.node_count, u8(0))) + `"}}`,
+  ]
+}
+
+test "the owl stands in without a notice only if nothing is saved" {
+  set_time_limit(3m)
+  tab = open_tab("/")
+  owl = sheet_path(tab)
+  expect not has_notice(tab)
+
+  for text in damaged_designs() {
+    tab.store(:local, "design", `{}`)
+
+    // A page that's already open keeps the design that it has, so that isn't an example.
+    tab.store(:local, "design", text)
+    expect hole_count(tab) == 0 and not has_notice(tab)
+    tab.reload()
+    expect sheet_path(tab) == owl and has_notice(tab)
+  }
 }
