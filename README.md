@@ -12,6 +12,8 @@ A counter shows how much sheet is left. The design is kept in the browser, and U
 
 Only one design is kept, so **Blank sheet** and the **Examples** ask before they replace your own work. That's any design whose outlines or placed bridges differ from a blank sheet's and from each example's, counting a stroke that's under way, but not the bridges' width. **Keep it** or Escape changes nothing, and **Replace** is one step for Undo. If another tab changes the design meanwhile, the question closes and nothing is replaced.
 
+If the saved design can't be read, the page opens on the owl and says so. That notice stays until you dismiss it or the design changes, and a reload brings it back only if the design hasn't changed.
+
 It's written in Stet, whose pages are experimental. It has only been tried in Chromium, and no file from it has been through a real cutter.
 
     stet run --watch                   # serves it at http://127.0.0.1:8080, with Node 22.15 or later

@@ -24,6 +24,18 @@ claim before workbench.replace_design(_) {
   workbench.holds_own_work returned false or dialog.confirm returned true
 }
 
+// The notice goes when this stops, which is as soon as the design changes.
+task tell_of_a_lost_design {
+  run while workbench.is_design_lost
+
+  _ = await toasts.show_with_button(
+    "Your saved design couldn't be read, so this is an example.",
+    "OK",
+    kind: :warning,
+    duration: 0s,
+  )
+}
+
 view Page() {
   var listener = shortcuts.Listener()
 

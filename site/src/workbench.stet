@@ -17,6 +17,9 @@ live saved_width = storage.slot<Width>("bridge-width", first_bridge_width)
 // The owl takes a moment to cut, so it's only made on a visit that has nothing saved.
 live design = @saved.found else Pattern.owl.design()
 
+// Something was saved, but it can't be read, so the owl is shown in its place.
+pub live is_design_lost = @saved.found is none and @saved.is_unreadable
+
 pub var history = History<Design>.new(max_steps: 200)
 
 // How many times another tab has changed the design.

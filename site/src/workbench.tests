@@ -1,8 +1,8 @@
 import codec
-import test_tabs { BrowserTab, css, open_tab, wait }
+import test_tabs { BrowserTab, css, open_blank_tab, open_tab, wait }
 import ./page_helpers {
-  begin_stroke, board, hole_count, is_cut_at, middle_of, open_blank_sheet, ring, sheet_path, square,
-  stroke,
+  ask_for, begin_stroke, board, hole_count, is_cut_at, middle_of, open_blank_sheet, ring,
+  sheet_path, square, stroke,
 }
 import ./rules/grid
 
@@ -167,4 +167,42 @@ test "the owl stands in without a notice only if nothing is saved" {
     tab.reload()
     expect sheet_path(tab) == owl and has_notice(tab)
   }
+}
+
+fn open_damaged() -> BrowserTab {
+  tab = open_blank_tab()
+  tab.store(:local, "design", "\{")
+  tab.visit("/")
+  tab
+}
+
+test "the notice outlasts whatever doesn't change the design, until it's dismissed" {
+  set_time_limit(120s)
+  tab = open_damaged()
+  tab.type("Width", "4")
+  ask_for(tab, "Owl")
+  begin_stroke(tab, [(110.0, 105.0)])
+  tab.press("escape")
+  tab.pointer_up()
+  for _ in 0..4 { tab.press("ctrl+s") }
+  wait(1h)
+  expect has_notice(tab)
+
+  tab.click(each("OK", "Dismiss"))
+  tab.type("Width", "3")
+  expect not has_notice(tab)
+}
+
+test "the notice goes with a change that can't be saved, or that another tab makes" {
+  set_time_limit(120s)
+  tab = open_damaged()
+  expect has_notice(tab)
+  if each(true, false) {
+    tab.set_storage_full(true)
+    tab.click("Blank sheet")
+  } else {
+    tab.store(:local, "design", `{}`)
+  }
+
+  expect hole_count(tab) == 0 and not has_notice(tab)
 }
