@@ -21,25 +21,19 @@ It's written in Stet, whose pages are experimental. It has only been tried in Ch
     stet test --thorough --scripts     # runs the tests, some of them in Chromium
     stet release                       # writes the site to site/dist
 
-## Open questions for the owner
-
-- **Should a bridge hold an island that only its side touches, or land on another bridge?** It does neither, so now and then an orange bridge stays where the sheet would hold without it. Counting every touch would leave fewer bridges, but some islands would hang by less than the chosen width, flagged as necks.
-- **Should the shortest bridge avoid narrow points?** It doesn't, so the owl opens with a 2.5 mm neck beside a 3 mm bridge. Keeping to broad footing would make some bridges longer than the shortest.
-- **Should your bridge stay once its island is joined on?** It goes, since it's no longer needed, even if the join is a thread or comes from **Widen**. It could become a brace instead.
-
 ## Where the brief left room
 
 - **An island** is any loose piece of at least 16 grid points, which is about 4 mm². Smaller crumbs go out with the waste, or scribbling would leave bridges to specks. An 8 mm frame can't be cut, so there's always a sheet.
-- **The shortest bridge** may go to another island, which is then held in turn. It's measured on a grid of 0.5 mm. Among equals, the one on the broadest footing wins, but a shortest bridge can still land on a narrow point, which is then flagged as a neck.
-- **A bridge holds the pieces that its two ends stand on,** and one of yours also holds any that its center line passes over. Brushing a piece with its side doesn't count, since that join could be thinner than the chosen width.
-- **Your own bridge** stays while it joins two separate pieces, so an O can have two. If you widen its cut, each end stretches by up to 10 mm. One that you place between two parts of the same piece is a brace, and stays until an end is cut away or its gap is patched.
+- **The shortest bridge** may go to another island, which is then held in turn. It's measured on a grid of 0.5 mm. Among equals, the one on the broadest footing wins, but a shortest bridge can still land on a narrow point, which is then flagged as a neck, as on the owl.
+- **A bridge holds the pieces that its two ends stand on,** and one of yours also holds any that its center line passes over. A touch by its side doesn't hold an island, since that join could be thinner than the chosen width, and a bridge doesn't land on another bridge. So now and then an orange bridge stays where the sheet would hold without it.
+- **Your own bridge** stays while it joins two separate pieces, so an O can have two. It goes once its island is joined on, even by a thread or by **Widen**. If you widen its cut, each end stretches by up to 10 mm. One that you place between two parts of the same piece is a brace, and stays until an end is cut away or its gap is patched.
 - **A neck** is over 0.3 mm narrower than the bridges, and holds something. It's a wall between two holes, or a stalk that leads to more than 4 mm² which has a head twice as wide as the stalk, or is wider on the whole. What counts as a load doesn't depend on the bridges' width.
 - **A tongue** reaches at least 30 mm, and six times the width of its root, which is under 12 mm. The root is measured across any holes that are in it. A large island on one bridge counts. Bracing a tongue makes a loop, and the automatic bridges in that loop become yours too, so that none of them goes.
 - **A sliver** reaches at least 10 mm from a root under 1.5 mm wide, whatever the bridges' width. It gets no row of its own if its root is in a neck, or if it's part of a tongue, as a hair on a large island is until that's braced. Slivers are listed after the necks and tongues, longest first. **Widen** makes one as wide as the bridges from root to tip, along with any narrow sheet behind its root, which would otherwise become a neck. It only adds sheet, and rounds off the tip, so a sliver of nearly 30 mm may then be flagged as a tongue.
 
 ## The rules, and what's proved
 
-The sheet is stored as a grid of points 0.5 mm apart, and the proofs are about that grid. They cover every sheet, every set of placed bridges and every width from 2 to 6 mm. The main claims are in [stencil.stet](site/src/rules/stencil.stet), [design.stet](site/src/rules/design.stet) and [brush.stet](site/src/rules/brush.stet).
+The sheet is stored as a grid of points 0.5 mm apart, and the proofs are about that grid. They cover every sheet, every set of placed bridges and every width from 2 to 6 mm. The main claims are in [stencil.stet](site/src/rules/stencil.stet), [design.stet](site/src/rules/design.stet), [brush.stet](site/src/rules/brush.stet) and [app.stet](site/src/app.stet).
 
 | Rule | Proved | Only tested |
 |-|-|-|
@@ -52,9 +46,9 @@ The sheet is stored as a grid of points 0.5 mm apart, and the proofs are about t
 | Only crumbs are swept away | Sweeping takes every loose piece of under 16 grid points, changes nothing else, and never panics. | That a stroke cuts or patches where it's drawn, and ends with a sweep |
 | A stroke isn't thrown away | Only Escape, Undo and an interrupted touch call the function that drops one. | That everything else keeps it, and that another tab's change drops it |
 | Your work is never replaced unless you press Replace | The one function that puts in a blank sheet or an example is only called after a check that found no work of yours, or after a yes to a question. This relies on Stet's experimental model of a page. | What counts as your work, that the yes is the Replace button, and that another tab's change closes the question |
-| Weak spots are flagged, and can be mended | Nothing | All of it |
+| Weak spots are flagged, and can be mended | Only that the first rule and the rule about a bridge's width still hold after a repair, as they do for any design | That every neck, tongue and sliver is flagged, that a repair mends it, and that Widen only adds sheet |
 
-Working out where a click puts a bridge, the counter, the test dab, the saved file, Undo and the rest of the handlers are only tested too. No rule is left to a `tested claim`, or to a check that panics.
+Working out where a click puts a bridge, the counter, the test dab, the saved file, the notice of a design that can't be read, Undo and the rest of the handlers are only tested too. No rule is left to a `tested claim`, or to a check that panics.
 
 The tests that stand in for proofs use scribbles from fixed seeds, at every width that the slider offers:
 
