@@ -4,6 +4,7 @@ A page for making stencils. Cut freehand holes in a sheet, and it leaves just en
 
 - **Cut** with the brush. Close a loop, as in a letter O, and an orange bridge appears to hold its middle. **Patch** puts sheet back. Both can be mirrored, or repeated six times round.
 - **Bridge** places a blue bridge of your own. Drag it to move it, or click it to take it off.
+- **Letters** cuts what you type, or patches it into a hole.
 - **Weak spots** flags thin necks, floppy tongues and thin slivers. Point at one to see its repair, and press to make it.
 - **Test dab** sponges paint over the stencil, and lifts it to show the print.
 - **Save outlines** gives an SVG at true size, 200 by 150 mm, for a laser, a plotter or a craft knife.
@@ -20,6 +21,16 @@ It's written in Stet, whose pages are experimental. It has only been tried in Ch
     stet prove --thorough              # proves the claims
     stet test --thorough --scripts     # runs the tests, some of them in Chromium
     stet release                       # writes the site to site/dist
+
+## Letters
+
+Lettering is cut whole or not at all, and changes the design only when you press **Cut letters** or **Patch letters**. On uncut sheet, no character is clipped, loses a middle, or comes nearer to another than the bridges' width.
+
+- **The box** takes up to 200 characters, on several lines: A to Z, 0 to 9, the space and `. , ! ? - ' : /`. Small letters become capitals, and ’ becomes '. Lines are centered on one another. Spaces at a line's ends are ignored, as are empty first and last lines.
+- **Height** is the whole height of an I, from 15 to 120 mm. Strokes are as thick as the Brush, but at most a fifth of the height. Mirror and Sixfold don't apply.
+- **The preview** is no part of the design, and Save outlines says so while it shows. A click or a drag takes its middle to the pointer, and the arrows move it. **Fit** centers it, at the greatest height that keeps it off the frame, or else at 15 mm.
+- **Cutting or patching** is one step for Undo. The preview then hides until you undo, or change its words, size or place, which stay until a reload.
+- **Nothing can be cut** while a character is unknown, or a stroke would lie on the frame or beyond it. The page says which.
 
 ## Where the brief left room
 
