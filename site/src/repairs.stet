@@ -40,7 +40,7 @@ pub view Repairs() {
     </header>
     if workbench.weak_spots.is_empty() {
       <p class="sturdy">
-        <Icon name={icons.circle_check}/>"No thin necks or floppy tongues found."
+        <Icon name={icons.circle_check}/>"No weak spots found."
       </p>
     } else {
       <ol>

@@ -3,7 +3,7 @@ import ./page_helpers { board, has_hole_at, is_cut_at, open_blank_sheet, sheet_p
 
 with test_tabs
 
-const all_clear = "No thin necks or floppy tongues found."
+const all_clear = "No weak spots found."
 
 // Two slits with a wall of 2 mm between them, and a tongue that's 6 mm wide and 57 mm long.
 fn open_weak_sheet() -> BrowserTab {
