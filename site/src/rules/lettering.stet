@@ -1,0 +1,88 @@
+// Words that have been set in letters of some size, ready to be put on the sheet.
+import ./bridge { Width }
+import ./font { Stem }
+import ./geometry { millimeter }
+import ./letter { Letter }
+import ./words { Words }
+
+pub const least_height_mm = 15
+pub const most_height_mm = 120
+
+pub type Height = Int where least_height_mm <= it <= most_height_mm
+
+// The gaps are a little wider than they have to be, which makes up for rounding.
+const spare_gap = 10
+
+pub data Style { height_mm: Height, brush_mm: Int, bridge_width: Width } where brush_mm > 0
+
+fn Style.height(self) -> Int { @height_mm * millimeter }
+
+pub fn Style.thickness(self) -> Int { min(@brush_mm * millimeter, @height() / 5) }
+
+fn Style.stem(self) -> Stem { @height() - @thickness() }
+
+// The sheet that's left between two letters. It's a seventh of the height, as in the owl's HOOT,
+// unless the bridges are wider.
+fn Style.gap(self) -> Int { max(@height() / 7, @bridge_width) + spare_gap }
+
+// The same gap, from the center of one stroke to the center of the other.
+fn Style.distance(self) -> Int { @gap() + @thickness() }
+
+// What a space adds to the gap.
+fn Style.space(self) -> Int { @gap() + @height() / 4 }
+
+// The letters are in reading order, and are measured from the middle of them all.
+pub type Lettering { pub readonly letters: List<Letter>, pub readonly style: Style }
+
+pub fn Lettering.new(words: Words, style: Style) -> Lettering {
+  var letters = List<Letter>(), y = 0
+  for characters in words.lines {
+    var line = line_of(characters, style)
+    shift(edit line, -middle_across(line), y)
+    letters.append(line)
+    y += font.depth(style.stem()) + style.distance()
+  }
+
+  shift(edit letters, 0, -middle_down(letters))
+  Lettering { letters, style }
+}
+
+fn line_of(characters: [Char], style: Style) -> List<Letter> {
+  var line = List<Letter>(), spaces = 0
+  for character in characters {
+    if character == ' ' {
+      spaces += 1
+      continue
+    }
+
+    var next = Letter(character, style.stem())
+    if line.last() is some(last) {
+      // Within a word, a letter may lean over the one before it, but only by half of either.
+      extra = if spaces > 0 { spaces * style.space() } else { -min(last.width(), next.width()) / 2 }
+      next.x = last.right() + style.distance() + extra - next.left()
+    }
+
+    for earlier in line { next.keep_clear_of(earlier, style.distance()) }
+    line.push(next)
+    spaces = 0
+  }
+
+  line
+}
+
+fn shift(edit letters: List<Letter>, across: Int, down: Int) {
+  for edit moved in letters {
+    moved.x += across
+    moved.y += down
+  }
+}
+
+fn middle_across(letters: [Letter]) -> Int {
+  halfway(letters.map(it => it.left()), letters.map(it => it.right()))
+}
+
+fn middle_down(letters: [Letter]) -> Int {
+  halfway(letters.map(it => it.top()), letters.map(it => it.bottom()))
+}
+
+fn halfway(starts: [Int], ends: [Int]) -> Int { ((starts.min() else 0) + (ends.max() else 0)) / 2 }
