@@ -1,6 +1,7 @@
 // One character in its place, and how near to another it may stand.
 import ./font { Stem }
 import ./geometry { Point }
+import ./sheet { is_off_the_frame }
 
 // The ways to measure the room between two letters. The slanting ones let a V lean over an A. Each
 // is a step across and down, whose length is a whole number.
@@ -62,6 +63,20 @@ pub fn Letter.top(self) -> Int { @start(:below) / Direction.below.length }
 pub fn Letter.bottom(self) -> Int { @end(:below) / Direction.below.length }
 
 pub fn Letter.width(self) -> Int { @right() - @left() }
+
+// Whether its strokes keep off the frame, when it's measured from `origin`.
+pub fn Letter.fits_at(self, origin: Point, radius: Int) -> Bool {
+  @lines.all(line => line.all(point => {
+    is_off_the_frame(origin.x + @x + point.x, origin.y + @y + point.y, radius)
+  }))
+}
+
+pub fn Letter.lines_at(self, origin: Point) -> List<List<Point>> {
+  @lines.map(line => line.map(point => Point {
+    x: origin.x + @x + point.x,
+    y: origin.y + @y + point.y,
+  }))
+}
 
 // Moves right, if it has to, until its lines are this far from those of a letter before it.
 pub fn Letter.keep_clear_of(edit self, earlier: Letter, distance: Int) {

@@ -1,8 +1,11 @@
 // Words that have been set in letters of some size, ready to be put on the sheet.
 import ./bridge { Width }
+import ./brush { Brush, Effect }
+import ./design { Design }
 import ./font { Stem }
-import ./geometry { millimeter }
+import ./geometry { Point, millimeter }
 import ./letter { Letter }
+import ./symmetry
 import ./words { Words }
 
 pub const least_height_mm = 15
@@ -45,6 +48,28 @@ pub fn Lettering.new(words: Words, style: Style) -> Lettering {
 
   shift(edit letters, 0, -middle_down(letters))
   Lettering { letters, style }
+}
+
+pub fn Lettering.fits_at(self, middle: Point) -> Bool {
+  @letters.all(it => it.fits_at(middle, @style.thickness() / 2))
+}
+
+// Cuts or patches every stroke, or else none of them.
+pub fn Lettering.draw(self, edit design: Design, effect: Effect, middle: Point) {
+  if not @fits_at(middle) { return }
+  design.draw(
+    Brush { effect, width: @style.thickness() },
+    @letters.flat_map(it => it.lines_at(middle)),
+  )
+}
+
+// The greatest height at which the words fit in the sheet's middle, or else the least there is.
+pub fn fitted_height(words: Words, style: Style) -> Height {
+  for height_mm in reverse least_height_mm..=most_height_mm {
+    if Lettering(words, Style { ..style, height_mm }).fits_at(symmetry.center) { return height_mm }
+  }
+
+  least_height_mm
 }
 
 fn line_of(characters: [Char], style: Style) -> List<Letter> {

@@ -1,6 +1,8 @@
 import random
-import ./geometry { Point, to_mm }
-import ./helpers { distance_to_line }
+import ./geometry { to_mm }
+import ./helpers { at, cut_line, distance_to_line }
+import ./outline { Outline }
+import ./weak_spots
 
 const characters = "ABCDEFGHIJKLMNOPQRSTUVWXYZ0123456789.,!?-':/"
 
@@ -8,9 +10,7 @@ fn set(typed: Str, height_mm: Height = 30, brush_mm: Int = 6, bridges: Width = 3
   Lettering(Words.of(typed), Style { height_mm, brush_mm, bridge_width: bridges })
 }
 
-fn lines_in_place(it: Letter) -> List<List<Point>> {
-  it.lines.map(line => line.map(point => Point { x: it.x + point.x, y: it.y + point.y }))
-}
+fn lines_in_place(it: Letter) -> List<List<Point>> { it.lines_at(Point { x: 0, y: 0 }) }
 
 // The left, top, right and bottom of these letters' strokes, in millimeters.
 fn box_round(letters: [Letter], thickness: Int) -> (F64, F64, F64, F64) {
@@ -118,5 +118,89 @@ test "no two characters of a jumble are nearer than a bridge's width, on one lin
     for first in 0..second {
       expect gap_between(lettering, first, second) >= to_mm(lettering.style.bridge_width)
     }
+  }
+}
+
+fn cut(lettering: Lettering, middle: Point = symmetry.center) -> Design {
+  var design = Design {}
+  lettering.draw(edit design, :cut, middle)
+  design
+}
+
+test "each character alone gives as many islands as it has middles" {
+  set_time_limit(3m)
+  (height, brush) = (each(15, 30, 100), each(3, 24))
+  for character in characters.chars {
+    stencil = cut(set("{character}", height_mm: height, brush_mm: brush)).stencil(300)
+    middles = "ABBDOPQR046889".chars.list().count(it => it == character)
+    expect (character, stencil.island_count(), stencil.automatic.size)
+      == (character, middles, middles)
+    expect not outline.outlines_of(stencil.sheet).is_empty()
+  }
+}
+
+test "HILL is four holes, with no island and no weak spot" {
+  stencil = cut(set("HILL", height_mm: each(15, 30, 50), brush_mm: each(3, 6, 24))).stencil(300)
+  expect outline.outlines_of(stencil.sheet).size == 4 and stencil.island_count() == 0
+  expect weak_spots.weak_spots_of(stencil).is_empty()
+}
+
+test "the outlines of any two characters are a bridge's width apart" {
+  set_time_limit(3m)
+  design = cut(set("AV,Q\nLTJ7", height_mm: 15, bridges: 600))
+  holes: List<Outline> = outline.outlines_of(design.sheet).filter(it => it.area() < 0.0)
+  expect holes.size == 8
+  for second, hole in holes {
+    for other in holes[..second] {
+      expect hole.points.all(a => other.points.all(b => a.squared_distance(b) >= 600 * 600))
+    }
+  }
+}
+
+test "lettering that so much as touches the frame doesn't fit, and none of it is cut or patched" {
+  lettering = set("I")
+  for (x, y) in [(100.0, 23.0), (100.0, 127.0), (11.0, 75.0), (189.0, 75.0), (-50.0, 75.0)] {
+    expect not lettering.fits_at(at(x, y)) and cut(lettering, middle: at(x, y)) == Design {}
+  }
+
+  for (x, y) in [(100.0, 23.01), (100.0, 126.99), (11.01, 75.0), (188.99, 75.0)] {
+    expect lettering.fits_at(at(x, y)) and cut(lettering, middle: at(x, y)) != Design {}
+  }
+
+  var slit = Design {}
+  cut_line(edit slit.sheet, 10.0, [at(20.0, 75.0), at(180.0, 75.0)])
+  var patched = copy slit
+  set("HOLES THAT HOLD").draw(edit patched, :patch, symmetry.center)
+  expect patched == slit
+}
+
+test "every stroke of every character is patched into a hole, even the smallest dot" {
+  set_time_limit(3m)
+  var open = Design {}
+  cut_line(edit open.sheet, 60.0, [symmetry.center])
+  for i, character in characters.chars.list() {
+    var design = copy open
+    set("{character}", height_mm: 15).draw(edit design, :patch, at(100.0 + F64(i) / 100.0, 75.25))
+    parts = if character is '!' | '?' | ':' { 2 } else { 1 }
+    expect (character, design.stencil(300).island_count()) == (character, parts)
+  }
+}
+
+fn fitted(typed: Str) -> Height { fitted_height(Words.of(typed), set("").style) }
+
+test "the fitted height is the greatest that keeps off the frame, or else the least" {
+  expect fitted("I") == 120 and fitted("W".repeat(40)) == 15
+  expect not set("W".repeat(40), height_mm: 15).fits_at(symmetry.center)
+  for typed in ["WELCOME", "OPEN\n9-5", "Q,\n'", "A\nB\nC\nD\nE"] {
+    (_, _, right, bottom) = box_of(set(typed, height_mm: fitted(typed)))
+    expect right < 92.0 and bottom < 67.0
+    (_, _, wider, taller) = box_of(set(typed, height_mm: fitted(typed) + 1))
+    expect wider >= 92.0 or taller >= 67.0
+  }
+}
+
+test "the widest and the tallest words that the box takes are refused, and nothing overflows" {
+  for typed in ["W".repeat(200), "I{" ".repeat(198)}I", "I{"\n".repeat(198)}I"] {
+    expect cut(set(typed, height_mm: 120, brush_mm: 24, bridges: 600)) == Design {}
   }
 }

@@ -63,6 +63,12 @@ fn distance_from_edge(node: Node) -> Int {
   min(min(at.x, grid.width - at.x), min(at.y, grid.height - at.y))
 }
 
+// Whether a disc round this place keeps off the frame, without even touching it.
+pub fn is_off_the_frame(x: Int, y: Int, radius: Int) -> Bool {
+  margin = frame_width + radius
+  margin < x < grid.width - margin and margin < y < grid.height - margin
+}
+
 pub data Disc { center: Point, radius: Length } where radius >= 0
 
 pub fn Disc.covers(self, node: Node) -> Bool {
