@@ -53,7 +53,7 @@ main {
   flex-wrap: wrap;
   align-items: center;
   gap: 0.5rem 1.5rem;
-  width: min(100%, max(50rem, (100dvh - 9.5rem) * 218 / 168));
+  width: min(100%, max(57rem, (100dvh - 9.5rem) * 218 / 168));
   margin-inline: auto;
 }
 
@@ -98,4 +98,9 @@ aside small { color: var(--muted-foreground) }
   h1 img { display: none }
   .commands { order: 1; justify-content: space-between; width: 100%; gap: 0 }
   .commands button, .tools button { padding-inline: 0.5rem }
+}
+
+/* Five tools only fit across a phone with their icons above their names. */
+@media (max-width: 27rem) {
+  .tools button { flex-direction: column; gap: 0.1rem; height: auto; padding-block: 0.3rem }
 }

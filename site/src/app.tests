@@ -62,10 +62,19 @@ test "saving warns of weak spots, and an uncut sheet isn't saved" {
 test "the page fits a phone, with any tool in hand" {
   tab = open_tab("/")
   tab.resize(360, 740)
-  for tool in ["Cut", "Bridge", "Test dab"] {
+  for tool in ["Cut", "Bridge", "Letters", "Test dab"] {
     tab.click(tool)
     expect not tab.overflows_horizontally(css("html"))
     expect tab.bounding_box(css(".board")).width > 330.0
+  }
+}
+
+test "on a laptop, the tools share one row with their settings, unless that's Letters" {
+  tab = open_blank_sheet()
+  tab.resize(1280, 720)
+  for tool in ["Cut", "Test dab"] {
+    tab.click(tool)
+    expect tab.bounding_box(css(".toolbar")).height < 45.0
   }
 }
 

@@ -1,5 +1,6 @@
 // The cutting mat, with the sheet on it. The drawing's units are millimeters.
 import ./hand
+import ./letters
 import ./print
 import ./printing
 import ./repairs
@@ -10,6 +11,7 @@ import ./rules/outline
 import ./rules/sheet { frame_width }
 import ./rules/sponge
 import ./rules/symmetry { Symmetry }
+import ./typesetting
 import ./workbench
 
 const width = to_mm(grid.width)
@@ -59,6 +61,7 @@ pub view Board() {
       <Sheet/>
       if hand.tool == :dab { <print.Smears/> } else { <Annotations/> }
     </g>
+    if typesetting.is_preview_showing { <letters.Preview/> }
     <Cursor/>
   </svg>
 }

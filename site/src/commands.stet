@@ -18,6 +18,7 @@ pub fn list() -> List<Command<Action>> {
     Command { id: Action.choose(:cut), label: "Cut", keys: "c" },
     Command { id: Action.choose(:patch), label: "Patch", keys: "p" },
     Command { id: Action.choose(:bridge), label: "Bridge", keys: "b" },
+    Command { id: Action.choose(:letters), label: "Letters", keys: "l" },
     Command { id: Action.choose(:dab), label: "Test dab", keys: "t" },
     Command { id: Action.resize_brush(-1), label: "Smaller brush", keys: "[" },
     Command { id: Action.resize_brush(1), label: "Larger brush", keys: "]" },

@@ -6,12 +6,14 @@ import ./rules/geometry { Point, millimeter }
 import ./rules/grid
 import ./rules/span
 import ./rules/symmetry { Symmetry }
+import ./typesetting
 import ./workbench
 
 pub table Tool | label: Str | hint: Str {
   cut          | "Cut"      | "Draw to cut. Close a loop, and a bridge appears to hold its middle."
   patch        | "Patch"    | "Draw to put sheet back."
   bridge       | "Bridge"   | "Click a cut to place your own bridge. Drag one of yours to move it, or click it to take it off."
+  letters      | "Letters"  | "Type your words. Click or drag on the sheet to place them, and then cut them."
   dab          | "Test dab" | "Sponge paint over the stencil. Let go, and it lifts to show the print."
 }
 
@@ -68,7 +70,7 @@ pub fn press(pointer: Int, point: Point) {
     printing.hold_down()
     printing.dab_at(point)
   } else {
-    workbench.begin_draft()
+    if @tool != :letters { workbench.begin_draft() }
     apply(point, point)
   }
 }
@@ -117,14 +119,20 @@ pub fn leave() {
 const keyboard = -100
 
 pub fn nudge(across: Int, down: Int) {
-  from = @position else symmetry.center
-  move(keyboard, Point {
-    x: (from.x + across).clamp(0, grid.width),
-    y: (from.y + down).clamp(0, grid.height),
-  })
+  if @tool == :letters {
+    return typesetting.move_to(stepped(typesetting.middle, across, down))
+  }
+
+  move(keyboard, stepped(@position else symmetry.center, across, down))
+}
+
+fn stepped(from: Point, across: Int, down: Int) -> Point {
+  Point { x: (from.x + across).clamp(0, grid.width), y: (from.y + down).clamp(0, grid.height) }
 }
 
 pub fn press_or_release() {
+  // The arrows have already placed the letters, and only their buttons cut them.
+  if @tool == :letters { return }
   if @pressed is none { press(keyboard, @position else symmetry.center) } else { release(keyboard) }
 }
 
@@ -145,6 +153,7 @@ fn apply(from: Point, to: Point) {
     :cut => draw(:cut, from, to)
     :patch => draw(:patch, from, to)
     :bridge => carry_bridge(current, to)
+    :letters => typesetting.move_to(to)
     :dab => printing.drag_to(to)
   }
 }

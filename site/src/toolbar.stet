@@ -1,6 +1,7 @@
 // The tools, and the settings of the one that's in hand.
 import icons { Icon }
 import ./hand { Tool }
+import ./letters
 import ./print
 import ./rules/symmetry { Symmetry }
 
@@ -12,6 +13,7 @@ pub view Toolbar() {
           match tool {
             :cut => <Icon name={icons.scissors}/>
             :bridge => <Icon name={icons.link}/>
+            :letters => <Icon name={icons.case_upper}/>
             :dab => <Icon name={icons.paint_bucket}/>
             :patch => <Icon name={icons.bandage}/>
           }
@@ -19,12 +21,16 @@ pub view Toolbar() {
         </button>
       }
     </div>
-    if hand.tool is :cut | :patch { <BrushSettings/> }
+    if hand.tool is :cut | :patch {
+      <BrushSlider/>
+      <Symmetries/>
+    }
+    if hand.tool == :letters { <letters.Controls><BrushSlider/></letters.Controls> }
     if hand.tool == :dab { <print.Controls/> }
   </div>
 }
 
-view BrushSettings() {
+view BrushSlider() {
   <div class="slider">
     <label for="brush">"Brush"</label>
     <input
@@ -37,6 +43,9 @@ view BrushSettings() {
     />
     <output for="brush">"{hand.brush_mm} mm"</output>
   </div>
+}
+
+view Symmetries() {
   <div class="segmented" role="group" aria-label="Symmetry">
     for symmetry in Symmetry.all {
       <button aria-pressed={hand.symmetry == symmetry} on.click={hand.set_symmetry(symmetry)}>

@@ -82,7 +82,9 @@ pub fn Letter.lines_at(self, origin: Point) -> List<List<Point>> {
 pub fn Letter.keep_clear_of(edit self, earlier: Letter, distance: Int) {
   var step = @step_to_clear(earlier, distance, :right)
   for direction in Direction.all {
-    if direction != :below { step = min(step, @step_to_clear(earlier, distance, direction)) }
+    if direction != :below {
+      step = min(step, @step_to_clear(earlier, distance, direction))
+    }
   }
 
   @x += max(step, 0)
@@ -91,6 +93,7 @@ pub fn Letter.keep_clear_of(edit self, earlier: Letter, distance: Int) {
 fn Letter.step_to_clear(self, earlier: Letter, distance: Int, direction: Direction) -> Int {
   require direction != :below
 
-  (earlier.end(direction) + direction.length * distance - @start(direction))
-    .ceil_div(direction.across)
+  (earlier.end(direction) + direction.length * distance - @start(direction)).ceil_div(
+    direction.across
+  )
 }

@@ -1,0 +1,64 @@
+// The Letters tool's controls, and its preview on the sheet.
+import ./rules/geometry { to_mm }
+import ./rules/lettering
+import ./rules/outline
+import ./typesetting
+
+// `children` is the Brush, which this tool shares with others.
+pub view Controls(children: view()) {
+  <div class="lettering">
+    <textarea
+      aria-label="Words"
+      placeholder="Type your words"
+      maxlength={typesetting.most_characters}
+      autocapitalize="characters"
+      autocomplete="off"
+      spellcheck="false"
+      value={typesetting.typed}
+      on.input={typesetting.set_typed(value)}
+    ></textarea>
+    <div class="sizes">
+      <div class="slider height">
+        <label for="height">"Height"</label>
+        <input
+          id="height"
+          type="range"
+          min={lettering.least_height_mm}
+          max={lettering.most_height_mm}
+          value={typesetting.height_mm}
+          on.input={typesetting.set_height(value)}
+        />
+        <output for="height">"{typesetting.height_mm} mm"</output>
+        <button disabled={typesetting.preview.letters.is_empty()} on.click={typesetting.fit()}>
+          "Fit"
+        </button>
+      </div>
+      children()
+    </div>
+    <div class="outcome">
+      <div class="complaints" role="status">
+        if typesetting.unknown is some(name) { <p>"Can't cut {name}"</p> }
+        if typesetting.is_preview_showing and not typesetting.fits {
+          <p>"The letters don't fit here"</p>
+        }
+      </div>
+    </div>
+  </div>
+}
+
+pub view Preview() {
+  <g
+    class="preview"
+    class.misfit={not typesetting.fits}
+    transform="translate({to_mm(typesetting.middle.x)} {to_mm(typesetting.middle.y)})"
+    stroke-width={to_mm(typesetting.preview.style.thickness())}
+  >
+    for i, letter in typesetting.preview.letters key i {
+      // The "h0" gives a line of one point its round dot.
+      <path
+        transform="translate({to_mm(letter.x)} {to_mm(letter.y)})"
+        d={letter.lines.map(line => "{outline.line_through(line)}h0").join("")}
+      />
+    }
+  </g>
+}
