@@ -6,6 +6,7 @@ import widgets/toasts
 import ./hand { Tool }
 import ./rules/cutting_file
 import ./rules/design { Design }
+import ./typesetting
 import ./workbench
 
 pub type Action = choose(Tool) | resize_brush(Int) | cancel | undo | redo | save | show_help
@@ -48,7 +49,9 @@ pub fn drop_stroke() { hand.cancel() }
 pub fn undo() {
   was_drafting = workbench.is_drafting
   hand.cancel()
-  if not was_drafting { workbench.undo() }
+  if was_drafting { return }
+  workbench.undo()
+  typesetting.show_again()
 }
 
 // A stroke that's under way is the latest change, so there's nothing after it to redo.

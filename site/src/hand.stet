@@ -57,7 +57,10 @@ pub fn choose(tool: Tool) {
   if tool == :dab { printing.dab_all_over() } else { printing.clear() }
 }
 
-pub fn set_brush_mm(width: Int) { @brush_mm = width.clamp(least_brush_mm, most_brush_mm) }
+pub fn set_brush_mm(width: Int) {
+  @brush_mm = width.clamp(least_brush_mm, most_brush_mm)
+  if @tool == :letters { typesetting.show_again() }
+}
 
 pub fn set_symmetry(symmetry: Symmetry) { @symmetry = symmetry }
 

@@ -8,8 +8,8 @@ textarea { grid-row: span 2; field-sizing: fixed; height: 100%; min-height: 0; r
 .height { flex: 1 1 17rem }
 .height output { min-width: 3.9em }
 
-.complaints { display: grid; flex: 1; align-content: center; height: 2.25rem; color: var(--destructive); font-size: 0.9em; line-height: 1.2 }
-.complaints p { margin: 0; overflow: hidden; text-overflow: ellipsis; white-space: nowrap }
+.status-lines { display: grid; flex: 1; align-content: center; height: 2.25rem; font-size: 0.9em; line-height: 1.2 }
+.status-lines p { margin: 0; overflow: hidden; text-overflow: ellipsis; white-space: nowrap }
 
 .preview { fill: none; stroke: #8a5cf0; stroke-linecap: round; stroke-linejoin: round; opacity: 0.6 }
 .preview.misfit { stroke: #f01e14 }
@@ -18,5 +18,6 @@ textarea { grid-row: span 2; field-sizing: fixed; height: 100%; min-height: 0; r
   .lettering { grid-template: none / minmax(0, 1fr) }
   textarea { grid-row: auto; height: 4.25rem }
   .outcome { flex-wrap: wrap }
-  .complaints { flex-basis: 100%; height: auto; text-align: center }
+  .outcome button { flex: 1 }
+  .status-lines { flex-basis: 100%; height: auto; text-align: center }
 }

@@ -36,14 +36,23 @@ pub view Controls(children: view()) {
       children()
     </div>
     <div class="outcome">
-      <div class="complaints" role="status">
-        if typesetting.unknown is some(name) { <p>"Can't cut {name}"</p> }
+      <DrawButtons/>
+      <div class="status-lines" role="status">
+        if typesetting.is_done { <p class="muted">"Edit or move the words to use them again."</p> }
+        if typesetting.preview.unknown is some(name) { <p class="danger">"Can't cut {name}"</p> }
         if typesetting.is_preview_showing and not typesetting.fits {
-          <p>"The letters don't fit here"</p>
+          <p class="danger">"The letters don't fit here"</p>
         }
       </div>
     </div>
   </div>
+}
+
+view DrawButtons() {
+  <button class="primary" disabled={not typesetting.can_draw} on.click={typesetting.draw(:cut)}>
+    "Cut letters"
+  </button>
+  <button disabled={not typesetting.can_draw} on.click={typesetting.draw(:patch)}>"Patch letters"</button>
 }
 
 pub view Preview() {

@@ -1,5 +1,6 @@
 // The lettering that's being got ready. It's no part of the design, and lasts until a reload.
 import ./hand
+import ./rules/brush { Effect }
 import ./rules/geometry { Point }
 import ./rules/lettering { Height, Lettering, Style }
 import ./rules/symmetry
@@ -12,6 +13,9 @@ pub var typed = ""
 pub var height_mm: Height = 30
 pub var middle = symmetry.center
 
+// The letters have been cut or patched just as they are, so their preview is hidden.
+pub var is_done = false
+
 live wording = Words.of(@typed)
 
 live style = Style {
@@ -21,18 +25,39 @@ live style = Style {
 }
 
 pub live preview = Lettering(@wording, @style)
-pub live is_preview_showing = hand.tool == :letters and not @preview.letters.is_empty()
 
-pub live unknown: Text? = @wording.unknown
+pub live is_preview_showing =
+  hand.tool == :letters and not @is_done and not @preview.letters.is_empty()
+
 pub live fits = @preview.fits_at(@middle)
 
-pub fn set_typed(typed: Str) { @typed = typed }
+// Only what can be seen can be cut.
+pub live can_draw = @is_preview_showing and @preview.can_be_drawn_at(@middle)
 
-pub fn set_height(height_mm: Height) { @height_mm = height_mm }
+pub fn set_typed(typed: Str) {
+  @typed = typed
+  show_again()
+}
 
-pub fn move_to(middle: Point) { @middle = middle }
+pub fn set_height(height_mm: Height) {
+  @height_mm = height_mm
+  show_again()
+}
+
+pub fn move_to(middle: Point) {
+  @middle = middle
+  show_again()
+}
 
 pub fn fit() {
   move_to(symmetry.center)
   set_height(lettering.fitted_height(@wording, @style))
 }
+
+pub fn draw(effect: Effect) {
+  if not @can_draw { return }
+  workbench.draw_letters(@preview, effect, @middle)
+  @is_done = true
+}
+
+pub fn show_again() { @is_done = false }

@@ -1,5 +1,8 @@
 import test_tabs { BrowserTab, css }
-import ./page_helpers { begin_stroke, board, hole_count, number_of, open_blank_sheet, stroke }
+import ./page_helpers {
+  ask_for, begin_stroke, board, hole_count, middle_of, number_of, open_blank_sheet, polygons_in,
+  ring, sheet_path, stroke,
+}
 
 with test_tabs
 
@@ -128,4 +131,167 @@ test "the words, their height and their place outlast a change of tool, but not 
   tab.reload()
   tab.click("Letters")
   expect tab.value("Words") == "" and tab.value("Height") == "30" and tab.count(shown) == 0
+}
+
+fn holes_box(tab: BrowserTab) -> Box {
+  points = polygons_in(sheet_path(tab)).flat_map(polygon => polygon)
+  (xs, ys) = (points.map(point => point.0), points.map(point => point.1))
+  (xs.min() else 0.0, ys.min() else 0.0, xs.max() else 0.0, ys.max() else 0.0)
+}
+
+fn disabled_buttons(tab: BrowserTab) -> Int {
+  ["Cut letters", "Patch letters"].count(label => tab.is_disabled(label))
+}
+
+fn legend(tab: BrowserTab) -> List<Text> { tab.texts(css(".legend li")) }
+
+test "Cut letters cuts an I where its preview was, and the preview goes" {
+  set_time_limit(120s)
+  tab = open_with("i")
+  tab.click("Cut letters")
+  expect hole_count(tab) == 1 and are_alike(holes_box(tab), (97.0, 60.0, 103.0, 90.0))
+  expect tab.is_visible("99.4%") and tab.count(shown) == 0 and disabled_buttons(tab) == 2
+
+  for (height, brush, box) in [
+    ("15", "6", (98.5, 67.5, 101.5, 82.5)), ("100", "3", (98.5, 25.0, 101.5, 125.0)),
+  ] {
+    tab.press("ctrl+z")
+    tab.type("Height", height)
+    tab.type("Brush", brush)
+    tab.click("Cut letters")
+    expect hole_count(tab) == 1 and are_alike(holes_box(tab), box)
+  }
+}
+
+test "two lines are cut as they're previewed, with no mirror, in one step for Undo" {
+  set_time_limit(120s)
+  tab = open_blank_sheet()
+  tab.click("Mirror")
+  tab.click("Letters")
+  tab.type("Words", "open\n9-5")
+  previewed = preview_box(tab)
+  tab.click("Cut letters")
+  expect legend(tab) == ["3 islands", "3 automatic", "0 yours"] and hole_count(tab) == 7
+  expect are_alike(holes_box(tab), previewed)
+  with_mirror = sheet_path(tab)
+
+  tab.click("Undo")
+  expect tab.is_visible("100.0%") and tab.is_disabled("Undo")
+  expect tab.value("Words") == "open\n9-5" and are_alike(preview_box(tab), previewed)
+  tab.click("Redo")
+  tab.reload()
+  expect sheet_path(tab) == with_mirror
+
+  ask_for(tab, "Blank sheet")
+  tab.click("Replace")
+  expect tab.attribute("Single", "aria-pressed") == "true"
+  tab.click("Letters")
+  tab.type("Words", "open\n9-5")
+  tab.click("Cut letters")
+  expect sheet_path(tab) == with_mirror
+}
+
+test "the gaps follow the bridges' width, and HILL has no weak spot" {
+  tab = open_with("HILL")
+  (left, top, right, bottom) = preview_box(tab)
+  tab.type("Width", "6")
+
+  // Each of three gaps grows from a seventh of the height to 6 mm.
+  growth = 3.0 * (6.0 - 30.0 / 7.0) / 2.0
+  expect are_alike(preview_box(tab), (left - growth, top, right + growth, bottom))
+  tab.click("Cut letters")
+  expect hole_count(tab) == 4 and tab.is_visible("0 islands")
+  expect tab.is_visible("No weak spots found.")
+}
+
+test "the buttons are disabled on the frame, for an unknown character, and for nothing at all" {
+  set_time_limit(120s)
+  tab = open_with("CAFÉ & CO")
+  expect tab.texts(css(".status-lines p")) == ["Can't cut É"] and disabled_buttons(tab) == 2
+  tab.type("Words", "   ")
+  expect tab.count(css(".status-lines p")) == 0 and disabled_buttons(tab) == 2
+
+  tab.type("Words", "I")
+  stroke(tab, [(100.0, 22.0)])
+  expect disabled_buttons(tab) == 2
+  stroke(tab, [(100.0, 24.0)])
+  expect disabled_buttons(tab) == 0
+  tab.click("Cut letters")
+  expect are_alike(holes_box(tab), (97.0, 9.0, 103.0, 39.0))
+}
+
+test "spaces at the ends, small letters and a curly apostrophe make no difference to the cut" {
+  tab = open_with(" it’s ")
+  tab.click("Cut letters")
+  first = sheet_path(tab)
+  tab.click("Undo")
+  tab.type("Words", "IT'S")
+  tab.click("Cut letters")
+  expect sheet_path(tab) == first and hole_count(tab) == 4
+}
+
+test "Patch letters leaves islands in a sheet that's all hole, in one step for Undo" {
+  set_time_limit(120s)
+  tab = open_blank_sheet()
+  tab.type("Brush", "24")
+  stroke(
+    tab,
+    List.filled_by(16, i => (if (i + 1) % 4 < 2 { 0.0 } else { 200.0 }, F64(i / 2 * 20 + 5))),
+  )
+  expect tab.is_visible("17.8%")
+  tab.click("Letters")
+  tab.type("Brush", "6")
+  tab.type("Words", "HI!")
+  tab.click("Patch letters")
+  expect legend(tab) == ["4 islands", "4 automatic", "0 yours"] and tab.count(shown) == 0
+  tab.click("Undo")
+  expect tab.is_visible("17.8%") and tab.is_visible("0 islands")
+}
+
+test "a letter that splits an island leaves its placed bridge, and bridges the other half" {
+  set_time_limit(120s)
+  tab = open_blank_sheet()
+  stroke(tab, ring(100.0, 75.0, 20.0))
+  tab.click("Bridge")
+  stroke(tab, [(80.0, 75.0)])
+  placed = middle_of(tab, css(".bridge.placed"))
+  tab.click("Letters")
+  tab.type("Words", "I")
+  tab.type("Height", "60")
+  tab.click("Cut letters")
+  expect legend(tab) == ["2 islands", "1 automatic", "1 yours"]
+  expect middle_of(tab, css(".bridge.placed")) == placed
+}
+
+test "a hidden preview comes back for new words, a new size or a new place, and not for a new tool" {
+  set_time_limit(120s)
+  tab = open_with("I")
+  for change in 0..6 {
+    tab.click("Cut letters")
+    expect tab.count(shown) == 0
+    match change {
+      0 => tab.type("Words", "H")
+      1 => tab.type("Height", "40")
+      2 => tab.type("Brush", "7")
+      3 => stroke(tab, [(50.0, 50.0)])
+      4 => tab.press_in(board, "right")
+      else => tab.click("Fit")
+    }
+
+    expect (change, tab.count(shown)) == (change, 1)
+  }
+
+  tab.click("Cut letters")
+  tab.type("Width", "4")
+  tab.click("Cut")
+  tab.type("Brush", "10")
+  tab.click("Letters")
+  tab.point_at(board, 60.0, 60.0)
+  expect tab.count(shown) == 0
+}
+
+test "letters that change nothing leave no step for Undo, as with any other stroke" {
+  tab = open_with("I")
+  tab.click("Patch letters")
+  expect tab.is_disabled("Undo") and hole_count(tab) == 0
 }

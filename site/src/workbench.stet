@@ -2,9 +2,10 @@
 import storage
 import extra/undo { History }
 import ./rules/bridge { Bridge, Width }
-import ./rules/brush { Brush }
+import ./rules/brush { Brush, Effect }
 import ./rules/design { Design }
 import ./rules/geometry { Point }
+import ./rules/lettering { Lettering }
 import ./rules/outline
 import ./rules/patterns { Pattern }
 import ./rules/weak_spots as weakness
@@ -62,6 +63,12 @@ pub fn keep_draft() {
 }
 
 pub fn drop_draft() { @draft = none }
+
+pub fn draw_letters(letters: Lettering, effect: Effect, middle: Point) {
+  var changed = copy @design
+  letters.draw(edit changed, effect, middle)
+  if changed.differs_from(@design) { change_to(changed) }
+}
 
 pub fn strengthen(spot: weakness.WeakSpot) {
   var changed = copy @design

@@ -35,7 +35,11 @@ fn Style.distance(self) -> Int { @gap() + @thickness() }
 fn Style.space(self) -> Int { @gap() + @height() / 4 }
 
 // The letters are in reading order, and are measured from the middle of them all.
-pub type Lettering { pub readonly letters: List<Letter>, pub readonly style: Style }
+pub type Lettering {
+  pub readonly letters: List<Letter>,
+  pub readonly style: Style,
+  pub readonly unknown: Text?,
+}
 
 pub fn Lettering.new(words: Words, style: Style) -> Lettering {
   var letters = List<Letter>(), y = 0
@@ -47,16 +51,20 @@ pub fn Lettering.new(words: Words, style: Style) -> Lettering {
   }
 
   shift(edit letters, 0, -middle_down(letters))
-  Lettering { letters, style }
+  Lettering { letters, style, unknown: words.unknown }
 }
 
 pub fn Lettering.fits_at(self, middle: Point) -> Bool {
   @letters.all(it => it.fits_at(middle, @style.thickness() / 2))
 }
 
+pub fn Lettering.can_be_drawn_at(self, middle: Point) -> Bool {
+  not @letters.is_empty() and @unknown is none and @fits_at(middle)
+}
+
 // Cuts or patches every stroke, or else none of them.
 pub fn Lettering.draw(self, edit design: Design, effect: Effect, middle: Point) {
-  if not @fits_at(middle) { return }
+  if not @can_be_drawn_at(middle) { return }
   design.draw(
     Brush { effect, width: @style.thickness() },
     @letters.flat_map(it => it.lines_at(middle)),

@@ -174,6 +174,10 @@ test "lettering that so much as touches the frame doesn't fit, and none of it is
   expect patched == slit
 }
 
+test "words with an unknown character aren't cut, even in part" {
+  expect cut(set("CAFÉ")) == Design {} and cut(set("CAF")) != Design {}
+}
+
 test "every stroke of every character is patched into a hole, even the smallest dot" {
   set_time_limit(3m)
   var open = Design {}
