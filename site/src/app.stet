@@ -114,7 +114,8 @@ view Help() {
     <p>"The sheet is 200 by 150 mm. Your design is kept in this browser."</p>
     <h3>"Keys"</h3>
     <p>
-      "On the sheet, the arrows move the tool by 2 mm, or 10 mm with Shift, or 0.5 mm with Alt. Space puts it down or lifts it."
+      "On the sheet, the arrows move the tool by 2 mm, or 10 mm with Shift, or 0.5 mm with Alt. Space puts it down or lifts it. "
+      "With Letters, the arrows move the preview."
     </p>
     <shortcuts.Sheet commands={commands.list()}/>
     <footer><button class="primary" on.click={commands.close_help()}>"Close"</button></footer>

@@ -103,14 +103,16 @@ task withdraw_the_question {
 
 pub fn save() {
   hand.finish()
+  uncut = if typesetting.is_preview_showing { " The letters in the preview aren't cut yet." } else { "" }
   if workbench.outlines.is_empty() {
-    return toasts.show("There's nothing to save yet. Cut a hole first.")
+    return toasts.show("There's nothing to save yet. Cut a hole first.{uncut}")
   }
 
   Files.download(File([cutting_file.text_of(workbench.stencil)], cutting_file.name))
 
   saved = "Saved {cutting_file.name}. Cut or print it at 100%."
   left = workbench.weak_spots.size
-  if left == 0 { return toasts.show(saved, kind: :success) }
-  toasts.show("{saved} It still has {left.with_noun("weak spot")}.", kind: :warning)
+  weak = if left > 0 { " It still has {left.with_noun("weak spot")}." } else { "" }
+  warnings = "{weak}{uncut}"
+  toasts.show("{saved}{warnings}", kind: if warnings.is_empty() { :success } else { :warning })
 }

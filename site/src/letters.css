@@ -9,7 +9,7 @@ textarea { grid-row: span 2; field-sizing: fixed; height: 100%; min-height: 0; r
 .height output { min-width: 3.9em }
 
 .status-lines { display: grid; flex: 1; align-content: center; height: 2.25rem; font-size: 0.9em; line-height: 1.2 }
-.status-lines p { margin: 0; overflow: hidden; text-overflow: ellipsis; white-space: nowrap }
+.status-lines p { margin: 0 }
 
 .preview { fill: none; stroke: #8a5cf0; stroke-linecap: round; stroke-linejoin: round; opacity: 0.6 }
 .preview.misfit { stroke: #f01e14 }

@@ -1,4 +1,4 @@
-import test_tabs { BrowserTab, css }
+import test_tabs { BrowserTab, css, open_tab }
 import ./page_helpers {
   ask_for, begin_stroke, board, hole_count, middle_of, number_of, open_blank_sheet, polygons_in,
   ring, sheet_path, stroke,
@@ -294,4 +294,51 @@ test "letters that change nothing leave no step for Undo, as with any other stro
   tab = open_with("I")
   tab.click("Patch letters")
   expect tab.is_disabled("Undo") and hole_count(tab) == 0
+}
+
+const not_cut_yet = "The letters in the preview aren't cut yet."
+
+test "a preview isn't saved, listed as weak or asked about, and letters that are cut are" {
+  set_time_limit(120s)
+  tab = open_tab("/")
+  (owl, panel) = (sheet_path(tab), tab.texts(css("aside")))
+  tab.click("Letters")
+  tab.type("Words", "HI")
+  tab.click("Save outlines")
+  expect tab.downloads()[0].text().contains(`d="` + owl + `"`) and tab.texts(css("aside")) == panel
+  expect tab.has_text(css(".toast"), "It still has 3 weak spots. {not_cut_yet}")
+
+  ask_for(tab, "Fish")
+  expect tab.is_visible("6 islands") and tab.count(css("dialog")) == 0
+  tab.click("Letters")
+  expect tab.value("Words") == "HI"
+  tab.click("Cut letters")
+  ask_for(tab, "Blank sheet")
+  expect tab.is_visible("Replace your design?")
+}
+
+test "saving speaks of the preview just when it shows, even if there's nothing to save" {
+  set_time_limit(120s)
+  tab = open_with("HI")
+  (first, second, is_showing, start) = each(
+    ("Cut", "Letters", true, "There's nothing to save yet."),
+    ("Fit", "Cut", false, "There's nothing to save yet."),
+    ("Fit", "Cut letters", false, "Saved stencil.svg."),
+    ("Cut letters", "Fit", true, "Saved stencil.svg."),
+  )
+  tab.click(first)
+  tab.click(second)
+  tab.press("ctrl+s")
+  expect tab.has_text(css(".toast"), start)
+    and tab.has_text(css(".toast"), not_cut_yet) == is_showing
+}
+
+test "letters are cut into the design that another tab has just saved" {
+  set_time_limit(120s)
+  tab = open_with("I")
+  other = open_tab("/")
+  stroke(other, [(30.0, 30.0)])
+  expect hole_count(other) == 1 and other.count(shown) == 0
+  tab.click("Cut letters")
+  expect hole_count(tab) == 2 and sheet_path(other) == sheet_path(tab)
 }
