@@ -74,8 +74,8 @@ table draw(character: Char) -> List<Line> {
   '9'  => [arc(29, 29, 29, 29, 0, 360), through([(22, 100), (55, 42)])]
   '.'  => [through([(0, 100)])]
   ','  => [through([(8, 92), (0, 112)])]
-  '!'  => [through([(0, 0), (0, 60)]), through([(0, 100)])]
-  '?'  => [arc(24, 22, 24, 22, 185, 415) + arc(38, 60, 15, 18, 245, 180), through([(23, 100)])]
+  '!'  => [through([(0, 0), (0, 51)]), through([(0, 100)])]
+  '?'  => [arc(24, 20, 24, 20, 185, 415) + arc(37, 51, 14, 13, 240, 180), through([(23, 100)])]
   '-'  => [through([(0, 56), (32, 56)])]
   '\'' => [through([(0, 0), (0, 24)])]
   ':'  => [through([(0, 36)]), through([(0, 100)])]

@@ -145,6 +145,11 @@ test "HILL is four holes, with no island and no weak spot" {
   expect weak_spots.weak_spots_of(stencil).is_empty()
 }
 
+test "the sheet over a dot is wide enough not to be a neck, even at the least height" {
+  stencil = cut(set("! ? :", height_mm: each(15, 20, 30))).stencil(300)
+  expect weak_spots.weak_spots_of(stencil).is_empty()
+}
+
 test "the outlines of any two characters are a bridge's width apart" {
   set_time_limit(3m)
   design = cut(set("AV,Q\nLTJ7", height_mm: 15, bridges: 600))
