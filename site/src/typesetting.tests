@@ -342,3 +342,18 @@ test "letters are cut into the design that another tab has just saved" {
   tab.click("Cut letters")
   expect hole_count(tab) == 2 and sheet_path(other) == sheet_path(tab)
 }
+
+test "the most words that the box takes can be fitted and dragged, and the fullest sheet is cut" {
+  set_time_limit(3m)
+  tab = open_with("8".repeat(200))
+  tab.type("Height", "120")
+  stroke(tab, [(50.0, 50.0), (60.0, 60.0), (70.0, 70.0)])
+  expect tab.count(css(".preview path")) == 200
+  tab.click("Fit")
+  expect tab.value("Height") == "15" and tab.is_visible(misfit)
+
+  tab.type("Words", "{"8".repeat(14)}\n".repeat(6))
+  expect not tab.is_visible(misfit)
+  tab.click("Cut letters")
+  expect legend(tab) == ["168 islands", "168 automatic", "0 yours"]
+}

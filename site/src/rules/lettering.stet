@@ -72,12 +72,19 @@ pub fn Lettering.draw(self, edit design: Design, effect: Effect, middle: Point) 
 }
 
 // The greatest height at which the words fit in the sheet's middle, or else the least there is.
+// Taller letters never take less room, so the range is halved until one height is left.
 pub fn fitted_height(words: Words, style: Style) -> Height {
-  for height_mm in reverse least_height_mm..=most_height_mm {
-    if Lettering(words, Style { ..style, height_mm }).fits_at(symmetry.center) { return height_mm }
+  var low = least_height_mm, high = most_height_mm
+  while low < high {
+    tried = (low + high + 1) / 2
+    if fits_when_centered(words, style, tried) { low = tried } else { high = tried - 1 }
   }
 
-  least_height_mm
+  low
+}
+
+fn fits_when_centered(words: Words, style: Style, height_mm: Height) -> Bool {
+  Lettering(words, Style { ..style, height_mm }).fits_at(symmetry.center)
 }
 
 fn line_of(characters: [Char], style: Style) -> List<Letter> {

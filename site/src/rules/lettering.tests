@@ -99,21 +99,23 @@ test "any two characters side by side are in order, and a bridge's width apart" 
 }
 
 // Small marks come up often, since the letters on either side of one could meet over it.
-fn jumble(seed: Int) -> Lettering {
+fn jumble(seed: Int) -> (Words, Style) {
   var rng = random.new(seed), typed = ""
   choices = "{characters}..,,''--QQTTLL  \n\n\n\n\n\n"
   for _ in 0..14 { typed.push(choices[rng.below(choices.size)]) }
-  set(
-    typed,
+  style = Style {
     height_mm: 15 + rng.below(25),
     brush_mm: 3 + rng.below(6),
-    bridges: 200 + 50 * rng.below(9),
-  )
+    bridge_width: 200 + 50 * rng.below(9),
+  }
+
+  (Words.of(typed), style)
 }
 
 test "no two characters of a jumble are nearer than a bridge's width, on one line or two" {
   set_time_limit(3m)
-  lettering = jumble(each(0..40))
+  (words, style) = jumble(each(0..40))
+  lettering = Lettering(words, style)
   for second in 0..lettering.letters.size {
     for first in 0..second {
       expect gap_between(lettering, first, second) >= to_mm(lettering.style.bridge_width)
@@ -206,6 +208,18 @@ test "the fitted height is the greatest that keeps off the frame, or else the le
     (_, _, wider, taller) = box_of(set(typed, height_mm: fitted(typed) + 1))
     expect wider >= 92.0 or taller >= 67.0
   }
+}
+
+test "the fitted height is the one that trying every height finds" {
+  set_time_limit(3m)
+  (words, style) = jumble(each(0..100))
+  var greatest = 15
+  for height_mm in 15..=120 {
+    (_, _, right, bottom) = box_of(Lettering(words, Style { ..style, height_mm }))
+    if right < 92.0 and bottom < 67.0 { greatest = height_mm }
+  }
+
+  expect fitted_height(words, style) == greatest
 }
 
 test "the widest and the tallest words that the box takes are refused, and nothing overflows" {
