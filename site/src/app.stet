@@ -8,9 +8,11 @@ import widgets/tooltips
 import ./board { Board }
 import ./commands
 import ./hand
+import ./letters
 import ./panel
 import ./repairs { Repairs }
 import ./rules/design { Design }
+import ./rules/letter { Letter }
 import ./rules/patterns { Pattern }
 import ./toolbar { Toolbar }
 import ./workbench
@@ -23,6 +25,9 @@ claim never uses workbench.drop_draft except [commands.drop_stroke, commands.und
 claim before workbench.replace_design(_) {
   workbench.holds_own_work returned false or dialog.confirm returned true
 }
+
+// Lettering only gets onto the sheet by way of Cut letters and Patch letters.
+claim never uses Letter.lines_at except [letters.DrawButtons]
 
 // The notice goes when this stops, which is as soon as the design changes.
 task tell_of_a_lost_design {

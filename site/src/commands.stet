@@ -103,7 +103,12 @@ task withdraw_the_question {
 
 pub fn save() {
   hand.finish()
-  uncut = if typesetting.is_preview_showing { " The letters in the preview aren't cut yet." } else { "" }
+  uncut = if typesetting.is_preview_showing {
+    " The letters in the preview aren't cut yet."
+  } else {
+    ""
+  }
+
   if workbench.outlines.is_empty() {
     return toasts.show("There's nothing to save yet. Cut a hole first.{uncut}")
   }

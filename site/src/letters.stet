@@ -38,7 +38,9 @@ pub view Controls(children: view()) {
     <div class="outcome">
       <DrawButtons/>
       <div class="status-lines" role="status">
-        if typesetting.is_done { <p class="muted">"Edit or move the words to use them again."</p> }
+        if typesetting.is_done {
+          <p class="muted">"Edit or move the words to use them again."</p>
+        }
         if typesetting.preview.unknown is some(name) { <p class="danger">"Can't cut {name}"</p> }
         if typesetting.is_preview_showing and not typesetting.fits {
           <p class="danger">"The letters don't fit here"</p>
@@ -48,11 +50,13 @@ pub view Controls(children: view()) {
   </div>
 }
 
-view DrawButtons() {
+pub view DrawButtons() {
   <button class="primary" disabled={not typesetting.can_draw} on.click={typesetting.draw(:cut)}>
     "Cut letters"
   </button>
-  <button disabled={not typesetting.can_draw} on.click={typesetting.draw(:patch)}>"Patch letters"</button>
+  <button disabled={not typesetting.can_draw} on.click={typesetting.draw(:patch)}>
+    "Patch letters"
+  </button>
 }
 
 pub view Preview() {

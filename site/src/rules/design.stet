@@ -3,10 +3,11 @@ import json { Json }
 import ./bridge { Bridge, Width }
 import ./brush { Brush }
 import ./geometry { Point }
+import ./grid { Node }
 import ./outline
 import ./pieces { Pieces }
 import ./pins { Pin }
-import ./sheet { Sheet }
+import ./sheet { Sheet, is_in_frame }
 import ./stencil { Stencil }
 
 pub data Design is Json { sheet: Sheet = Sheet(), pins: List<Pin> = [] }
@@ -43,7 +44,27 @@ pub fn Design.stencil(self, width: Width) -> Stencil {
 pub fn Design.draw(edit self, with_brush: Brush, lines: [List<Point>]) {
   claim @pins == old @pins
 
-  for line in lines { with_brush.draw(edit @sheet, line) }
+  // A cut takes all that's under it, apart from the frame.
+  claim every node: Node {
+    if with_brush.effect == :cut
+        and not is_in_frame(node)
+        and any line in lines { with_brush.covers(line, node) } {
+      not @sheet.has(node)
+    }
+  }
+
+  for at, line in lines {
+    invariant every node: Node {
+      if with_brush.effect == :cut
+          and not is_in_frame(node)
+          and any i in 0..at { with_brush.covers(lines[i], node) } {
+        not @sheet.has(node)
+      }
+    }
+
+    with_brush.draw(edit @sheet, line)
+  }
+
   brush.sweep_crumbs(edit @sheet)
 }
 

@@ -1,7 +1,9 @@
 // One character in its place, and how near to another it may stand.
+import ./brush { Brush }
 import ./font { Stem }
 import ./geometry { Point }
-import ./sheet { is_off_the_frame }
+import ./grid { Node }
+import ./sheet { is_in_frame, is_off_the_frame }
 
 // The ways to measure the room between two letters. The slanting ones let a V lean over an A. Each
 // is a step across and down, whose length is a whole number.
@@ -76,6 +78,22 @@ pub fn Letter.lines_at(self, origin: Point) -> List<List<Point>> {
     x: origin.x + @x + point.x,
     y: origin.y + @y + point.y,
   }))
+}
+
+// The node is under one of its strokes.
+pub spec fn Letter.covers(self, origin: Point, with_brush: Brush, node: Node) -> Bool {
+  any line in @lines_at(origin) { with_brush.covers(line, node) }
+}
+
+pub proof fn Letter.misses_the_frame(self, origin: Point, with_brush: Brush, node: Node) {
+  require @fits_at(origin, with_brush.width / 2) and @covers(origin, with_brush, node)
+  claim not is_in_frame(node)
+
+  prove every line in @lines_at(origin) {
+    if with_brush.covers(line, node) { not is_in_frame(node) }
+  } by {
+    if with_brush.covers(line, node) { with_brush.misses_the_frame(line, node) }
+  }
 }
 
 // Moves right, if it has to, until its lines are this far from those of a letter before it.

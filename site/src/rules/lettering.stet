@@ -4,7 +4,9 @@ import ./brush { Brush, Effect }
 import ./design { Design }
 import ./font { Stem }
 import ./geometry { Point, millimeter }
+import ./grid { Node }
 import ./letter { Letter }
+import ./sheet { is_in_frame }
 import ./symmetry
 import ./words { Words }
 
@@ -21,6 +23,8 @@ pub data Style { height_mm: Height, brush_mm: Int, bridge_width: Width } where b
 fn Style.height(self) -> Int { @height_mm * millimeter }
 
 pub fn Style.thickness(self) -> Int { min(@brush_mm * millimeter, @height() / 5) }
+
+fn Style.brush(self, effect: Effect) -> Brush { Brush { effect, width: @thickness() } }
 
 fn Style.stem(self) -> Stem { @height() - @thickness() }
 
@@ -64,18 +68,43 @@ pub fn Lettering.can_be_drawn_at(self, middle: Point) -> Bool {
 
 // Cuts or patches every stroke, or else none of them.
 pub fn Lettering.draw(self, edit design: Design, effect: Effect, middle: Point) {
+  claim if @unknown is not none or not @fits_at(middle) { identical(design, old design) }
+
+  // No letter is clipped: all that's under its strokes is cut away.
+  claim if effect == :cut and @unknown is none and @fits_at(middle) {
+    every it in @letters {
+      every node: Node {
+        if it.covers(middle, @style.brush(:cut), node) { not design.sheet.has(node) }
+      }
+    }
+  }
+
   if not @can_be_drawn_at(middle) { return }
-  design.draw(
-    Brush { effect, width: @style.thickness() },
-    @letters.flat_map(it => it.lines_at(middle)),
-  )
+  prove every it in @letters {
+    every node: Node {
+      if it.covers(middle, @style.brush(effect), node) { not is_in_frame(node) }
+    }
+  } by {
+    if it.covers(middle, @style.brush(effect), node) {
+      it.misses_the_frame(middle, @style.brush(effect), node)
+    }
+  }
+
+  design.draw(@style.brush(effect), @letters.flat_map(it => it.lines_at(middle)))
 }
 
 // The greatest height at which the words fit in the sheet's middle, or else the least there is.
 // Taller letters never take less room, so the range is halved until one height is left.
 pub fn fitted_height(words: Words, style: Style) -> Height {
+  claim result == 15 or fits_when_centered(words, style, result)
+  claim result == 120 or not fits_when_centered(words, style, result + 1)
+
   var low = least_height_mm, high = most_height_mm
   while low < high {
+    invariant 15 <= low <= high <= 120
+    invariant low == 15 or fits_when_centered(words, style, low)
+    invariant high == 120 or not fits_when_centered(words, style, high + 1)
+
     tried = (low + high + 1) / 2
     if fits_when_centered(words, style, tried) { low = tried } else { high = tried - 1 }
   }

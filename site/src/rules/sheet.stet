@@ -110,6 +110,13 @@ proof fn fits_its_square(disc: Disc, node: Node) {
   claim geometry.are_close(grid.position(node), disc.center, disc.radius)
 }
 
+pub proof fn Disc.misses_the_frame(self, node: Node) {
+  require is_off_the_frame(@center.x, @center.y, @radius) and @covers(node)
+  claim not is_in_frame(node)
+
+  fits_its_square(self, node)
+}
+
 pub fn Sheet.fill(edit self, disc: Disc) {
   claim every node: Node { @has(node) == ((old self).has(node) or disc.covers(node)) }
 
