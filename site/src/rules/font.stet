@@ -24,6 +24,10 @@ pub fn has(character: Char) -> Bool { glyphs.has(character) }
 
 // There are none for a character that the font doesn't have, such as the space.
 pub fn lines_of(character: Char, stem: Stem) -> List<List<Point>> {
+  claim every line in result {
+    every point in line { 0 <= point.y <= depth(stem) }
+  }
+
   lines = glyphs.get(character) else return []
   lines.map(line => line.map(((x, y)) => Point { x: scaled(x, stem), y: scaled(y, stem) }))
 }

@@ -1,25 +1,18 @@
 // One character in its place, and how near to another it may stand.
 import ./brush { Brush }
+import ./direction { Direction }
 import ./font { Stem }
 import ./geometry { Point }
 import ./grid { Node }
 import ./sheet { is_in_frame, is_off_the_frame }
 
-// The ways to measure the room between two letters. The slanting ones let a V lean over an A. Each
-// is a step across and down, whose length is a whole number.
-pub table Direction | across: Int | down: Int | length: Int {
-  steeply_up        | 24          | -10       | 26
-  gently_up         | 24          | -7        | 25
-  right             | 24          | 0         | 24
-  gently_down       | 24          | 7         | 25
-  steeply_down      | 24          | 10        | 26
-  below             | 0           | 24        | 24
-}
-
-// How far a place is in this direction, times the direction's length.
-pub fn Direction.along(self, x: Int, y: Int) -> Int { @across * x + @down * y }
-
 data Extent { least: Int, most: Int }
+
+spec fn Extent.holds(self, lines: [List<Point>], way: Direction) -> Bool {
+  every line in lines {
+    every point in line { way.has_between(@least, @most, point) }
+  }
+}
 
 // The lines are measured from (x, y). That isn't a Point, since 200 Ws can run to over 20 meters.
 pub type Letter {
@@ -28,33 +21,27 @@ pub type Letter {
   pub x: Int,
   pub y: Int,
 }
+  claim @extents.size == Direction.all.size
+  claim every way: Direction { @extents[Int(way)].holds(@lines, way) }
 
 pub fn Letter.new(character: Char, stem: Stem) -> Letter {
+  claim result.lies_between(0, font.depth(stem))
+
   lines = font.lines_of(character, stem)
-  extents = Direction.all.map(direction => extent_of(lines, direction))
+  extents = Direction.all.map(way => extent_of(lines, way))
   Letter { lines, extents, x: 0, y: 0 }
 }
 
-fn extent_of(lines: [List<Point>], direction: Direction) -> Extent {
-  var found: Extent? = none
-  for line in lines {
-    for point in line {
-      reach = direction.along(point.x, point.y)
-      so_far = found else Extent { least: reach, most: reach }
-      found = Extent { least: min(so_far.least, reach), most: max(so_far.most, reach) }
-    }
-  }
+fn extent_of(lines: [List<Point>], way: Direction) -> Extent {
+  claim result.holds(lines, way)
 
-  found else Extent { least: 0, most: 0 }
+  reaches = lines.flat_map(line => line.map(point => way.along(point.x, point.y)))
+  Extent { least: reaches.min() else 0, most: reaches.max() else 0 }
 }
 
-pub fn Letter.start(self, direction: Direction) -> Int {
-  direction.along(@x, @y) + @extents[Int(direction)].least
-}
+pub fn Letter.start(self, way: Direction) -> Int { way.along(@x, @y) + @extents[Int(way)].least }
 
-pub fn Letter.end(self, direction: Direction) -> Int {
-  direction.along(@x, @y) + @extents[Int(direction)].most
-}
+pub fn Letter.end(self, way: Direction) -> Int { way.along(@x, @y) + @extents[Int(way)].most }
 
 pub fn Letter.left(self) -> Int { @start(:right) / Direction.right.length }
 
@@ -96,22 +83,88 @@ pub proof fn Letter.misses_the_frame(self, origin: Point, with_brush: Brush, nod
   }
 }
 
+pub spec fn Letter.lies_between(self, top: Int, bottom: Int) -> Bool {
+  Direction.below.along(0, top) <= @start(:below)
+    and @end(:below) <= Direction.below.along(0, bottom)
+}
+
+pub spec fn Letter.is_moved_from(self, before: Letter, across: Int, down: Int) -> Bool {
+  @lines == before.lines
+    and @extents == before.extents
+    and @x == before.x + across
+    and @y == before.y + down
+}
+
+// In some direction, all of its lines are this far beyond all of the other's.
+pub spec fn Letter.is_clear_of(self, earlier: Letter, distance: Int) -> Bool {
+  any way: Direction { earlier.end(way) + way.length * distance <= @start(way) }
+}
+
 // Moves right, if it has to, until its lines are this far from those of a letter before it.
 pub fn Letter.keep_clear_of(edit self, earlier: Letter, distance: Int) {
+  claim @is_clear_of(earlier, distance)
+  claim @x >= old @x and identical(self, Letter { ..old self, x: @x })
+
   var step = @step_to_clear(earlier, distance, :right)
-  for direction in Direction.all {
-    if direction != :below {
-      step = min(step, @step_to_clear(earlier, distance, direction))
-    }
+  for way in Direction.all {
+    if way != :below { step = min(step, @step_to_clear(earlier, distance, way)) }
   }
 
   @x += max(step, 0)
 }
 
-fn Letter.step_to_clear(self, earlier: Letter, distance: Int, direction: Direction) -> Int {
-  require direction != :below
+fn Letter.step_to_clear(self, earlier: Letter, distance: Int, way: Direction) -> Int {
+  require way != :below
 
-  (earlier.end(direction) + direction.length * distance - @start(direction)).ceil_div(
-    direction.across
-  )
+  (earlier.end(way) + way.length * distance - @start(way)).ceil_div(way.across)
+}
+
+// Letters whose lines are clear of each other have this gap between their strokes.
+pub proof fn Letter.leaves_a_gap(
+  self,
+  earlier: Letter,
+  origin: Point,
+  with_brush: Brush,
+  gap: Int,
+  mine: Node,
+  theirs: Node,
+) {
+  require gap >= 0 and @is_clear_of(earlier, gap + with_brush.width + 4)
+  require @covers(origin, with_brush, mine) and earlier.covers(origin, with_brush, theirs)
+  claim grid.position(mine).squared_distance(grid.position(theirs)) >= gap * gap
+
+  prove every way: Direction {
+    if earlier.end(way) + way.length * (gap + with_brush.width + 4) <= @start(way) {
+      grid.position(mine).squared_distance(grid.position(theirs)) >= gap * gap
+    }
+  } by {
+    if earlier.end(way) + way.length * (gap + with_brush.width + 4) <= @start(way) {
+      @bounds_its_strokes(way, origin, with_brush, mine)
+      earlier.bounds_its_strokes(way, origin, with_brush, theirs)
+      way.keeps_apart(grid.position(theirs), grid.position(mine), gap)
+    }
+  }
+}
+
+proof fn Letter.bounds_its_strokes(
+  self,
+  way: Direction,
+  origin: Point,
+  with_brush: Brush,
+  node: Node,
+) {
+  require @covers(origin, with_brush, node)
+
+  spec least = way.along(origin.x, origin.y) + @start(way)
+  spec most = way.along(origin.x, origin.y) + @end(way)
+  spec reach = way.length * (with_brush.width / 2 + 2)
+  claim way.has_between(least - reach, most + reach, grid.position(node))
+
+  prove every line in @lines_at(origin) {
+    if with_brush.covers(line, node) {
+      way.has_between(least - reach, most + reach, grid.position(node))
+    }
+  } by {
+    if with_brush.covers(line, node) { way.bounds_a_stroke(least, most, with_brush, line, node) }
+  }
 }

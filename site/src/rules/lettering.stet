@@ -22,7 +22,9 @@ pub data Style { height_mm: Height, brush_mm: Int, bridge_width: Width } where b
 
 fn Style.height(self) -> Int { @height_mm * millimeter }
 
-pub fn Style.thickness(self) -> Int { min(@brush_mm * millimeter, @height() / 5) }
+pub fn Style.thickness(self) -> Int {
+  if @brush_mm <= @height_mm / 5 { @brush_mm * millimeter } else { @height() / 5 }
+}
 
 fn Style.brush(self, effect: Effect) -> Brush { Brush { effect, width: @thickness() } }
 
@@ -44,10 +46,48 @@ pub type Lettering {
   pub readonly style: Style,
   pub readonly unknown: Text?,
 }
+  claim are_spaced(@letters, @style.distance())
+
+spec fn are_spaced(letters: [Letter], distance: Int) -> Bool {
+  every later in 0..letters.size {
+    every earlier in 0..later { letters[later].is_clear_of(letters[earlier], distance) }
+  }
+}
+
+// The ticket's own rule: no character comes nearer to another than the bridges' width.
+pub proof fn Lettering.keeps_its_letters_apart(
+  self,
+  middle: Point,
+  effect: Effect,
+  first: Int,
+  second: Int,
+  a: Node,
+  b: Node,
+) {
+  require 0 <= first < second < @letters.size
+  require @letters[first].covers(middle, @style.brush(effect), a)
+  require @letters[second].covers(middle, @style.brush(effect), b)
+  claim grid.position(b).squared_distance(grid.position(a))
+    >= @style.bridge_width * @style.bridge_width
+
+  @letters[second].leaves_a_gap(
+    @letters[first],
+    middle,
+    @style.brush(effect),
+    @style.bridge_width,
+    b,
+    a,
+  )
+}
 
 pub fn Lettering.new(words: Words, style: Style) -> Lettering {
+  claim result.style == style and result.unknown == words.unknown
+
   var letters = List<Letter>(), y = 0
   for characters in words.lines {
+    invariant y >= 0 and are_spaced(letters, style.distance())
+    invariant every it in letters { it.lies_between(0, y - style.distance()) }
+
     var line = line_of(characters, style)
     shift(edit line, -middle_across(line), y)
     letters.append(line)
@@ -117,8 +157,14 @@ fn fits_when_centered(words: Words, style: Style, height_mm: Height) -> Bool {
 }
 
 fn line_of(characters: [Char], style: Style) -> List<Letter> {
+  claim are_spaced(result, style.distance())
+  claim every it in result { it.lies_between(0, font.depth(style.stem())) }
+
   var line = List<Letter>(), spaces = 0
   for character in characters {
+    invariant are_spaced(line, style.distance())
+    invariant every it in line { it.lies_between(0, font.depth(style.stem())) }
+
     if character == ' ' {
       spaces += 1
       continue
@@ -131,7 +177,13 @@ fn line_of(characters: [Char], style: Style) -> List<Letter> {
       next.x = last.right() + style.distance() + extra - next.left()
     }
 
-    for earlier in line { next.keep_clear_of(earlier, style.distance()) }
+    for at, earlier in line {
+      invariant next.lies_between(0, font.depth(style.stem()))
+      invariant every i in 0..at { next.is_clear_of(line[i], style.distance()) }
+
+      next.keep_clear_of(earlier, style.distance())
+    }
+
     line.push(next)
     spaces = 0
   }
@@ -140,6 +192,9 @@ fn line_of(characters: [Char], style: Style) -> List<Letter> {
 }
 
 fn shift(edit letters: List<Letter>, across: Int, down: Int) {
+  claim letters.size == (old letters).size
+  claim every i, it in letters { it.is_moved_from((old letters)[i], across, down) }
+
   for edit moved in letters {
     moved.x += across
     moved.y += down
