@@ -64,13 +64,7 @@ fn Brush.stamp(self, edit sheet: Sheet, centers: [Point]) {
     sheet.has(node) == @effect.leaves(node, (old sheet).has(node), @covers_any(centers, node))
   }
 
-  for at, center in centers {
-    invariant every node: Node {
-      sheet.has(node) == @effect.leaves(node, (old sheet).has(node), any i in 0..at {
-        @disc_at(centers[i]).covers(node)
-      })
-    }
-
+  for center in centers {
     match @effect {
       :cut => sheet.cut(@disc_at(center))
       :patch => sheet.fill(@disc_at(center))

@@ -53,17 +53,7 @@ pub fn Design.draw(edit self, with_brush: Brush, lines: [List<Point>]) {
     }
   }
 
-  for at, line in lines {
-    invariant every node: Node {
-      if with_brush.effect == :cut
-          and not is_in_frame(node)
-          and any i in 0..at { with_brush.covers(lines[i], node) } {
-        not @sheet.has(node)
-      }
-    }
-
-    with_brush.draw(edit @sheet, line)
-  }
+  for line in lines { with_brush.draw(edit @sheet, line) }
 
   brush.sweep_crumbs(edit @sheet)
 }

@@ -31,6 +31,8 @@ proof fn Direction.is_no_shortcut(self, from: Point, to: Point, distance: Int) {
 
   (x, y) = (to.x - from.x, to.y - from.y)
   aside = @across * y - @down * x
+
+  // This is Pythagoras, for the parts of the step that go along the direction and aside from it.
   prove gain * gain + aside * aside == @length * @length * (x * x + y * y)
   compare_squares(gain, aside, x * x + y * y, @length, distance)
 }
