@@ -32,10 +32,18 @@ Lettering is cut whole or not at all, and changes the design only when you press
 - **Cutting or patching** is one step for Undo. The preview then hides until you undo, or change its words, size or place, which stay until a reload.
 - **Nothing can be cut** while a character is unknown, or a stroke would lie on the frame or beyond it. The page says which.
 
+Where the ticket left room:
+
+- **The gap** between letters is a seventh of the height, as in the owl's HOOT, unless the bridges are wider. It's measured on a slant where that's fairer, so a V leans over an A. A space adds another gap and a quarter of the height. An empty line between two others keeps its room.
+- **The preview's middle** is that of the box round its strokes. A stroke that just touches the frame's dashed line doesn't fit. Space and Enter do nothing on the sheet.
+- **While the preview is hidden** there's nothing to cut, so both buttons are disabled. Any Undo brings it back, and so does moving the Brush while Letters is in hand. Redo, the bridges' width and a new design leave it as it is.
+- **An unknown character** is named as it was typed, so é isn't called É, or by its number if it's invisible. The preview has a space in its place.
+- **Letters that change nothing,** such as a patch on uncut sheet, leave no step for Undo, as with any other stroke.
+
 ## Where the brief left room
 
 - **An island** is any loose piece of at least 16 grid points, which is about 4 mm². Smaller crumbs go out with the waste, or scribbling would leave bridges to specks. An 8 mm frame can't be cut, so there's always a sheet.
-- **The shortest bridge** may go to another island, which is then held in turn. It's measured on a grid of 0.5 mm. Among equals, the one on the broadest footing wins, but a shortest bridge can still land on a narrow point, which is then flagged as a neck, as on the owl.
+- **The shortest bridge** may go to another island, which is then held in turn. It's measured on a grid of 0.5 mm. Among equals, the one on the broadest footing wins, but a shortest bridge can still land on a narrow point, which is then flagged as a neck, as on the owl, and often in an A, a D, a Q or a 4.
 - **A bridge holds the pieces that its two ends stand on,** and one of yours also holds any that its center line passes over. A touch by its side doesn't hold an island, since that join could be thinner than the chosen width, and a bridge doesn't land on another bridge. So now and then an orange bridge stays where the sheet would hold without it.
 - **Your own bridge** stays while it joins two separate pieces, so an O can have two. It goes once its island is joined on, even by a thread or by **Widen**. If you widen its cut, each end stretches by up to 10 mm. One that you place between two parts of the same piece is a brace, and stays until an end is cut away or its gap is patched.
 - **A neck** is over 0.3 mm narrower than the bridges, and holds something. It's a wall between two holes, or a stalk that leads to more than 4 mm² which has a head twice as wide as the stalk, or is wider on the whole. What counts as a load doesn't depend on the bridges' width.
@@ -44,7 +52,7 @@ Lettering is cut whole or not at all, and changes the design only when you press
 
 ## The rules, and what's proved
 
-The sheet is stored as a grid of points 0.5 mm apart, and the proofs are about that grid. They cover every sheet, every set of placed bridges and every width from 2 to 6 mm. The main claims are in [stencil.stet](site/src/rules/stencil.stet), [design.stet](site/src/rules/design.stet), [brush.stet](site/src/rules/brush.stet) and [app.stet](site/src/app.stet).
+The sheet is stored as a grid of points 0.5 mm apart, and the proofs are about that grid. They cover every sheet, every set of placed bridges and every width from 2 to 6 mm. The main claims are in [stencil.stet](site/src/rules/stencil.stet), [design.stet](site/src/rules/design.stet), [brush.stet](site/src/rules/brush.stet), [lettering.stet](site/src/rules/lettering.stet) and [app.stet](site/src/app.stet).
 
 | Rule | Proved | Only tested |
 |-|-|-|
@@ -54,9 +62,14 @@ The sheet is stored as a grid of points 0.5 mm apart, and the proofs are about t
 | No bridge is thinner than the chosen width | Every grid point within half that width of a bridge's center line is sheet. The line is a straight row of dots from end to end, at most 0.2 mm apart each way. | That the outlines keep the full width |
 | Bridges that aren't needed disappear | Each automatic bridge is all that holds some island, if a touch by a bridge's side isn't counted. Each blue bridge comes from one that was placed, by you or by a repair, and joins two separate pieces, or else is a brace with a cut within one grid step of its center line. A brace never moves. Another's end moves only if it's cut away, and a check in the code holds that to 10 mm. | |
 | A bridge that has gone doesn't come back | A change that's recorded for Undo leaves the design with no placed bridge that isn't shown. This proof relies on Stet's experimental model of a page. | That every handler records its change in that way, and that Undo and Redo restore what was kept |
-| Only crumbs are swept away | Sweeping takes every loose piece of under 16 grid points, changes nothing else, and never panics. | That a stroke cuts or patches where it's drawn, and ends with a sweep |
+| Only crumbs are swept away | Sweeping takes every loose piece of under 16 grid points, changes nothing else, and never panics. | That a stroke cuts or patches where the pointer went, and ends with a sweep |
 | A stroke isn't thrown away | Only Escape, Undo and an interrupted touch call the function that drops one. | That everything else keeps it, and that another tab's change drops it |
 | Your work is never replaced unless you press Replace | The one function that puts in a blank sheet or an example is only called after a check that found no work of yours, or after a yes to a question. This relies on Stet's experimental model of a page. | What counts as your work, that the yes is the Replace button, and that another tab's change closes the question |
+| Lettering is cut whole or not at all, and no character is clipped | Lettering that's found to have an unknown character, or not to fit, changes nothing. Otherwise a cut takes every grid point under every stroke, so the frame clips none. | Finding the unknown characters, that all lettering which keeps off the frame is found to fit, that the strokes spell your words and lie where the preview shows them, and that a patch is whole |
+| No character comes nearer to another than the bridges' width | Any two grid points under the strokes of different characters are at least that far apart, for any words, height and brush, on one line or two. | That the outlines are too, that the page passes the bridges' width at the time, and that spacing is even |
+| No character loses a middle | | All of it |
+| Lettering changes the design only when you press its buttons | The function that gives the letters' strokes for cutting is only reached from the view that holds those two buttons. The compiler checks this. | That it takes a press, and that the counter, the weak spots, Undo, the saved file and the question ignore the preview |
+| Fit sets the greatest height that keeps off the frame | The height that it finds is 15 mm or is found to fit, and is 120 mm or 1 mm more is found not to. | That no still greater height fits |
 | Weak spots are flagged, and can be mended | Only that the first rule and the rule about a bridge's width still hold after a repair, as they do for any design | That every neck, tongue and sliver is flagged, that a repair mends it, and that Widen only adds sheet |
 
 Working out where a click puts a bridge, the counter, the test dab, the saved file, the notice of a design that can't be read, Undo and the rest of the handlers are only tested too. No rule is left to a `tested claim`, or to a check that panics.
@@ -68,6 +81,8 @@ The tests that stand in for proofs use scribbles from fixed seeds, at every widt
 - **The necks** are compared with a slow model, which tries every pair of points on the outlines. Each wall, and each stalk with a head twice its width, has to be flagged.
 - **The tongues** have a slow model too. Each part that's a tenth past the limits has to overlap a tongue that's flagged, with or without holes in it.
 - **The slivers** have one that tries a root between every two points of an outline, with no margin. Each part that it finds has to be flagged in some way, and each sliver that's flagged has to be one of them, to within 0.5 mm of length and 0.05 mm of root. Widen is measured on hairs that lie every way round.
+- **The middles** of every character are counted at heights of 15, 30 and 100 mm with the thinnest and thickest strokes, and at 49 places on the grid at 15 mm, where they're smallest.
+- **The gaps** have a slow model that measures from point to line, on every pair of characters and on jumbles of several lines. **Fit** is compared with trying every height.
 
 That nothing else is flagged as a neck or a tongue is tested on shapes made by hand. Weak spots are a rule of thumb about shape, and know nothing of your material.
 
@@ -84,9 +99,10 @@ site/src/rules/ has no vars or views. From the bottom up:
 | bridge, shore, shortest, joining, stencil | Choosing and laying the bridges |
 | fewest | The proof that no automatic bridge could be shorter, or left out |
 | span, pins, design, patterns | Placed bridges, the saved design and the examples |
+| font, words, direction, letter, lettering | The characters' shapes, reading what's typed, and spacing and cutting it |
 | outline, cutting_file, sponge | The outlines, the file and the sponge's marks |
 | chords, necks, tongues, slivers, weak_spots | Finding and mending weak spots |
 
-In site/src/, workbench, hand, printing and commands hold the state, and the rest are views.
+In site/src/, workbench, hand, printing, typesetting and commands hold the state, and the rest are views.
 
-The page uses Stet's look, icons, menus, dialog, toasts, tooltips, shortcuts and undo. It leaves out extra/zoomable and extra/gestures, because they take a drag to mean panning, and here a drag cuts. It leaves out tabs, because the tools share one sheet and have no panels of their own.
+The page uses Stet's look, icons, menus, dialog, toasts, tooltips, shortcuts and undo. It leaves out extra/zoomable and extra/gestures, because they take a drag to mean panning, and here a drag cuts. It leaves out tabs, because the tools share one sheet, and only their settings change.
