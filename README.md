@@ -28,15 +28,18 @@ Lettering is cut whole or not at all, and changes the design only when you press
 
 - **The box** takes up to 200 characters, on several lines: A to Z, 0 to 9, the space and `. , ! ? - ' : /`. Small letters become capitals, and ’ becomes '. Lines are centered on one another. Spaces at a line's ends are ignored, as are empty first and last lines.
 - **Height** is the whole height of an I, from 15 to 120 mm. Strokes are as thick as the Brush, but at most a fifth of the height. Mirror and Sixfold don't apply.
+- **Spacing** sets the gap between letters: a fourteenth of the height for **Tight**, a seventh for **Normal**, as in the owl's HOOT, and two sevenths for **Wide**. It's Normal at first. Choosing one changes only the preview, and is no step for Undo. The letters' shapes and the distance from line to line are the same with each.
+- **No gap is narrower than the bridges,** whatever the spacing. So with 3 mm bridges, Tight leaves 3 mm at any height up to 42 mm, and is the same as Normal up to 21 mm. Narrower bridges let the letters come closer.
+- **The gap** is measured on a slant where that's fairer, so a V leans over an A. A space adds another gap and a quarter of the height. An empty line between two others keeps its room.
 - **The preview** is no part of the design, and Save outlines says so while it shows. A click or a drag takes its middle to the pointer, and the arrows move it. **Fit** centers it, at the greatest height that keeps it off the frame, or else at 15 mm.
-- **Cutting or patching** is one step for Undo. The preview then hides until you undo, or change its words, size or place, which stay until a reload.
+- **Cutting or patching** is one step for Undo. The preview then hides until you undo, or change its words, size, spacing or place, which stay until a reload. A Redo that puts back the very lettering that it shows hides it again, and any other Redo leaves it as it is.
 - **Nothing can be cut** while a character is unknown, or a stroke would lie on the frame or beyond it. The page says which.
 
-Where the ticket left room:
+Where the tickets left room:
 
-- **The gap** between letters is a seventh of the height, as in the owl's HOOT, unless the bridges are wider. It's measured on a slant where that's fairer, so a V leans over an A. A space adds another gap and a quarter of the height. An empty line between two others keeps its room.
 - **The preview's middle** is that of the box round its strokes. A stroke that just touches the frame's dashed line doesn't fit. Space and Enter do nothing on the sheet.
-- **While the preview is hidden** there's nothing to cut, so both buttons are disabled. Any Undo brings it back, and so does moving the Brush while Letters is in hand. Redo, the bridges' width and a new design leave it as it is.
+- **While the preview is hidden** there's nothing to cut, so both buttons are disabled. Any Undo brings it back, and so does moving the Brush while Letters is in hand, or pressing the spacing that's already chosen. The bridges' width and a new design leave it as it is.
+- **The very lettering,** for Redo, is the same letters with the same size, thickness and places, whether they were cut or patched, and whichever tool is in hand. A setting that moves no stroke makes no difference, such as the spacing of a lone letter.
 - **An unknown character** is named as it was typed, so é isn't called É, or by its number if it's invisible. The preview has a space in its place.
 - **Letters that change nothing,** such as a patch on uncut sheet, leave no step for Undo, as with any other stroke.
 
