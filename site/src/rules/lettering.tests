@@ -1,4 +1,6 @@
+import codec
 import random
+import sha256
 import ./geometry { to_mm }
 import ./helpers { at, cut_line, distance_to_line }
 import ./outline { Outline }
@@ -127,6 +129,24 @@ fn cut(lettering: Lettering, middle: Point = symmetry.center) -> Design {
   var design = Design {}
   lettering.draw(edit design, :cut, middle)
   design
+}
+
+fn digest_of(lettering: Lettering) -> Text {
+  outlines = outline.outlines_of(cut(lettering).stencil(lettering.style.bridge_width).sheet)
+  expect not outlines.is_empty()
+  codec.hex(sha256.sha256(outline.material_path(outlines))[..8])
+}
+
+// These digests were taken before there was a choice of spacing.
+test "the normal spacing gives exactly the outlines that it always has" {
+  set_time_limit(3m)
+  alphabet = "ABCDEFGHIJK\nLMNOPQRSTUV\nWXYZ 012345\n6789.,!?-':/"
+  expect [
+    digest_of(set(alphabet, height_mm: 17, brush_mm: 3, bridges: 200)),
+    digest_of(set("AV TO\n\nQ,  7A", height_mm: 23, brush_mm: 24, bridges: 600)),
+    digest_of(set("OPEN\n9-5")),
+    digest_of(set("WAY", height_mm: 61, brush_mm: 9, bridges: 450)),
+  ] == ["b6985bef0244588b", "d8a899e48d63f2bd", "5e7b7aa3d40d4426", "b344de1bbdeb17e2"]
 }
 
 test "each character alone gives as many islands as it has middles" {
