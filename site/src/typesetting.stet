@@ -21,6 +21,7 @@ live wording = Words.of(@typed)
 live style = Style {
   height_mm: @height_mm,
   brush_mm: hand.brush_mm,
+  spacing: :normal,
   bridge_width: workbench.bridge_width,
 }
 

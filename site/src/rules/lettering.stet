@@ -18,7 +18,15 @@ pub type Height = Int where least_height_mm <= it <= most_height_mm
 // The gaps are a little wider than they have to be, which makes up for rounding.
 const spare_gap = 10
 
-pub data Style { height_mm: Height, brush_mm: Int, bridge_width: Width } where brush_mm > 0
+// The gap between letters, in fourteenths of their height. Normal is as in the owl's HOOT.
+pub table Spacing | label: Str | fourteenths: Int {
+  tight           | "Tight"    | 1
+  normal          | "Normal"   | 2
+  wide            | "Wide"     | 4
+}
+
+pub data Style { height_mm: Height, brush_mm: Int, spacing: Spacing, bridge_width: Width }
+  where brush_mm > 0
 
 fn Style.height(self) -> Int { @height_mm * millimeter }
 
@@ -30,12 +38,19 @@ fn Style.brush(self, effect: Effect) -> Brush { Brush { effect, width: @thicknes
 
 fn Style.stem(self) -> Stem { @height() - @thickness() }
 
-// The sheet that's left between two letters. It's a seventh of the height, as in the owl's HOOT,
-// unless the bridges are wider.
-fn Style.gap(self) -> Int { max(@height() / 7, @bridge_width) + spare_gap }
+// The sheet that's left between two letters. Even a tight gap is as wide as the bridges.
+fn Style.gap(self) -> Int {
+  max(@height() * @spacing.fourteenths / 14, @bridge_width) + spare_gap
+}
 
 // The same gap, from the center of one stroke to the center of the other.
 fn Style.distance(self) -> Int { @gap() + @thickness() }
+
+// Lines are the normal distance apart, whatever the spacing within them.
+fn Style.line_distance(self) -> Int { Style { ..self, spacing: :normal }.distance() }
+
+// How near two letters may come, on one line or two.
+spec fn Style.least_distance(self) -> Int { min(@distance(), @line_distance()) }
 
 // What a space adds to the gap.
 fn Style.space(self) -> Int { @gap() + @height() / 4 }
@@ -46,7 +61,7 @@ pub type Lettering {
   pub readonly style: Style,
   pub readonly unknown: Text?,
 }
-  claim are_spaced(@letters, @style.distance())
+  claim are_spaced(@letters, @style.least_distance())
 
 spec fn are_spaced(letters: [Letter], distance: Int) -> Bool {
   every later in 0..letters.size {
@@ -85,13 +100,13 @@ pub fn Lettering.new(words: Words, style: Style) -> Lettering {
 
   var letters = List<Letter>(), y = 0
   for characters in words.lines {
-    invariant y >= 0 and are_spaced(letters, style.distance())
-    invariant every it in letters { it.lies_between(0, y - style.distance()) }
+    invariant y >= 0 and are_spaced(letters, style.least_distance())
+    invariant every it in letters { it.lies_between(0, y - style.line_distance()) }
 
     var line = line_of(characters, style)
     shift(edit line, -middle_across(line), y)
     letters.append(line)
-    y += font.depth(style.stem()) + style.distance()
+    y += font.depth(style.stem()) + style.line_distance()
   }
 
   shift(edit letters, 0, -middle_down(letters))

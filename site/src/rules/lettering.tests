@@ -8,8 +8,14 @@ import ./weak_spots
 
 const characters = "ABCDEFGHIJKLMNOPQRSTUVWXYZ0123456789.,!?-':/"
 
-fn set(typed: Str, height_mm: Height = 30, brush_mm: Int = 6, bridges: Width = 300) -> Lettering {
-  Lettering(Words.of(typed), Style { height_mm, brush_mm, bridge_width: bridges })
+fn set(
+  typed: Str,
+  height_mm: Height = 30,
+  brush_mm: Int = 6,
+  bridges: Width = 300,
+  spacing: Spacing = :normal,
+) -> Lettering {
+  Lettering(Words.of(typed), Style { height_mm, brush_mm, spacing, bridge_width: bridges })
 }
 
 fn lines_in_place(it: Letter) -> List<List<Point>> { it.lines_at(Point { x: 0, y: 0 }) }
@@ -87,12 +93,43 @@ test "letters that lean are spaced like upright ones, and words are plainly apar
   }
 }
 
+// How far a gap may be over what's asked for, in millimeters.
+fn is_just_over(gap: F64, least: F64) -> Bool { least <= gap <= least + 0.25 }
+
+test "the gap is a fourteenth, a seventh or two sevenths of the height, unless the bridges are wider" {
+  (spacing, share) =
+    each((Spacing.tight, 1.0 / 14.0), (Spacing.normal, 1.0 / 7.0), (Spacing.wide, 2.0 / 7.0))
+  bridges: Width = each(200, 300, 450, 600)
+  for height_mm in 15..=120 {
+    lettering = set("HI I", height_mm: height_mm, bridges: bridges, spacing: spacing)
+    gap = max(share * F64(height_mm), to_mm(bridges))
+    expect is_just_over(gap_between(lettering, 0, 1), gap)
+    expect is_just_over(gap_between(lettering, 1, 2), 2.0 * gap + F64(height_mm) / 4.0)
+  }
+}
+
+test "a V leans over an A with any spacing, and the gap between them changes as any other does" {
+  (spacing, gap) = each((Spacing.tight, 5.0), (Spacing.normal, 10.0), (Spacing.wide, 20.0))
+  pair = set("AV", height_mm: 70, spacing: spacing)
+  (a, v) = (box_round(pair.letters[..1], 600), box_round(pair.letters[1..], 600))
+  expect v.0 - a.2 < gap - 10.0
+  normal = gap_between(set("AV", height_mm: 70), 0, 1)
+  expect (gap_between(pair, 0, 1) - normal - (gap - 10.0)).abs() < 0.1
+}
+
 test "any two characters side by side are in order, and a bridge's width apart" {
   set_time_limit(3m)
+  spacing = each(Spacing.all)
   (height, brush, bridges) = each((15, 3, 600), (30, 24, 450), (120, 3, 200))
   for first in characters.chars {
     for second in characters.chars {
-      pair = set("{first}{second}", height_mm: height, brush_mm: brush, bridges: bridges)
+      pair = set(
+        "{first}{second}",
+        height_mm: height,
+        brush_mm: brush,
+        bridges: bridges,
+        spacing: spacing,
+      )
       expect gap_between(pair, 0, 1) >= to_mm(bridges)
       expect pair.letters[0].left() < pair.letters[1].left()
       expect pair.letters[0].right() < pair.letters[1].right()
@@ -101,13 +138,14 @@ test "any two characters side by side are in order, and a bridge's width apart" 
 }
 
 // Small marks come up often, since the letters on either side of one could meet over it.
-fn jumble(seed: Int) -> (Words, Style) {
+fn jumble(seed: Int, spacing: Spacing) -> (Words, Style) {
   var rng = random.new(seed), typed = ""
   choices = "{characters}..,,''--QQTTLL  \n\n\n\n\n\n"
   for _ in 0..14 { typed.push(choices[rng.below(choices.size)]) }
   style = Style {
     height_mm: 15 + rng.below(25),
     brush_mm: 3 + rng.below(6),
+    spacing,
     bridge_width: 200 + 50 * rng.below(9),
   }
 
@@ -116,13 +154,21 @@ fn jumble(seed: Int) -> (Words, Style) {
 
 test "no two characters of a jumble are nearer than a bridge's width, on one line or two" {
   set_time_limit(3m)
-  (words, style) = jumble(each(0..40))
+  (words, style) = jumble(each(0..40), each(Spacing.all))
   lettering = Lettering(words, style)
   for second in 0..lettering.letters.size {
     for first in 0..second {
       expect gap_between(lettering, first, second) >= to_mm(lettering.style.bridge_width)
     }
   }
+}
+
+test "the spacing only moves letters across, and leaves their shapes and the lines as they are" {
+  (words, style) = jumble(each(0..40), each(Spacing.tight, Spacing.wide))
+  (spaced, normal) =
+    (Lettering(words, style), Lettering(words, Style { ..style, spacing: :normal }))
+  expect spaced.letters.map(it => (it.lines, it.y)) == normal.letters.map(it => (it.lines, it.y))
+  expect spaced.style.thickness() == normal.style.thickness()
 }
 
 fn cut(lettering: Lettering, middle: Point = symmetry.center) -> Design {
@@ -167,6 +213,13 @@ test "HILL is four holes, with no island and no weak spot" {
   expect weak_spots.weak_spots_of(stencil).is_empty()
 }
 
+test "tight letters leave no weak spot between them, even where a fourteenth would be a neck" {
+  bridges: Width = each(200, 300, 600)
+  design = cut(set("HILL", height_mm: each(15, 30, 50), bridges: bridges, spacing: :tight))
+  expect outline.outlines_of(design.sheet).size == 4
+  expect weak_spots.weak_spots_of(design.stencil(bridges)).is_empty()
+}
+
 test "the sheet over a dot is wide enough not to be a neck, even at the least height" {
   stencil = cut(set("! ? :", height_mm: each(15, 20, 30))).stencil(300)
   expect weak_spots.weak_spots_of(stencil).is_empty()
@@ -174,7 +227,7 @@ test "the sheet over a dot is wide enough not to be a neck, even at the least he
 
 test "the outlines of any two characters are a bridge's width apart" {
   set_time_limit(3m)
-  design = cut(set("AV,Q\nLTJ7", height_mm: 15, bridges: 600))
+  design = cut(set("AV,Q\nLTJ7", height_mm: 15, bridges: 600, spacing: each(Spacing.all)))
   holes: List<Outline> = outline.outlines_of(design.sheet).filter(it => it.area() < 0.0)
   expect holes.size == 8
   for second, hole in holes {
@@ -232,7 +285,7 @@ test "the fitted height is the greatest that keeps off the frame, or else the le
 
 test "the fitted height is the one that trying every height finds" {
   set_time_limit(3m)
-  (words, style) = jumble(each(0..100))
+  (words, style) = jumble(each(0..100), each(Spacing.all))
   var greatest = 15
   for height_mm in 15..=120 {
     (_, _, right, bottom) = box_of(Lettering(words, Style { ..style, height_mm }))
@@ -244,6 +297,9 @@ test "the fitted height is the one that trying every height finds" {
 
 test "the widest and the tallest words that the box takes are refused, and nothing overflows" {
   for typed in ["W".repeat(200), "I{" ".repeat(198)}I", "I{"\n".repeat(198)}I"] {
-    expect cut(set(typed, height_mm: 120, brush_mm: 24, bridges: 600)) == Design {}
+    for spacing in Spacing.all {
+      expect cut(set(typed, height_mm: 120, brush_mm: 24, bridges: 600, spacing: spacing))
+        == Design {}
+    }
   }
 }
