@@ -3,7 +3,7 @@
 
 textarea { grid-row: span 2; field-sizing: fixed; height: 100%; min-height: 0; resize: none }
 
-.sizes, .outcome { display: flex; align-items: center; gap: 0.5rem }
+.spacing, .sizes, .outcome { display: flex; align-items: center; gap: 0.5rem }
 .sizes { flex-wrap: wrap; column-gap: 1.25rem }
 .height { flex: 1 1 17rem }
 .height output { min-width: 3.9em }

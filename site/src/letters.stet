@@ -1,11 +1,12 @@
 // The Letters tool's controls, and its preview on the sheet.
 import ./rules/geometry { to_mm }
-import ./rules/lettering
+import ./rules/lettering { Spacing }
 import ./rules/outline
 import ./typesetting
 
 // `children` is the Brush, which this tool shares with others.
 pub view Controls(children: view()) {
+  <Spacings/>
   <div class="lettering">
     <textarea
       aria-label="Words"
@@ -46,6 +47,22 @@ pub view Controls(children: view()) {
           <p class="danger">"The letters don't fit here"</p>
         }
       </div>
+    </div>
+  </div>
+}
+
+view Spacings() {
+  <div class="spacing">
+    <span id="spacing">"Spacing"</span>
+    <div class="segmented" role="group" aria-labelledby="spacing">
+      for spacing in Spacing.all {
+        <button
+          aria-pressed={typesetting.spacing == spacing}
+          on.click={typesetting.set_spacing(spacing)}
+        >
+          {spacing.label}
+        </button>
+      }
     </div>
   </div>
 }

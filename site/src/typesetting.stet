@@ -2,7 +2,7 @@
 import ./hand
 import ./rules/brush { Effect }
 import ./rules/geometry { Point }
-import ./rules/lettering { Height, Lettering, Style }
+import ./rules/lettering { Height, Lettering, Spacing, Style }
 import ./rules/symmetry
 import ./rules/words { Words }
 import ./workbench
@@ -11,6 +11,7 @@ pub const most_characters = 200
 
 pub var typed = ""
 pub var height_mm: Height = 30
+pub var spacing = Spacing.normal
 pub var middle = symmetry.center
 
 // The letters have been cut or patched just as they are, so their preview is hidden.
@@ -21,7 +22,7 @@ live wording = Words.of(@typed)
 live style = Style {
   height_mm: @height_mm,
   brush_mm: hand.brush_mm,
-  spacing: :normal,
+  spacing: @spacing,
   bridge_width: workbench.bridge_width,
 }
 
@@ -42,6 +43,11 @@ pub fn set_typed(typed: Str) {
 
 pub fn set_height(height_mm: Height) {
   @height_mm = height_mm
+  show_again()
+}
+
+pub fn set_spacing(spacing: Spacing) {
+  @spacing = spacing
   show_again()
 }
 

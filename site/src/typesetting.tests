@@ -1,4 +1,4 @@
-import test_tabs { BrowserTab, css, open_tab }
+import test_tabs { BrowserTab, css, open_blank_tab, open_tab }
 import ./page_helpers {
   ask_for, begin_stroke, board, hole_count, middle_of, number_of, open_blank_sheet, polygons_in,
   ring, sheet_path, stroke,
@@ -134,7 +134,10 @@ test "the words, their height and their place outlast a change of tool, but not 
 }
 
 fn holes_box(tab: BrowserTab) -> Box {
-  points = polygons_in(sheet_path(tab)).flat_map(polygon => polygon)
+  box_round(polygons_in(sheet_path(tab)).flat_map(polygon => polygon))
+}
+
+fn box_round(points: [(F64, F64)]) -> Box {
   (xs, ys) = (points.map(point => point.0), points.map(point => point.1))
   (xs.min() else 0.0, ys.min() else 0.0, xs.max() else 0.0, ys.max() else 0.0)
 }
@@ -356,4 +359,142 @@ test "the most words that the box takes can be fitted and dragged, and the fulle
   expect not tab.is_visible(misfit)
   tab.click("Cut letters")
   expect legend(tab) == ["168 islands", "168 automatic", "0 yours"]
+}
+
+fn open_at_70_mm(words: Str) -> BrowserTab {
+  tab = open_with(words)
+  tab.type("Height", "70")
+  tab
+}
+
+fn chosen_spacing(tab: BrowserTab) -> List<Text> { tab.texts(css(".spacing [aria-pressed=true]")) }
+
+// The ticket's cases are right to within 0.3 mm.
+fn is_near(a: Box, b: Box) -> Bool {
+  [a.0 - b.0, a.1 - b.1, a.2 - b.2, a.3 - b.3].all(error => error.abs() <= 0.3)
+}
+
+fn has_just_these_holes(tab: BrowserTab, boxes: [Box]) -> Bool {
+  holes = polygons_in(sheet_path(tab)).map(polygon => box_round(polygon))
+  holes.size == boxes.size and boxes.all(box => holes.any(hole => is_near(hole, box)))
+}
+
+test "each spacing cuts two Is where its preview showed them, with or without a space between" {
+  set_time_limit(3m)
+  (words, label, first, second) = each(
+    ("II", "Normal", 89.0, 105.0),
+    ("II", "Tight", 91.5, 102.5),
+    ("II", "Wide", 84.0, 110.0),
+    ("I I", "Tight", 80.2, 113.8),
+    ("I I", "Wide", 65.2, 128.8),
+  )
+  tab = open_at_70_mm(words)
+  tab.click(label)
+  previewed = preview_box(tab)
+  tab.click("Cut letters")
+  expect has_just_these_holes(tab, [first, second].map(x => (x, 40.0, x + 6.0, 110.0)))
+  expect are_alike(holes_box(tab), previewed) and tab.is_visible("97.2%")
+}
+
+test "lines are the same distance apart with each spacing" {
+  set_time_limit(120s)
+  (label, first, second) =
+    each(("Tight", 92.0, 102.0), ("Normal", 90.0, 104.0), ("Wide", 86.0, 108.0))
+  tab = open_with("II\nII")
+  tab.type("Height", "56")
+  tab.click(label)
+  tab.click("Cut letters")
+  expect has_just_these_holes(tab, [first, second].flat_map(x => [
+    (x, 12.0, x + 6.0, 68.0),
+    (x, 82.0, x + 6.0, 138.0),
+  ]))
+}
+
+test "Tight makes room for HHHH, and choosing it is no step for Undo" {
+  set_time_limit(120s)
+  tab = open_at_70_mm("HHHH")
+  expect tab.is_visible(misfit) and disabled_buttons(tab) == 2
+  tab.click("Tight")
+  expect not tab.is_visible(misfit) and tab.is_visible("100.0%") and tab.is_disabled("Undo")
+  tab.click("Cut letters")
+  expect hole_count(tab) == 4 and is_near(holes_box(tab), (11.3, 40.0, 188.7, 110.0))
+}
+
+test "Fit goes by the spacing" {
+  tab = open_with("I".repeat(12))
+  for (label, height) in [("Normal", "70"), ("Tight", "120"), ("Wide", "35")] {
+    tab.click(label)
+    tab.click("Fit")
+    expect tab.value("Height") == height
+  }
+}
+
+test "a spacing brings the preview back, changes no outline, and stays until a reload" {
+  set_time_limit(120s)
+  tab = open_at_70_mm("BOB")
+  tab.click("Wide")
+  tab.click("Cut letters")
+  expect legend(tab) == ["5 islands", "5 automatic", "0 yours"] and tab.count(shown) == 0
+  outlines = sheet_path(tab)
+
+  tab.click("Tight")
+  expect tab.count(shown) == 1 and sheet_path(tab) == outlines
+  tab.click("Cut")
+  tab.click("Letters")
+  expect chosen_spacing(tab) == ["Tight"]
+
+  tab.reload()
+  tab.click("Letters")
+  expect chosen_spacing(tab) == ["Normal"] and sheet_path(tab) == outlines
+}
+
+test "the preview keeps its middle as the spacing changes, and Patch letters goes by it" {
+  set_time_limit(120s)
+  tab = open_at_70_mm("II")
+  stroke(tab, [(60.0, 60.0)])
+  tab.click("Wide")
+  expect is_near(preview_box(tab), (44.0, 25.0, 76.0, 95.0))
+  tab.click("Cut letters")
+  tab.click("Tight")
+  expect is_near(preview_box(tab), (51.5, 25.0, 68.5, 95.0))
+  tab.click("Cut letters")
+  expect hole_count(tab) == 4
+
+  // Pressing the spacing that's already chosen brings the preview back too.
+  tab.click("Tight")
+  tab.click("Patch letters")
+  expect has_just_these_holes(tab, [(44.0, 25.0, 50.0, 95.0), (70.0, 25.0, 76.0, 95.0)])
+}
+
+test "tight letters stay as far apart as the bridges are wide" {
+  set_time_limit(120s)
+  tab = open_with("II")
+  tab.click("Tight")
+
+  // A fourteenth of 30 mm is 2.1 mm, which only the narrowest bridges allow.
+  tab.type("Width", "2")
+  expect are_alike(preview_box(tab), (92.9, 60.0, 107.1, 90.0))
+  tab.type("Width", "3")
+  tab.click("Cut letters")
+  expect has_just_these_holes(tab, [(92.5, 60.0, 98.5, 90.0), (101.5, 60.0, 107.5, 90.0)])
+  expect tab.is_visible("No weak spots found.")
+}
+
+test "the spacing is chosen by keyboard or by touch, and fits a small phone" {
+  tab = open_blank_tab()
+  tab.add_touch_screen()
+  tab.resize(320, 640)
+  tab.visit("/")
+  tab.tap("Letters")
+  expect chosen_spacing(tab) == ["Normal"]
+  tab.tap("Wide")
+  expect chosen_spacing(tab) == ["Wide"]
+  choice = tab.bounding_box(css(".spacing"))
+  expect choice.x >= 0.0 and choice.x + choice.width <= 320.0
+
+  tab.focus("Test dab")
+  for key in ["tab", "space"] { tab.press(key) }
+  expect chosen_spacing(tab) == ["Tight"]
+  for key in ["tab", "enter"] { tab.press(key) }
+  expect chosen_spacing(tab) == ["Normal"]
 }
