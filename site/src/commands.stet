@@ -56,7 +56,8 @@ pub fn undo() {
 
 // A stroke that's under way is the latest change, so there's nothing after it to redo.
 pub fn redo() {
-  if not workbench.is_drafting { workbench.redo() }
+  if workbench.is_drafting { return }
+  if workbench.redo() is some(imprint) { typesetting.hide_if_same_as(imprint) }
 }
 
 pub fn show_help() {

@@ -2,7 +2,7 @@
 import ./hand
 import ./rules/brush { Effect }
 import ./rules/geometry { Point }
-import ./rules/lettering { Height, Lettering, Spacing, Style }
+import ./rules/lettering { Height, Imprint, Lettering, Spacing, Style }
 import ./rules/symmetry
 import ./rules/words { Words }
 import ./workbench
@@ -65,6 +65,10 @@ pub fn draw(effect: Effect) {
   if not @can_draw { return }
   workbench.draw_letters(@preview, effect, @middle)
   @is_done = true
+}
+
+pub fn hide_if_same_as(imprint: Imprint) {
+  if imprint == @preview.imprint_at(@middle) { @is_done = true }
 }
 
 pub fn show_again() { @is_done = false }

@@ -5,7 +5,7 @@ import ./rules/bridge { Bridge, Width }
 import ./rules/brush { Brush, Effect }
 import ./rules/design { Design }
 import ./rules/geometry { Point }
-import ./rules/lettering { Lettering }
+import ./rules/lettering { Imprint, Lettering }
 import ./rules/outline
 import ./rules/patterns { Pattern }
 import ./rules/weak_spots as weakness
@@ -21,7 +21,11 @@ live design = @saved.found else Pattern.owl.design()
 // Something was saved, but it can't be read, so the owl is shown in its place.
 pub live is_design_lost = @saved.found is none and @saved.is_unreadable
 
-pub var history = History<Design>.new(max_steps: 200)
+// A design, and the letters that were cut or patched in the step that led to it, if any were.
+pub type Version { design: Design, imprint: Imprint? }
+
+pub var history = History<Version>.new(max_steps: 200)
+var latest_imprint: Imprint? = none
 
 // How many times another tab has changed the design.
 pub var outside_changes = 0
@@ -67,7 +71,7 @@ pub fn drop_draft() { @draft = none }
 pub fn draw_letters(letters: Lettering, effect: Effect, middle: Point) {
   var changed = copy @design
   letters.draw(edit changed, effect, middle)
-  if changed.differs_from(@design) { change_to(changed) }
+  if changed.differs_from(@design) { change_to(changed, imprint: letters.imprint_at(middle)) }
 }
 
 pub fn strengthen(spot: weakness.WeakSpot) {
@@ -91,32 +95,43 @@ pub fn holds_own_work() -> Bool { patterns.is_own_work(@design) }
 pub fn replace_design(design: Design) { change_to(design) }
 
 // Every change is one step for Undo, unless it changes nothing.
-fn change_to(take changed: Design) {
+fn change_to(take changed: Design, imprint: Imprint? = none) {
   changed.tidy()
-  if changed != @design { record(changed) }
+  if changed != @design { record(changed, imprint) }
 }
 
-fn record(changed: Design) {
+fn record(changed: Design, imprint: Imprint?) {
   // A bridge that has gone is forgotten by now, so no later cut can bring it back.
   proved require changed.is_tidy()
 
-  @history.record(@design)
-  @saved.set(changed)
+  @history.record(current_version())
+  go_to(Version { design: changed, imprint })
 }
 
 pub fn undo() {
-  var changed = copy @design
-  if @history.undo(edit changed) { @saved.set(changed) }
+  var version = current_version()
+  if @history.undo(edit version) { go_to(version) }
 }
 
-pub fn redo() {
-  var changed = copy @design
-  if @history.redo(edit changed) { @saved.set(changed) }
+// Returns the lettering that it put back, if the step was one of lettering.
+pub fn redo() -> Imprint? {
+  var version = current_version()
+  if not @history.redo(edit version) { return none }
+  go_to(version)
+  version.imprint
+}
+
+fn current_version() -> Version { Version { design: @design, imprint: @latest_imprint } }
+
+fn go_to(version: Version) {
+  @saved.set(version.design)
+  @latest_imprint = version.imprint
 }
 
 // Another tab has changed the design. An old step or draft from this one would erase that work.
 fn forget_the_past() {
   @history.clear()
+  @latest_imprint = none
   @draft = none
   @outside_changes += 1
 }

@@ -121,6 +121,14 @@ pub fn Lettering.can_be_drawn_at(self, middle: Point) -> Bool {
   not @letters.is_empty() and @unknown is none and @fits_at(middle)
 }
 
+// Lettering as it lies on the sheet, without the settings that led to it. Several can give the same
+// strokes, as every spacing does for a lone letter.
+pub type Imprint { letters: List<Letter>, thickness: Int, middle: Point }
+
+pub fn Lettering.imprint_at(self, middle: Point) -> Imprint {
+  Imprint { letters: @letters, thickness: @style.thickness(), middle }
+}
+
 // Cuts or patches every stroke, or else none of them.
 pub fn Lettering.draw(self, edit design: Design, effect: Effect, middle: Point) {
   claim if @unknown is not none or not @fits_at(middle) { identical(design, old design) }
