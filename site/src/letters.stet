@@ -52,6 +52,9 @@ pub view Controls(children: view()) {
 }
 
 view Spacings() {
+  // Choosing a spacing never changes the design, since every change to that is saved.
+  claim never uses Storage.set
+
   <div class="spacing">
     <span id="spacing">"Spacing"</span>
     <div class="segmented" role="group" aria-labelledby="spacing">
