@@ -69,13 +69,15 @@ The sheet is stored as a grid of points 0.5 mm apart, and the proofs are about t
 | A stroke isn't thrown away | Only Escape, Undo and an interrupted touch call the function that drops one. | That everything else keeps it, and that another tab's change drops it |
 | Your work is never replaced unless you press Replace | The one function that puts in a blank sheet or an example is only called after a check that found no work of yours, or after a yes to a question. This relies on Stet's experimental model of a page. | What counts as your work, that the yes is the Replace button, and that another tab's change closes the question |
 | Lettering is cut whole or not at all, and no character is clipped | Lettering that's found to have an unknown character, or not to fit, changes nothing. Otherwise a cut takes every grid point under every stroke, so the frame clips none. | Finding the unknown characters, that all lettering which keeps off the frame is found to fit, that the strokes spell your words and lie where the preview shows them, and that a patch is whole |
-| No character comes nearer to another than the bridges' width | Any two grid points under the strokes of different characters are at least that far apart, for any words, height and brush, on one line or two. | That the outlines are too, that the page passes the bridges' width at the time, and that spacing is even |
+| No character comes nearer to another than the bridges' width | Any two grid points under the strokes of different characters are at least that far apart, for any words, height, brush and spacing, on one line or two. | That the outlines are too, that the page passes the bridges' width at the time, and that the gaps are even and of the chosen size |
 | No character loses a middle | | All of it |
 | Lettering changes the design only when you press its buttons | The function that gives the letters' strokes for cutting is only reached from the view that holds those two buttons. The compiler checks this. | That it takes a press, and that the counter, the weak spots, Undo, the saved file and the question ignore the preview |
+| Choosing a spacing never changes the design | Nothing that the three buttons call can save a design. The compiler checks this. | That the outlines stay as they were, and that there's no step for Undo |
+| Normal gives the outlines that lettering gave before there was a choice | | All of it, on four samples that have every character between them |
 | Fit sets the greatest height that keeps off the frame | The height that it finds is 15 mm or is found to fit, and is 120 mm or 1 mm more is found not to. | That no still greater height fits |
 | Weak spots are flagged, and can be mended | Only that the first rule and the rule about a bridge's width still hold after a repair, as they do for any design | That every neck, tongue and sliver is flagged, that a repair mends it, and that Widen only adds sheet |
 
-Working out where a click puts a bridge, the counter, the test dab, the saved file, the notice of a design that can't be read, Undo and the rest of the handlers are only tested too. No rule is left to a `tested claim`, or to a check that panics.
+Working out where a click puts a bridge, the counter, the test dab, the saved file, the notice of a design that can't be read, Undo, when Redo hides the preview, and the rest of the handlers are only tested too. No rule is left to a `tested claim`, or to a check that panics.
 
 The tests that stand in for proofs use scribbles from fixed seeds, at every width that the slider offers:
 
@@ -85,7 +87,7 @@ The tests that stand in for proofs use scribbles from fixed seeds, at every widt
 - **The tongues** have a slow model too. Each part that's a tenth past the limits has to overlap a tongue that's flagged, with or without holes in it.
 - **The slivers** have one that tries a root between every two points of an outline, with no margin. Each part that it finds has to be flagged in some way, and each sliver that's flagged has to be one of them, to within 0.5 mm of length and 0.05 mm of root. Widen is measured on hairs that lie every way round.
 - **The middles** of every character are counted at heights of 15, 30 and 100 mm with the thinnest and thickest strokes, and at 49 places on the grid at 15 mm, where they're smallest.
-- **The gaps** have a slow model that measures from point to line, on every pair of characters and on jumbles of several lines. **Fit** is compared with trying every height.
+- **The gaps** have a slow model that measures from point to line, on every pair of characters and on jumbles of several lines. **Fit** is compared with trying every height. Both are tried with each spacing.
 
 That nothing else is flagged as a neck or a tongue is tested on shapes made by hand. Weak spots are a rule of thumb about shape, and know nothing of your material.
 
