@@ -55,29 +55,36 @@ Where the tickets left room:
 
 ## The rules, and what's proved
 
-The sheet is stored as a grid of points 0.5 mm apart, and the proofs are about that grid. They cover every sheet, every set of placed bridges and every width from 2 to 6 mm. The main claims are in [stencil.stet](site/src/rules/stencil.stet), [design.stet](site/src/rules/design.stet), [brush.stet](site/src/rules/brush.stet), [lettering.stet](site/src/rules/lettering.stet) and [app.stet](site/src/app.stet).
+The sheet is stored as a grid of points 0.5 mm apart. The proofs cover every such sheet, every set of placed bridges and every width from 2 to 6 mm. The main claims are in [stencil.stet](site/src/rules/stencil.stet), [design.stet](site/src/rules/design.stet), [brush.stet](site/src/rules/brush.stet), [lettering.stet](site/src/rules/lettering.stet) and [app.stet](site/src/app.stet).
+
+Four limits apply across the table:
+
+- **The proofs are about the grid.** That the smooth outlines, which you see and save, keep the same rules is only tested.
+- **They stop short of the controls.** That the page passes on your strokes, bridges, words and settings correctly is only tested, and so is which key or button does what.
+- **Letters are proved as they're cut, before any bridge or repair.** Those then cover parts of them, and 6 mm bridges can make 15 mm letters hard to read.
+- **A rule marked † is about what the page's code can call.** Its proof relies on Stet's experimental model of a page.
 
 | Rule | Proved | Only tested |
 |-|-|-|
-| The sheet is always exactly one piece | It is, and a touch at a corner doesn't count. Bridging always finishes and never panics. It removes nothing, and adds nothing but the bridges. | That the smooth outlines, which are drawn and saved, follow the grid and free no piece |
+| The sheet is always exactly one piece | It is, and a touch at a corner doesn't count. Bridging always finishes and never crashes. It removes nothing, and adds only the bridges, whose round ends may reach into a nearby cut. | |
 | Each island gets the shortest bridge, unless you've placed one | Each island, and each group of islands, has either one of your bridges leading off it or through it, or an automatic one that's as short as any could be. | That the automatic bridges' total length is the least possible |
-| Your bridges stay | One that joins two separate pieces stays just where it is. So does a brace that has both of its ends, and a cut under its center line. | That a bridge whose end is cut away finds the new edge, along its own line |
-| No bridge is thinner than the chosen width | Every grid point within half that width of a bridge's center line is sheet. The line is a straight row of dots from end to end, at most 0.2 mm apart each way. | That the outlines keep the full width |
-| Bridges that aren't needed disappear | Each automatic bridge is all that holds some island, if a touch by a bridge's side isn't counted. Each blue bridge comes from one that was placed, by you or by a repair, and joins two separate pieces, or else is a brace with a cut within one grid step of its center line. A brace never moves. Another's end moves only if it's cut away, and a check in the code holds that to 10 mm. | |
-| A bridge that has gone doesn't come back | A change that's recorded for Undo leaves the design with no placed bridge that isn't shown. This proof relies on Stet's experimental model of a page. | That every handler records its change in that way, and that Undo and Redo restore what was kept |
-| Only crumbs are swept away | Sweeping takes every loose piece of under 16 grid points, changes nothing else, and never panics. | That a stroke cuts or patches where the pointer went, and ends with a sweep |
-| A stroke isn't thrown away | Only Escape, Undo and an interrupted touch call the function that drops one. | That everything else keeps it, and that another tab's change drops it |
-| Your work is never replaced unless you press Replace | The one function that puts in a blank sheet or an example is only called after a check that found no work of yours, or after a yes to a question. This relies on Stet's experimental model of a page. | What counts as your work, that the yes is the Replace button, and that another tab's change closes the question |
-| Lettering is cut whole or not at all, and no character is clipped | Lettering that's found to have an unknown character, or not to fit, changes nothing. Otherwise a cut takes every grid point under every stroke, so the frame clips none. | Finding the unknown characters, that all lettering which keeps off the frame is found to fit, that the strokes spell your words and lie where the preview shows them, and that a patch is whole |
-| No character comes nearer to another than the bridges' width | Any two grid points under the strokes of different characters are at least that far apart, for any words, height, brush and spacing, on one line or two. | That the outlines are too, that the page passes the bridges' width at the time, and that the gaps are even and of the chosen size |
+| Your bridges stay | One that joins two separate pieces stays just where it is. So does a brace that has both of its ends, and a cut under its center line. An end moves only if it's cut away, and a check in the code holds that to 10 mm at a time. A brace never moves. | That an end which is cut away finds the new edge, along the bridge's own line |
+| No bridge is thinner than the chosen width | Each bridge is straight, and is sheet for half that width on each side, from end to end. What it lands on may be narrower. | |
+| Bridges that aren't needed disappear | Each automatic bridge is all that holds some island, if a touch by a bridge's side isn't counted. Each blue one was placed by you or by a repair. It joins two separate pieces, or else is a brace with a cut within a grid step of its center line. | |
+| A bridge that has gone doesn't come back † | A change that's recorded for Undo leaves no hidden bridge in the design. | That every change is recorded, and that Undo and Redo restore what was kept |
+| Only crumbs are swept away | Sweeping takes every loose piece of under 16 grid points, changes nothing else, and never crashes. | That each stroke ends with a sweep |
+| A stroke isn't thrown away † | Only the code for Escape, Undo and an interrupted touch calls the function that drops a stroke. | That nothing loses one in some other way, and that another tab's change drops it |
+| Your work is never replaced unless you press Replace † | The function that puts in a blank sheet or an example runs only after a check has found no work of yours, or after a yes to a question. | What counts as your work, that the yes is the Replace button, and that another tab's change closes the question |
+| Lettering is cut whole or not at all, and no character is clipped | If the page finds an unknown character, or finds that the letters don't fit, nothing changes. Otherwise all that's under the strokes is cut, and the frame clips none of it. | Finding the unknown characters, that letters which keep off the frame are accepted, that the strokes spell your words and match the preview, and that a patch is whole |
+| No character comes nearer to another than the bridges' width | Characters that are cut together are at least that far apart, within a line and between lines, for any words, height, brush and spacing. This doesn't cover earlier cuts, or widening the bridges afterwards. | That the gaps are even, and of the chosen size |
 | No character loses a middle | | All of it |
-| Lettering changes the design only when you press its buttons | The function that gives the letters' strokes for cutting is only reached from the view that holds those two buttons. The compiler checks this. | That it takes a press, and that the counter, the weak spots, Undo, the saved file and the question ignore the preview |
-| Choosing a spacing never changes the design | Nothing that the three buttons call can save a design. The compiler checks this. | That the outlines stay as they were, and that there's no step for Undo |
+| Lettering changes the design only when you press its buttons † | Only the part of the page that holds those two buttons can call the function that gives the strokes to cut. | That it takes a press, and that the counter, the weak spots, Undo, the saved file and the question ignore the preview |
+| Choosing a spacing never changes the design † | Nothing that the three buttons call can save a design. | That the outlines stay as they were, and that there's no step for Undo |
 | Normal gives the outlines that lettering gave before there was a choice | | All of it, on four samples that have every character between them |
-| Fit sets the greatest height that keeps off the frame | The height that it finds is 15 mm or is found to fit, and is 120 mm or 1 mm more is found not to. | That no still greater height fits |
-| Weak spots are flagged, and can be mended | Only that the first rule and the rule about a bridge's width still hold after a repair, as they do for any design | That every neck, tongue and sliver is flagged, that a repair mends it, and that Widen only adds sheet |
+| Fit sets the greatest height that keeps off the frame | The page accepts the height that Fit sets, unless that's 15 mm. It refuses 1 mm more, unless Fit set 120. | That no still greater height fits |
+| Weak spots are flagged, and can be mended | Nothing about finding or mending them. After a repair, as with any design, the sheet is one piece and its bridges have their full width. | That necks, tongues and slivers are flagged, that a repair mends them, and that Widen only adds sheet. Some tongues are known to be missed, as [REVIEWS.md](REVIEWS.md) shows. |
 
-Working out where a click puts a bridge, the counter, the test dab, the saved file, the notice of a design that can't be read, Undo, when Redo hides the preview, and the rest of the handlers are only tested too. No rule is left to a `tested claim`, or to a check that panics.
+Everything else is only tested, including where a click puts a bridge, the counter, the test dab, the saved file, the notice of a design that can't be read, and when Redo hides the preview. No rule is left to a `tested claim`, or to a check that panics.
 
 The tests that stand in for proofs use scribbles from fixed seeds, at every width that the slider offers:
 
