@@ -1,5 +1,45 @@
 # Reviews
 
+## 2027-01-09, at aa769e9
+
+Three bugs, none of which breaks the stencil's rules, and three things for the owner to decide. Each was seen on the released page in Chromium. Points are millimeters from the sheet's top left corner. The code hasn't changed since the review below, so its two bugs are still open.
+
+### Bugs
+
+**1. A double click on Keep it cuts a hole in the design that was to be kept.**
+
+- **Input:** In a window of 1300 by 850 px, on a blank sheet, cut a ring of radius 20 round (60, 60). Cut a dot at (150, 30), and Undo. Press Blank sheet, and double-click Keep it.
+- **Right answer:** Only the ring, and Redo brings back the dot. README.md says that Keep it changes nothing, and its ticket adds "not the design, the tool, Undo or Redo".
+- **What it did:** It cut a 6 mm hole at (155.3, 78.5), where the button had been, and the hole was still there after a reload. Undo can take it back until then, but Redo was disabled, so the undone dot was lost. It was the same with 50, 150 or 300 ms between the clicks.
+- **Replace does it too,** leaving a "blank" sheet with a hole at (174.5, 78.5), and so does Close in Help.
+
+**2. A click of Bridge at the end of a thin cut can fill the whole cut.**
+
+- **Input:** On a blank sheet, with a 3 mm brush, 3 mm bridges and a height of 100, cut the letters `HI`. Choose Bridge, and click the top of the I, at (134.5, 25).
+- **Right answer:** A short bridge across the I, or none. SPEC.md's bridges are little, and a click 1 mm higher gives one that's 4 mm long.
+- **What it did:** It laid a bridge 100 mm long, from (135, 25) to (135, 125), which covers all of the I. The saved file had only the H. Undo brings the I back, and with a mouse the long bridge is previewed first.
+- **It doesn't take Letters.** Round the ends of three straight 3 mm cuts, 5 to 11 of about 105 places offered such a bridge. I didn't see it with a 4 or 6 mm brush.
+
+**3. On a phone, a tap that slips by 2 px doesn't take a bridge off.** This one is minor, and was seen in Chromium's emulation.
+
+- **Input:** On a touch screen of 390 by 800 px, cut a ring of radius 30 round (100, 75), and place a bridge at (70, 75). Tap that bridge, with the finger moving 2 px before it lifts.
+- **Right answer:** The bridge comes off, as the hint says. That's about a third of a millimeter of glass, and the browser itself reports a click.
+- **What it did:** The bridge stayed. After a slip to the right nothing happened, and after a slip down it had moved by about 1 mm. With a slip of 1 px it came off.
+
+### For the owner to decide
+
+- **Should a pinch on the sheet cut?** On a phone the sheet is under 2 px to the millimeter, so it's natural to try to zoom. Spreading two fingers on it didn't zoom, and cut along the first finger's path. Undo takes that back.
+- **Should a speck of a hole count as a hole?** Cut a 24 mm dot at (100, 75), and patch a 24 mm dot at (104, 76), to make a moon. Beyond one horn, the outlines have a second hole of 0.007 mm², so the page flags "Thin neck, 0.3 mm wide". That happened with 6 of 78 moons. Crumbs of sheet are swept away, but specks of hole aren't.
+- **Should Strengthen all say when it stops short?** With a 3 mm brush, cut a square spiral that fills the sheet, with its turns 4.5 mm apart. Strengthen all took 5 seconds, placed 12 braces, and left "Floppy tongue, 134 mm long". The row stays in the list, so it isn't hidden.
+
+### What else was tried, and held
+
+- **Placed bridges among repairs:** 75 random designs of cuts and patches, with 569 clicks of Bridge and 263 repairs. Each click placed the bridge that was previewed, each repair changed the sheet, Strengthen all left no spot, and a reload changed nothing.
+- **Moving bridges:** dragging one off the sheet and onto another, widening its cut up to 24 mm, and placing, moving and removing one by keyboard.
+- **Tongues with wide roots:** 123 large discs that hang by up to 12 mm, between the sharp tips of a cut. All were flagged but three, whose roots were within 0.6 mm of that limit.
+- **Limits:** 205 strokes and then all 200 steps of Undo and Redo, 200 characters at 120 mm across or down, and drawing quickly among 28 islands.
+- **The rest of the page:** blocked storage, which is reported, shortcuts after the focused button is disabled, a stroke that ends off the sheet, a click on the sheet to close the menu, the test dab, dark mode, and Help on a phone.
+
 ## 2027-01-09, at 8678992
 
 Two bugs, and three things for the owner to decide. Each was seen on the released page in Chromium. Points are millimeters from the sheet's top left corner.
