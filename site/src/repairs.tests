@@ -151,3 +151,59 @@ test "a short hair is a sliver at any width, a shorter one is fine, and a long o
     expect tab.texts(css(".repairs li")).join(", ") == row
   }
 }
+
+fn open_empty_frame(bridge_width: Str) -> BrowserTab {
+  tab = open_blank_sheet()
+  tab.type("Brush", "24")
+  for y in 15..=135 by 20 { stroke(tab, [(0.0, F64(y)), (200.0, F64(y))]) }
+  expect tab.is_visible("17.8%")
+  tab.type("Width", bridge_width)
+  tab
+}
+
+fn patch_small_letters(tab: BrowserTab, words: Str, spacing: Str) {
+  tab.click("Letters")
+  tab.type("Brush", "6")
+  tab.type("Height", "15")
+  tab.click(spacing)
+  tab.paste("Words", words)
+  tab.click("Patch letters")
+}
+
+// In millimeters.
+fn tongue_lengths(tab: BrowserTab) -> List<Int> {
+  tab.texts(css(".repairs li")).filter_map(row => {
+    rest = try row.cut_text("Floppy tongue ").1
+    rest.cut(' ').0.to_int()
+  })
+}
+
+test "two dots that hang by one long bridge are a tongue, which can be braced" {
+  set_time_limit(3m)
+  tab = open_empty_frame(each("6", "5.5"))
+  patch_small_letters(tab, "..", "Normal")
+  expect tongue_lengths(tab) is [64..=80]
+  tab.click("Save outlines")
+  expect tab.has_text(css(".toast"), "It still has 1 weak spot.")
+
+  before = sheet_path(tab)
+  tab.click("Brace spot 1")
+  expect sheet_path(tab) != before and tab.is_visible(all_clear)
+}
+
+test "a dot that's smaller than the end of its long bridge is a tongue" {
+  set_time_limit(3m)
+  tab = open_empty_frame("6")
+  tab.click("Patch")
+  tab.type("Brush", "3")
+  stroke(tab, [(100.3, 74.1)])
+  expect tongue_lengths(tab) is [62..=72]
+}
+
+test "rows of dots that wide bridges have run together are a tongue" {
+  set_time_limit(3m)
+  tab = open_empty_frame("2")
+  patch_small_letters(tab, List.filled(6, ":".repeat(32)).join("\n"), "Tight")
+  tab.type("Width", "6")
+  expect not tongue_lengths(tab).is_empty()
+}
