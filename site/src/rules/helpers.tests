@@ -124,6 +124,21 @@ pub fn decorated_tongue(seed: Int) -> Sheet {
   sheet
 }
 
+// A wide hole with specks round its middle, which the ends of a wide bridge cover. They're close
+// together or far apart, so bridges may be all that there is of a tongue, or of the hole round it.
+pub fn specks(seed: Int) -> Sheet {
+  var rng = random.new(seed), sheet = Sheet()
+  cut_disc(edit sheet, at(100.0, 75.0), 66.0)
+  spread = 500 + rng.below(3000)
+  for _ in 0..1 + seed % 4 * rng.below(4) {
+    speck = at(100.0, 75.0).moved(rng.float() * 6.3, rng.below(spread))
+    fill_disc(edit sheet, speck, 1.2 + 0.2 * rng.float())
+  }
+
+  brush.sweep_crumbs(edit sheet)
+  sheet
+}
+
 // Pairs of strokes that nearly overlap, and are joined at one end. They lie any way round, bend,
 // taper and sometimes run into each other, and what they leave is near both of a sliver's limits.
 pub fn hairs(seed: Int) -> Sheet {

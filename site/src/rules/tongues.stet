@@ -12,18 +12,27 @@ const least_reach = 3000
 const least_slenderness = 6
 
 // `brace` is a bridge that would tie down its far end.
-pub data Tongue { tip: Point, reach: Int, edge: List<Point>, brace: Bridge }
+pub data Tongue { lobe: Lobe, tip: Point, reach: Int, edge: List<Point>, brace: Bridge }
 
 data Candidate { root: Chord, lobe: Lobe, reach: Int }
 
 // `cut` is the sheet without its bridges, since a brace can't stand on another bridge.
 pub fn tongues_among(found: [Chord], outlines: [Outline], cut: Sheet) -> List<Tongue> {
+  // Whatever is found to be floppy shares some of its edge with a tongue that's flagged.
+  claim every part in found.filter_map(chord => floppy_part(chord, outlines)) {
+    any tongue in result { tongue.lobe == part.lobe or tongue.lobe.overlaps(part.lobe, outlines) }
+  }
+
   var candidates = found.filter_map(chord => floppy_part(chord, outlines))
   candidates.sort_by(it => least_slenderness * it.root.length - it.reach)
 
   // Every chord along a tongue cuts off some of it, so only the floppiest is kept.
   var kept = List<Candidate>()
-  for candidate in candidates {
+  for at, candidate in candidates {
+    invariant every part in candidates[..at] {
+      any other in kept { other.lobe == part.lobe or other.lobe.overlaps(part.lobe, outlines) }
+    }
+
     if not kept.any(other => other.lobe.overlaps(candidate.lobe, outlines)) { kept.push(candidate) }
   }
 
@@ -61,7 +70,7 @@ fn braced(candidate: Candidate, traced: Outline, cut: Sheet) -> Tongue? {
   })
 
   brace = try braces.min_by(it => cost_of(it, root, cut))
-  Tongue { tip, reach, edge, brace }
+  Tongue { lobe, tip, reach, edge, brace }
 }
 
 // A brace is worth some more length if it's nearer the tip, or stands on broader material. On the

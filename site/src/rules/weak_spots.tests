@@ -1,4 +1,4 @@
-import ./helpers { doodle, at, cut_disc, cut_line, cut_ring, decorated_tongue, scribble }
+import ./helpers { doodle, at, cut_disc, cut_line, cut_ring, decorated_tongue, scribble, specks }
 import ./floppy_parts { floppy_parts }
 import ./grid
 import ./patterns { Pattern }
@@ -186,4 +186,19 @@ test "a decorated tongue is flagged, and can be mended" {
   strengthen_all(edit design, width)
   expect spots_in(design, width: width).is_empty()
     and floppy_parts(design.stencil(width).sheet).is_empty()
+}
+
+test "every floppy part that's made of bridges and specks is flagged and mended, at every width" {
+  set_time_limit(4m)
+  width = 200 + 50 * each(0..9)
+  var checked = 0
+  for seed in 0..10 {
+    var design = Design { sheet: specks(seed) }
+    checked += expect_the_models_tongues(design, width)
+    strengthen_all(edit design, width)
+    expect spots_in(design, width: width).is_empty()
+      and floppy_parts(design.stencil(width).sheet).is_empty()
+  }
+
+  expect checked >= 10
 }
