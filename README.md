@@ -50,7 +50,7 @@ Where the tickets left room:
 - **A bridge holds the pieces that its two ends stand on,** and one of yours also holds any that its center line passes over. A touch by its side doesn't hold an island, since that join could be thinner than the chosen width, and a bridge doesn't land on another bridge. So now and then an orange bridge stays where the sheet would hold without it.
 - **Your own bridge** stays while it joins two separate pieces, so an O can have two. It goes once its island is joined on, even by a thread or by **Widen**. If you widen its cut, each end stretches by up to 10 mm. One that you place between two parts of the same piece is a brace, and stays until an end is cut away or its gap is patched.
 - **A neck** is over 0.3 mm narrower than the bridges, and holds something. It's a wall between two holes, or a stalk that leads to more than 4 mm² which has a head twice as wide as the stalk, or is wider on the whole. What counts as a load doesn't depend on the bridges' width.
-- **A tongue** reaches at least 30 mm, and six times the width of its root, which is under 12 mm. The root is measured across any holes that are in it. A large island on one bridge counts. Bracing a tongue makes a loop, and the automatic bridges in that loop become yours too, so that none of them goes.
+- **A tongue** reaches at least 30 mm, and six times the width of its root, which is under 12 mm. The root is measured across any holes that are in it. A large island on one bridge counts, and so does a speck on a long one. Bracing a tongue makes a loop, and the automatic bridges in that loop become yours too, so that none of them goes.
 - **A sliver** reaches at least 10 mm from a root under 1.5 mm wide, whatever the bridges' width. It gets no row of its own if its root is in a neck, or if it's part of a tongue, as a hair on a large island is until that's braced. Slivers are listed after the necks and tongues, longest first. **Widen** makes one as wide as the bridges from root to tip, along with any narrow sheet behind its root, which would otherwise become a neck. It only adds sheet, and rounds off the tip, so a sliver of nearly 30 mm may then be flagged as a tongue.
 
 ## The rules, and what's proved
@@ -82,7 +82,7 @@ Four limits apply across the table:
 | Choosing a spacing never changes the design † | Nothing that the three buttons call can save a design. | That the outlines stay as they were, and that there's no step for Undo |
 | Normal gives the outlines that lettering gave before there was a choice | | All of it, on four samples that have every character between them |
 | Fit sets the greatest height that keeps off the frame | The page accepts the height that Fit sets, unless that's 15 mm. It refuses 1 mm more, unless Fit set 120. | That no still greater height fits |
-| Weak spots are flagged, and can be mended | Nothing about finding or mending them. After a repair, as with any design, the sheet is one piece and its bridges have their full width. | That necks, tongues and slivers are flagged, that a repair mends them, and that Widen only adds sheet. Some tongues are known to be missed, as [REVIEWS.md](REVIEWS.md) shows. |
+| Weak spots are flagged, and can be mended | Each part that the page measures as floppy shares some of its edge with a tongue that's flagged, whether or not it finds a brace. After a repair, as with any design, the sheet is one piece and its bridges have their full width. | Finding and measuring necks, tongues and slivers, that each has a repair which mends it, and that Widen only adds sheet |
 
 Everything else is only tested, including where a click puts a bridge, the counter, the test dab, the saved file, the notice of a design that can't be read, and when Redo hides the preview. No rule is left to a `tested claim`, or to a check that panics.
 
@@ -91,7 +91,7 @@ The tests that stand in for proofs use scribbles from fixed seeds, at every widt
 - **The saved file** is read back from designs that have automatic, placed and stretched bridges, braces and mended necks. Its lines have to free only waste, agree with every grid point, and keep half the width clear of each bridge and repair.
 - **The automatic bridges** are compared with a brute-force search, with and without placed ones.
 - **The necks** are compared with a slow model, which tries every pair of points on the outlines. Each wall, and each stalk with a head twice its width, has to be flagged.
-- **The tongues** have a slow model too. Each part that's a tenth past the limits has to overlap a tongue that's flagged, with or without holes in it.
+- **The tongues** have a slow model too. Each part that's a tenth past the limits has to overlap a tongue that's flagged, with or without holes in it, and even if it's all bridges and specks.
 - **The slivers** have one that tries a root between every two points of an outline, with no margin. Each part that it finds has to be flagged in some way, and each sliver that's flagged has to be one of them, to within 0.5 mm of length and 0.05 mm of root. Widen is measured on hairs that lie every way round.
 - **The middles** of every character are counted at heights of 15, 30 and 100 mm with the thinnest and thickest strokes, and at 49 places on the grid at 15 mm, where they're smallest.
 - **The gaps** have a slow model that measures from point to line, on every pair of characters and on jumbles of several lines. **Fit** is compared with trying every height. Both are tried with each spacing.

@@ -63,6 +63,7 @@ view Row(index: Int, spot: WeakSpot) {
     <button
       class="small"
       aria-label="{@words.2} spot {index + 1}"
+      disabled={spot is :tongue(tongue) and tongue.brace is none}
       on.focus={@previewed = index}
       on.blur={@previewed = none}
       on.click={
@@ -93,11 +94,13 @@ view Mark(spot: WeakSpot) {
     }
     :tongue(tongue) => {
       <path class="tongue" d="{outline.line_through(tongue.edge)}Z" clip-path="url(#material)"/>
-      <path
-        class="repair"
-        d={outline.line_through([tongue.brace.start(), tongue.brace.end()])}
-        stroke-width={@width}
-      />
+      if tongue.brace is some(brace) {
+        <path
+          class="repair"
+          d={outline.line_through([brace.start(), brace.end()])}
+          stroke-width={@width}
+        />
+      }
     }
   }
 }

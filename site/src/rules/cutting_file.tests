@@ -78,9 +78,11 @@ fn expect_repairs_to_be_wide(seed: Int) {
         expect clearance(holes, middle, middle) >= to_mm(width) / 2.0
       }
       :tongue(tongue) => {
+        brace = tongue.brace else panic("every tongue should have a brace")
+
         // Widening a neck may patch the gap, and then there's no brace to lay.
-        if tongue.brace.center_line().all(dot => worked.mended.sheet.has_point(dot)) { continue }
-        expect clearance(holes, tongue.brace.start(), tongue.brace.end()) >= to_mm(width) / 2.0
+        if brace.center_line().all(dot => worked.mended.sheet.has_point(dot)) { continue }
+        expect clearance(holes, brace.start(), brace.end()) >= to_mm(width) / 2.0
       }
     }
   }

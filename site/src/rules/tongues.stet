@@ -6,21 +6,21 @@ import ./geometry { Point, to_mm }
 import ./grid { Node }
 import ./outline { Outline }
 import ./sheet { Sheet }
+import ./stencil { Stencil }
 
 // To be floppy, a tongue has to reach this far, and this many times the width of its root.
 const least_reach = 3000
 const least_slenderness = 6
 
-// `brace` is a bridge that would tie down its far end.
-pub data Tongue { lobe: Lobe, tip: Point, reach: Int, edge: List<Point>, brace: Bridge }
+// `brace` is a bridge that would tie down its far end. A tongue is flagged even if none is found.
+pub data Tongue { lobe: Lobe, tip: Point, reach: Int, edge: List<Point>, brace: Bridge? }
 
 data Candidate { root: Chord, lobe: Lobe, reach: Int }
 
-// `cut` is the sheet without its bridges, since a brace can't stand on another bridge.
-pub fn tongues_among(found: [Chord], outlines: [Outline], cut: Sheet) -> List<Tongue> {
+pub fn tongues_among(found: [Chord], outlines: [Outline], stencil: Stencil) -> List<Tongue> {
   // Whatever is found to be floppy shares some of its edge with a tongue that's flagged.
   claim every part in found.filter_map(chord => floppy_part(chord, outlines)) {
-    any tongue in result { tongue.lobe == part.lobe or tongue.lobe.overlaps(part.lobe, outlines) }
+    any tongue in result { stands_for(tongue.lobe, part.lobe, outlines) }
   }
 
   var candidates = found.filter_map(chord => floppy_part(chord, outlines))
@@ -30,13 +30,20 @@ pub fn tongues_among(found: [Chord], outlines: [Outline], cut: Sheet) -> List<To
   var kept = List<Candidate>()
   for at, candidate in candidates {
     invariant every part in candidates[..at] {
-      any other in kept { other.lobe == part.lobe or other.lobe.overlaps(part.lobe, outlines) }
+      any other in kept { stands_for(other.lobe, part.lobe, outlines) }
     }
 
     if not kept.any(other => other.lobe.overlaps(candidate.lobe, outlines)) { kept.push(candidate) }
   }
 
-  kept.filter_map(it => braced(it, outlines[it.lobe.outline], cut))
+  kept.map(it => braced(it, outlines[it.lobe.outline], stencil))
+}
+
+spec fn stands_for(flagged: Lobe, part: Lobe, outlines: [Outline]) -> Bool {
+  flagged == part
+    or (outlines.get(flagged.outline) is some(traced)
+      and not traced.points.is_empty()
+      and flagged.overlaps(part, outlines))
 }
 
 fn floppy_part(root: Chord, outlines: [Outline]) -> Candidate? {
@@ -54,22 +61,22 @@ fn floppy_part(root: Chord, outlines: [Outline]) -> Candidate? {
   Candidate { root, lobe, reach }
 }
 
-fn braced(candidate: Candidate, traced: Outline, cut: Sheet) -> Tongue? {
+fn braced(candidate: Candidate, traced: Outline, stencil: Stencil) -> Tongue {
   (lobe, root) = (candidate.lobe, candidate.root.middle)
   edge = lobe.edge(traced)
   rest =
     List.filled_by(traced.points.size - lobe.size, step => traced.at(lobe.first + lobe.size + step))
-  tip = try edge.max_by(point => point.squared_distance(root))
+  tip = edge.max_by(point => point.squared_distance(root)) else panic("a lobe has an edge")
   reach = tip.distance(root)
 
-  far_end = footholds(cut, edge.filter(point => point.distance(root) >= reach * 2 / 3))
-  far_bank = footholds(cut, rest.filter(point => point.distance(root) >= reach / 3))
+  far_end = footholds(stencil, edge, rest, point => point.distance(root) >= reach * 2 / 3)
+  far_bank = footholds(stencil, rest, edge, point => point.distance(root) >= reach / 3)
   braces = far_end.filter_map(from => {
     to = try far_bank.min_by(node => Bridge { from, to: node }.squared_length())
     Bridge { from, to }
   })
 
-  brace = try braces.min_by(it => cost_of(it, root, cut))
+  brace = braces.min_by(it => cost_of(it, root, stencil.pieces.sheet))
   Tongue { lobe, tip, reach, edge, brace }
 }
 
@@ -80,7 +87,26 @@ fn cost_of(brace: Bridge, root: Point, cut: Sheet) -> Int {
   brace.length() - brace.start().distance(root) / 4 - 60 * footing
 }
 
-// The nodes of material beside these points of an outline.
-fn footholds(cut: Sheet, points: [Point]) -> List<Node> {
-  points.filter_map(point => grid.corners_round(point).first_where(node => cut.has(node)))
+// The nodes that a brace could stand on, beside the far part of one side of a hole. It can't stand
+// on another bridge, so if that part is all bridges, it stands where this side's bridges do.
+fn footholds(
+  stencil: Stencil,
+  side: [Point],
+  other_side: [Point],
+  is_far: fn(Point) -> Bool,
+) -> List<Node> {
+  cut = stencil.pieces.sheet
+  beside = side.filter(is_far)
+    .filter_map(point => grid.corners_round(point).first_where(node => cut.has(node)))
+  if not beside.is_empty() { return beside }
+
+  stencil.bridges().flat_map(bridge => [bridge.from, bridge.to]).filter(node => {
+    end = grid.position(node)
+    is_far(end) and is_nearer(end, side, other_side)
+  })
+}
+
+fn is_nearer(point: Point, side: [Point], other_side: [Point]) -> Bool {
+  least = side.map(it => it.squared_distance(point)).min() else return false
+  other_side.all(it => it.squared_distance(point) > least)
 }

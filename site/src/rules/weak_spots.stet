@@ -28,8 +28,7 @@ pub fn weak_spots_of(stencil: Stencil) -> List<WeakSpot> {
   outlines = outline.outlines_of(stencil.sheet)
   found = chords.chords_of(stencil.sheet, outlines)
   narrow = necks.necks_among(found, stencil.width).sorted_by(neck => neck.width)
-  floppy =
-    tongues.tongues_among(found, outlines, stencil.pieces.sheet).sorted_by(tongue => -tongue.reach)
+  floppy = tongues.tongues_among(found, outlines, stencil).sorted_by(tongue => -tongue.reach)
   thin = slivers.slivers_among(found, outlines, stencil.width, narrow, floppy)
     .sorted_by(sliver => -sliver.reach)
   narrow.map(neck => WeakSpot.neck(neck))
@@ -44,7 +43,7 @@ pub fn strengthen(edit design: Design, spots: [WeakSpot], width: Width) {
     match spot {
       :neck(Neck { middles, .. }) | :sliver(Sliver { middles, .. }) =>
         dots.append(middles.map(middle => [middle]))
-      :tongue(tongue) => braces.push(tongue.brace)
+      :tongue(tongue) => if tongue.brace is some(brace) { braces.push(brace) }
     }
   }
 

@@ -1,4 +1,7 @@
-import ./helpers { doodle, at, cut_disc, cut_line, cut_ring, decorated_tongue, scribble, specks }
+import ./helpers {
+  doodle, at, bridge_between, cut_disc, cut_line, cut_ring, decorated_tongue, fill_disc, scribble,
+  specks,
+}
 import ./floppy_parts { floppy_parts }
 import ./grid
 import ./patterns { Pattern }
@@ -201,4 +204,24 @@ test "every floppy part that's made of bridges and specks is flagged and mended,
   }
 
   expect checked >= 10
+}
+
+test "a tongue in a hole that has only bridges round it is braced across that hole" {
+  var design = Design {}
+  corners = [at(151.0, 75.0), at(100.0, 126.0), at(49.0, 75.0), at(100.0, 24.0)]
+  cut_disc(edit design.sheet, at(100.0, 75.0), 60.0)
+  for speck in corners[..] + [at(121.0, 60.0), at(100.5, 77.5)] {
+    fill_disc(edit design.sheet, speck, 1.25)
+  }
+
+  pieces = Pieces.of(design.sheet)
+  for i, corner in corners {
+    design.place(pieces, bridge_between(corner, corners[(i + 1) % 4]))
+  }
+
+  width = each(500, 600)
+  expect expect_the_models_tongues(design, width) > 0
+  strengthen_all(edit design, width)
+  expect spots_in(design, width: width).is_empty()
+    and floppy_parts(design.stencil(width).sheet).is_empty()
 }
