@@ -1,6 +1,6 @@
 import ./helpers {
-  doodle, at, bridge_between, cut_disc, cut_line, cut_ring, decorated_tongue, fill_disc, scribble,
-  specks,
+  doodle, at, bridge_between, cut_disc, cut_line, cut_ring, decorated_tongue, fill_disc, patch_line,
+  scribble, specks,
 }
 import ./floppy_parts { floppy_parts }
 import ./grid
@@ -224,4 +224,29 @@ test "a tongue in a hole that has only bridges round it is braced across that ho
   strengthen_all(edit design, width)
   expect spots_in(design, width: width).is_empty()
     and floppy_parts(design.stencil(width).sheet).is_empty()
+}
+
+// A comb on a stem that's 10 mm wide. Only its middle tooth comes near to 60 mm from the root.
+fn comb_of(reach: F64, teeth_aside: Int) -> Design {
+  var design = Design {}
+  cut_line(edit design.sheet, 120.0, [at(60.0, 40.0), at(140.0, 40.0)])
+  patch_line(edit design.sheet, 10.0, [at(100.0, 0.0), at(100.0, 40.0)])
+  patch_line(edit design.sheet, 14.0, [at(72.0, 40.0), at(128.0, 40.0)])
+  for tooth in 0..teeth_aside {
+    for x in [90.0 - 4.0 * F64(tooth), 110.0 + 4.0 * F64(tooth)] {
+      patch_line(edit design.sheet, 3.0, [at(x, 14.0), at(x, 56.0)])
+    }
+  }
+
+  patch_line(edit design.sheet, 3.0, [at(100.0, 40.0), at(100.0, 6.5 + reach)])
+  design
+}
+
+test "a tongue is measured to its very tip, however long its edge is" {
+  set_time_limit(120s)
+  teeth_aside = each(3..=6)
+  expect spots_in(comb_of(59.0, teeth_aside)).is_empty()
+  for reach in [61.0, 61.5, 62.0, 62.5, 63.0] {
+    expect (reach, spots_in(comb_of(reach, teeth_aside)) is [:tongue(_)]) == (reach, true)
+  }
 }
