@@ -25,22 +25,26 @@ pub fn tongues_among(found: [Chord], outlines: [Outline], stencil: Stencil) -> L
 
   var candidates = found.filter_map(chord => floppy_part(chord, outlines))
   candidates.sort_by(it => least_slenderness * it.root.length - it.reach)
+  first_of_each(candidates, outlines).map(it => braced(it, outlines[it.lobe.outline], stencil))
+}
 
-  // Every chord along a tongue cuts off some of it, so only the floppiest is kept.
+// Every chord along a tongue cuts off some of it, so only the first, which is the floppiest, is
+// kept.
+fn first_of_each(candidates: [Candidate], outlines: [Outline]) -> List<Candidate> {
+  claim every part in candidates {
+    any other in result { stands_for(other.lobe, part.lobe, outlines) }
+  }
+
   var kept = List<Candidate>()
-  for at, candidate in candidates {
-    invariant every part in candidates[..at] {
-      any other in kept { stands_for(other.lobe, part.lobe, outlines) }
-    }
-
+  for candidate in candidates {
     if not kept.any(other => other.lobe.overlaps(candidate.lobe, outlines)) { kept.push(candidate) }
   }
 
-  kept.map(it => braced(it, outlines[it.lobe.outline], stencil))
+  kept
 }
 
 spec fn stands_for(flagged: Lobe, part: Lobe, outlines: [Outline]) -> Bool {
-  flagged == part
+  identical(flagged, part)
     or (outlines.get(flagged.outline) is some(traced)
       and not traced.points.is_empty()
       and flagged.overlaps(part, outlines))
@@ -50,15 +54,29 @@ fn floppy_part(root: Chord, outlines: [Outline]) -> Candidate? {
   lobe = try root.lobe
   needed = max(least_reach, least_slenderness * root.length)
   if lobe.edge_length / 2.0 < to_mm(needed) { return none }
+  traced = outlines[lobe.outline]
+  if not reaches(lobe, traced, root.middle, needed) { return none }
 
-  // A hundred points are plenty to measure by, however long the edge is.
-  var reach = 0
+  // A hundred points are plenty to rank it by, however long the edge is.
+  var reach = needed
   for step in 0..lobe.size by lobe.size / 100 + 1 {
-    reach = max(reach, outlines[lobe.outline].at(lobe.first + step).distance(root.middle))
+    reach = max(reach, traced.at(lobe.first + step).distance(root.middle))
   }
 
-  if reach < needed { return none }
   Candidate { root, lobe, reach }
+}
+
+// Whether any of the lobe's edge is this far from the root. An outline's points are under two grid
+// steps apart, so those just after one that falls well short can be skipped.
+fn reaches(lobe: Lobe, traced: Outline, root: Point, needed: Int) -> Bool {
+  var step = 0
+  while step < lobe.size {
+    shortfall = needed - traced.at(lobe.first + step).distance(root)
+    if shortfall <= 0 { return true }
+    step += shortfall / (2 * grid.pitch) + 1
+  }
+
+  false
 }
 
 fn braced(candidate: Candidate, traced: Outline, stencil: Stencil) -> Tongue {
