@@ -1,6 +1,9 @@
 // A double click on something that its first press takes away, so that the second meets the sheet.
 import test_tabs { BrowserTab, css, wait }
-import ./page_helpers { board, hole_count, is_cut_at, open_blank_sheet, ring, sheet_path, stroke }
+import ./hand { Tool }
+import ./page_helpers {
+  board, millimeters_at, hole_count, is_cut_at, open_blank_sheet, ring, sheet_path, stroke,
+}
 
 with test_tabs
 
@@ -61,4 +64,77 @@ test "after Keep it, a click somewhere else or a second later cuts" {
   tab.click("Blank sheet")
   click_twice(tab, "Keep it", 1s)
   expect hole_count(tab) == 3 and is_cut_at(tab, 155.3, 78.5)
+}
+
+// Everything that lies over the sheet and goes when it's clicked. In a window of this size, the
+// sheet is under the pixel (x, y) of the target.
+table Cover    | opener: Str     | target: Text  | x: F64 | y: F64 | window: (Int, Int) {
+  keep_it      | "Blank sheet"   | "Keep it"     | 8.0    | 16.0   | (880, 760)
+  replace      | "Blank sheet"   | "Replace"     | 8.0    | 16.0   | (880, 760)
+  close        | "Help"          | "Close"       | 8.0    | 16.0   | (880, 760)
+  outside_help | "Help"          | css("dialog") | -60.0  | 250.0  | (880, 760)
+  menu_item    | "Examples"      | "Flower"      | 30.0   | 38.0   | (390, 800)
+  notice       | "Save outlines" | "Dismiss"     | 4.0    | 12.0   | (390, 450)
+}
+
+fn press_at(tab: BrowserTab, target: Str, x: F64, y: F64, is_finger: Bool) {
+  if is_finger {
+    tab.finger_down(target, x, y)
+    tab.finger_up()
+  } else {
+    tab.point_at(target, x, y)
+    tab.pointer_down()
+    tab.pointer_up()
+  }
+}
+
+// Clicks it away, and returns the place on the sheet that a second press lands on, if it slips.
+fn click_away(tab: BrowserTab, cover: Cover, is_finger: Bool) -> (F64, F64) {
+  tab.click(cover.opener)
+  wait(1s)
+  box = tab.bounding_box(cover.target)
+  press_at(tab, cover.target, cover.x, cover.y, is_finger)
+  millimeters_at(tab, box.x + cover.x - (if is_finger { 20.0 } else { 4.0 }), box.y + cover.y)
+}
+
+// All that any tool could change.
+fn drawing_of(tab: BrowserTab) -> (Text, Text?, Int) {
+  preview = css(".preview")
+  place = if tab.count(preview) > 0 { tab.attribute(preview, "transform") } else { none }
+  (sheet_path(tab), place, tab.count(css(".print use")))
+}
+
+test "no second click or tap does anything to the sheet, with any tool, until half a second is up" {
+  set_time_limit(8m)
+  (cover, is_finger) = (each(Cover.all), each(false, true))
+  tab = open_blank_sheet(has_touch_screen: true)
+  tab.resize(cover.window.0, cover.window.1)
+  tab.click("Letters")
+  tab.type("Words", "I")
+  tab.click("Cut")
+
+  // An example puts Cut in hand. The other tools need a slot to work on, where the press will be.
+  is_replacing = cover is :replace | :menu_item
+  if cover != :menu_item { stroke(tab, [(30.0, 30.0)]) }
+  if not is_replacing {
+    (x, y) = click_away(tab, cover, is_finger)
+    wait(1s)
+    stroke(tab, [(x - 10.0, y), (x + 10.0, y)])
+    tab.type("Brush", "10")
+  }
+
+  for tool in Tool.all.filter(it => it == :cut or not is_replacing) {
+    tab.click(tool.label)
+    if tool == :dab { tab.click("Fresh paper") }
+    (x, y) = click_away(tab, cover, is_finger)
+    wait(450ms)
+    before = drawing_of(tab)
+    press_at(tab, board, x, y, is_finger)
+    expect (tool, drawing_of(tab) == before) == (tool, true)
+
+    wait(100ms)
+    press_at(tab, board, x, y, is_finger)
+    expect (tool, drawing_of(tab) == before) == (tool, false)
+    if tool is :cut | :patch | :bridge { tab.click("Undo") }
+  }
 }

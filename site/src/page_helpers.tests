@@ -3,8 +3,9 @@ import test_tabs { BrowserTab, css, open_blank_tab }
 
 pub const board = css(".board")
 
-pub fn open_blank_sheet() -> BrowserTab {
+pub fn open_blank_sheet(has_touch_screen: Bool = false) -> BrowserTab {
   tab = open_blank_tab()
+  if has_touch_screen { tab.add_touch_screen() }
   tab.store(:local, "design", `{}`)
   tab.visit("/")
   tab
@@ -33,6 +34,12 @@ pub fn ring(x: F64, y: F64, radius: F64) -> List<(F64, F64)> {
     angle = F64(15 * step).to_radians()
     (x + radius * angle.cos(), y + radius * angle.sin())
   })
+}
+
+// The place on the sheet that's at this pixel of the window.
+pub fn millimeters_at(tab: BrowserTab, x: F64, y: F64) -> (F64, F64) {
+  box = tab.bounding_box(css(".sheet"))
+  ((x - box.x) * 200.0 / box.width, (y - box.y) * 150.0 / box.height)
 }
 
 // Presses Blank sheet, or chooses the example of that name.
