@@ -13,6 +13,8 @@ A counter shows how much sheet is left. The design is kept in the browser, and U
 
 Only one design is kept, so **Blank sheet** and the **Examples** ask before they replace your own work. That's any design whose outlines or placed bridges differ from a blank sheet's and from each example's, counting a stroke that's under way, but not the bridges' width. **Keep it** or Escape changes nothing, and **Replace** is one step for Undo. If another tab changes the design meanwhile, the question closes and nothing is replaced.
 
+When a double click or a double tap closes a dialog, the Examples menu or a notice, its second press does nothing to the sheet, with any tool. That's any press that comes within half a second of the first one's end, and within 10 px of it, or 30 px for a finger or a pen.
+
 If the saved design can't be read, the page opens on the owl and says so. That notice stays until you dismiss it or the design changes, and a reload brings it back only if the design hasn't changed.
 
 It's written in Stet, whose pages are experimental. It has only been tried in Chromium, and no file from it has been through a real cutter.
@@ -115,6 +117,6 @@ site/src/rules/ has no vars or views. From the bottom up:
 | outline, cutting_file, sponge | The outlines, the file and the sponge's marks |
 | chords, necks, tongues, slivers, weak_spots | Finding and mending weak spots |
 
-In site/src/, workbench, hand, printing, typesetting and commands hold the state, and the rest are views.
+In site/src/, workbench, hand, printing, typesetting, commands and overlays hold the state, and the rest are views.
 
 The page uses Stet's look, icons, menus, dialog, toasts, tooltips, shortcuts and undo. It leaves out extra/zoomable and extra/gestures, because they take a drag to mean panning, and here a drag cuts. It leaves out tabs, because the tools share one sheet, and only their settings change.

@@ -9,6 +9,7 @@ import ./board { Board }
 import ./commands
 import ./hand
 import ./letters
+import ./overlays { Overlay }
 import ./panel
 import ./repairs { Repairs }
 import ./rules/design { Design }
@@ -59,9 +60,11 @@ view Page() {
       <panel.Bridges/>
       <Repairs/>
     </aside>
-    if commands.is_help_open { <Help/> }
-    <dialog.ConfirmDialog/>
-    <toasts.ToastList/>
+    <Overlay>
+      if commands.is_help_open { <Help/> }
+      <dialog.ConfirmDialog/>
+      <toasts.ToastList/>
+    </Overlay>
     <tooltips.Tooltips/>
   </div>
 }
@@ -91,14 +94,16 @@ view Header() {
       <button class="ghost" on.click={commands.start_from(Design {})}>
         <Icon name={icons.file}/>"Blank sheet"
       </button>
-      <menus.Menu class="ghost">
-        view label() { <Icon name={icons.shapes}/>"Examples" }
-        for pattern in Pattern.all {
-          <menus.MenuItem on.click={commands.start_from(pattern.design())}>
-            {pattern.label}
-          </menus.MenuItem>
-        }
-      </menus.Menu>
+      <Overlay>
+        <menus.Menu class="ghost">
+          view label() { <Icon name={icons.shapes}/>"Examples" }
+          for pattern in Pattern.all {
+            <menus.MenuItem on.click={commands.start_from(pattern.design())}>
+              {pattern.label}
+            </menus.MenuItem>
+          }
+        </menus.Menu>
+      </Overlay>
       <button class="ghost icon" aria-label="Help" data-tip="Help" on.click={commands.show_help()}>
         <Icon name={icons.circle_question_mark}/>
       </button>

@@ -1,6 +1,7 @@
 // The cutting mat, with the sheet on it. The drawing's units are millimeters.
 import ./hand
 import ./letters
+import ./overlays
 import ./print
 import ./printing
 import ./repairs
@@ -23,6 +24,11 @@ const border = 9.0
 fn point_of(event: PointerEvent) -> Point {
   scale = (width + 2.0 * border) / event.width
   Point.from_mm(event.x * scale - border, event.y * scale - border)
+}
+
+fn press(event: PointerEvent) {
+  if event.button != 0 or overlays.is_second_press(event) { return }
+  hand.press(event.id, point_of(event))
 }
 
 fn steer(event: KeyEvent) {
@@ -49,7 +55,7 @@ pub view Board() {
     tabindex="0"
     on.keydown={steer(event)}
     on.blur={hand.release_keyboard()}
-    on.pointerdown={if event.button == 0 { hand.press(event.id, point_of(event)) }}
+    on.pointerdown={press(event)}
     on.pointermove={hand.move(event.id, point_of(event))}
     on.pointerup={hand.release(event.id)}
     on.pointercancel={hand.interrupt(event.id)}

@@ -67,14 +67,14 @@ test "after Keep it, a click somewhere else or a second later cuts" {
 }
 
 // Everything that lies over the sheet and goes when it's clicked. In a window of this size, the
-// sheet is under the pixel (x, y) of the target.
+// sheet is all in view, and is under the pixel (x, y) of the target.
 table Cover    | opener: Str     | target: Text  | x: F64 | y: F64 | window: (Int, Int) {
-  keep_it      | "Blank sheet"   | "Keep it"     | 8.0    | 16.0   | (880, 760)
-  replace      | "Blank sheet"   | "Replace"     | 8.0    | 16.0   | (880, 760)
-  close        | "Help"          | "Close"       | 8.0    | 16.0   | (880, 760)
-  outside_help | "Help"          | css("dialog") | -60.0  | 250.0  | (880, 760)
+  keep_it      | "Blank sheet"   | "Keep it"     | 8.0    | 16.0   | (1300, 850)
+  replace      | "Blank sheet"   | "Replace"     | 8.0    | 16.0   | (1300, 850)
+  close        | "Help"          | "Close"       | 8.0    | 16.0   | (1300, 850)
+  outside_help | "Help"          | css("dialog") | -60.0  | 250.0  | (1300, 850)
   menu_item    | "Examples"      | "Flower"      | 30.0   | 38.0   | (390, 800)
-  notice       | "Save outlines" | "Dismiss"     | 4.0    | 12.0   | (390, 450)
+  notice       | "Save outlines" | "Dismiss"     | 4.0    | 12.0   | (390, 490)
 }
 
 fn press_at(tab: BrowserTab, target: Str, x: F64, y: F64, is_finger: Bool) {
@@ -112,18 +112,11 @@ test "no second click or tap does anything to the sheet, with any tool, until ha
   tab.click("Letters")
   tab.type("Words", "I")
   tab.click("Cut")
-
-  // An example puts Cut in hand. The other tools need a slot to work on, where the press will be.
-  is_replacing = cover is :replace | :menu_item
+  tab.type("Brush", "24")
   if cover != :menu_item { stroke(tab, [(30.0, 30.0)]) }
-  if not is_replacing {
-    (x, y) = click_away(tab, cover, is_finger)
-    wait(1s)
-    stroke(tab, [(x - 10.0, y), (x + 10.0, y)])
-    tab.type("Brush", "10")
-  }
 
-  for tool in Tool.all.filter(it => it == :cut or not is_replacing) {
+  // Cut comes first, and leaves a hole for Patch and Bridge. Replacing a design puts Cut in hand.
+  for tool in Tool.all.filter(it => it == :cut or cover is not :replace | :menu_item) {
     tab.click(tool.label)
     if tool == :dab { tab.click("Fresh paper") }
     (x, y) = click_away(tab, cover, is_finger)
@@ -135,6 +128,6 @@ test "no second click or tap does anything to the sheet, with any tool, until ha
     wait(100ms)
     press_at(tab, board, x, y, is_finger)
     expect (tool, drawing_of(tab) == before) == (tool, false)
-    if tool is :cut | :patch | :bridge { tab.click("Undo") }
+    if tool == :patch { tab.click("Undo") }
   }
 }
