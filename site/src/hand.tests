@@ -1,7 +1,7 @@
 import test_tabs { BrowserTab, css }
 import ./page_helpers {
-  begin_stroke, board, hole_count, is_cut_at, middle_of, open_blank_sheet, sheet_path, square,
-  stroke,
+  begin_stroke, board, has_hole_at, hole_count, is_cut_at, middle_of, number_of, open_blank_sheet,
+  sheet_path, square, stroke,
 }
 
 with test_tabs
@@ -116,6 +116,52 @@ test "the bridge tool does nothing on uncut sheet" {
   before = sheet_path(tab)
   stroke(tab, [(150.0, 100.0), (160.0, 100.0)])
   expect sheet_path(tab) == before and tab.count(css(".proposed")) == 0
+}
+
+fn ends_of(tab: BrowserTab, line: Str) -> List<F64> {
+  ["x1", "y1", "x2", "y2"].map(name => number_of(tab, line, name))
+}
+
+fn expect_none_longer(tab: BrowserTab, line: Str, most: F64) {
+  if tab.count(line) == 0 { return }
+  ends = ends_of(tab, line)
+  expect (ends[2] - ends[0]).hypot(ends[3] - ends[1]) <= most
+}
+
+test "a click or a drag to the end of a thin I doesn't fill it, and its middle is bridged across" {
+  set_time_limit(3m)
+  tab = open_blank_sheet()
+  tab.click("Letters")
+  for (field, text) in [("Brush", "3"), ("Height", "100"), ("Words", "HI")] {
+    tab.type(field, text)
+  }
+
+  tab.click("Cut letters")
+  tab.click("Bridge")
+  placed = css(".bridge.placed")
+  for (x, y) in [(134.5, 25.0), (135.0, 25.5), (134.5, 125.0)] {
+    tab.point_at(board, x, y)
+    expect_none_longer(tab, css(".proposed"), 9.0)
+    for points in [[(x, y), (x, y)], [(134.5, 75.0), (x, y)]] {
+      stroke(tab, points)
+      expect_none_longer(tab, placed, 9.0)
+      path = sheet_path(tab)
+      for down in 40..=110 by 10 { expect has_hole_at(path, 134.7, F64(down)) }
+      if tab.count(placed) > 0 { tab.click("Undo") }
+    }
+  }
+
+  stroke(tab, [(134.5, 75.0)])
+  expect ends_of(tab, placed) == [133.0, 75.0, 136.5, 75.0]
+}
+
+test "a wide hole gets the long bridge that it needs" {
+  tab = open_blank_sheet()
+  tab.type("Brush", "24")
+  for y in [60.0, 75.0, 90.0] { stroke(tab, [(40.0, y), (160.0, y)]) }
+  tab.click("Bridge")
+  stroke(tab, [(100.0, 75.0)])
+  expect ends_of(tab, css(".bridge.placed")) == [100.0, 48.0, 100.0, 102.0]
 }
 
 test "a mirrored half closes into a loop, and a sixfold dot makes six holes" {
