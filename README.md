@@ -50,6 +50,7 @@ Where the tickets left room:
 - **An island** is any loose piece of at least 16 grid points, which is about 4 mm². Smaller crumbs go out with the waste, or scribbling would leave bridges to specks. An 8 mm frame can't be cut, so there's always a sheet.
 - **The shortest bridge** may go to another island, which is then held in turn. It's measured on a grid of 0.5 mm. Among equals, the one on the broadest footing wins, but a shortest bridge can still land on a narrow point, which is then flagged as a neck, as on the owl, and often in an A, a D, a Q or a 4.
 - **A bridge holds the pieces that its two ends stand on,** and one of yours also holds any that its center line passes over. A touch by its side doesn't hold an island, since that join could be thinner than the chosen width, and a bridge doesn't land on another bridge. So now and then an orange bridge stays where the sheet would hold without it.
+- **A click or a drag of Bridge** lays one across the cut, and never along it. On a straight cut, it's at most three times as long as the cut is wide, so at the very end of a thin one, or on a hairline, there may be none. A wide hole gets as long a bridge as it needs.
 - **Your own bridge** stays while it joins two separate pieces, so an O can have two. It goes once its island is joined on, even by a thread or by **Widen**. If you widen its cut, each end stretches by up to 10 mm. One that you place between two parts of the same piece is a brace, and stays until an end is cut away or its gap is patched.
 - **A neck** is over 0.3 mm narrower than the bridges, and holds something. It's a wall between two holes, or a stalk that leads to more than 4 mm² which has a head twice as wide as the stalk, or is wider on the whole. What counts as a load doesn't depend on the bridges' width.
 - **A tongue** reaches at least 30 mm, and six times the width of its root, which is under 12 mm. The root is measured across any holes that are in it. A large island on one bridge counts, and so does a speck on a long one. Bracing a tongue makes a loop, and the automatic bridges in that loop become yours too, so that none of them goes.
@@ -92,6 +93,7 @@ The tests that stand in for proofs use scribbles from fixed seeds, at every widt
 
 - **The saved file** is read back from designs that have automatic, placed and stretched bridges, braces and mended necks. Its lines have to free only waste, agree with every grid point, and keep half the width clear of each bridge and repair.
 - **The automatic bridges** are compared with a brute-force search, with and without placed ones.
+- **Clicks of Bridge** are tried all over straight cuts from 1.5 to 12 mm wide, which lie any way round and end in four ways.
 - **The necks** are compared with a slow model, which tries every pair of points on the outlines. Each wall, and each stalk with a head twice its width, has to be flagged.
 - **The tongues** have a slow model too. Each part that's a tenth past the limits has to overlap a tongue that's flagged, with or without holes in it, and even if it's all bridges and specks.
 - **The slivers** have one that tries a root between every two points of an outline, with no margin. Each part that it finds has to be flagged in some way, and each sliver that's flagged has to be one of them, to within 0.5 mm of length and 0.05 mm of root. Widen is measured on hairs that lie every way round.

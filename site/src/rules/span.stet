@@ -15,7 +15,10 @@ const farthest_miss = 200
 // A line that has material this close beside it only skims the edge of a cut.
 const least_clearance = 100
 
-// The shortest bridge across the cut at this point, or none if there's no cut there.
+// A line that's longer than this many times the width of a cut runs along it, and not across.
+const most_widths = 2.5
+
+// The shortest bridge across the cut at this point, or none if there's no cut to cross there.
 pub fn bridge_at(pieces: Pieces, point: Point) -> Bridge? {
   claim if result is some(bridge) { stands_on(pieces, bridge) }
 
@@ -31,7 +34,34 @@ pub fn bridge_at(pieces: Pieces, point: Point) -> Bridge? {
     if best is none or (best is some((least, _)) and cost < least) { best = (cost, bridge) }
   }
 
-  (try best).1
+  // At the very end of a thin cut every short line skims, so the best one may run along it.
+  (_, chosen) = try best
+  if F64(chosen.length()) > most_widths * width_of_cut(pieces.sheet, grid.nearest_node(origin)) {
+    return none
+  }
+
+  chosen
+}
+
+// The shortest line across a cut through this node, or near an edge, where that line only skims,
+// the radius of the largest quarter circle that fits. Neither is wider than a straight cut, even at
+// its end.
+fn width_of_cut(sheet: Sheet, node: Node) -> F64 {
+  (quarter, half, whole) = (6, 12, 24)
+  rays = List.filled_by(whole, i => {
+    found = landing(sheet, grid.position(node), pi * F64(i) / F64(half), grid.width)
+    found?.distance else F64(grid.width)
+  })
+
+  var shortest_line = F64(grid.width), largest_radius = 0.0
+  for i, ray in rays {
+    shortest_line = min(shortest_line, ray + rays[(i + half) % whole])
+    var radius = ray
+    for turn in 1..=quarter { radius = min(radius, rays[(i + turn) % whole]) }
+    largest_radius = max(largest_radius, radius)
+  }
+
+  max(shortest_line, largest_radius)
 }
 
 // Near a curved edge, the shortest line of all would run along that edge, and hold nothing. So such

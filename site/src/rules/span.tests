@@ -62,7 +62,7 @@ test "anywhere on a straight cut, a bridge is at most three times as long as the
       if bridge_at(pieces, point) is some(bridge) {
         expect bridge.length() <= 3 * geometry.from_mm(width)
       } else {
-        expect sheet.has_point(point)
+        expect sheet.has_point(point) or [start, end].any(it => it.distance(point) < radius + 100)
       }
     }
   }
