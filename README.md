@@ -11,6 +11,8 @@ A page for making stencils. Cut freehand holes in a sheet, and it leaves just en
 
 A counter shows how much sheet is left. The design is kept in the browser, and Undo goes back up to 200 steps, until the page is reloaded. A stroke that's under way is kept if you save, change tools or leave, and only Escape, Undo, an interrupted touch or a change from another tab drops it. It works by mouse, touch or keyboard, and `?` lists the keys.
 
+**A pinch doesn't cut, and doesn't zoom.** If a second finger lands on the sheet before the first has moved 10 px, the touch counts as interrupted: with any tool, it changes neither the design, Undo nor Redo. That lasts until both have lifted, along with any other that lands meanwhile. A finger or palm that lands later is ignored, and the stroke is kept.
+
 Only one design is kept, so **Blank sheet** and the **Examples** ask before they replace your own work. That's any design whose outlines or placed bridges differ from a blank sheet's and from each example's, counting a stroke that's under way, but not the bridges' width. **Keep it** or Escape changes nothing, and **Replace** is one step for Undo. If another tab changes the design meanwhile, the question closes and nothing is replaced.
 
 When a double click or a double tap closes a dialog, the Examples menu or a notice, its second press does nothing to the sheet, with any tool. That's any press that comes within half a second of the first one's end, and within 10 px of it, or 30 px for a finger or a pen.
@@ -119,6 +121,6 @@ site/src/rules/ has no vars or views. From the bottom up:
 | outline, cutting_file, sponge | The outlines, the file and the sponge's marks |
 | chords, necks, tongues, slivers, weak_spots | Finding and mending weak spots |
 
-In site/src/, workbench, hand, printing, typesetting, commands and overlays hold the state, and the rest are views.
+In site/src/, workbench, hand, printing, typesetting, commands, overlays and pinches hold the state, and the rest are views.
 
 The page uses Stet's look, icons, menus, dialog, toasts, tooltips, shortcuts and undo. It leaves out extra/zoomable and extra/gestures, because they take a drag to mean panning, and here a drag cuts. It leaves out tabs, because the tools share one sheet, and only their settings change.

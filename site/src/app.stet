@@ -18,8 +18,8 @@ import ./rules/patterns { Pattern }
 import ./toolbar { Toolbar }
 import ./workbench
 
-// A stroke that's dropped is gone for good. So only Escape, Undo and a touch that the browser
-// interrupts may drop one.
+// A stroke that's dropped is gone for good. So only Escape, Undo and a touch that's interrupted, by
+// the browser or by a pinch, may drop one.
 claim never uses workbench.drop_draft except [commands.drop_stroke, commands.undo, hand.interrupt]
 
 // Only one design is kept, so the person's own work is never replaced unless they agree to it.

@@ -2,6 +2,7 @@
 import ./hand
 import ./letters
 import ./overlays
+import ./pinches
 import ./print
 import ./printing
 import ./repairs
@@ -27,8 +28,14 @@ fn point_of(event: PointerEvent) -> Point {
 }
 
 fn press(event: PointerEvent) {
-  if event.button != 0 or overlays.is_second_press(event) { return }
+  pinches.land(event)
+  if event.button != 0 or pinches.includes(event.id) or overlays.is_second_press(event) { return }
   hand.press(event.id, point_of(event))
+}
+
+fn move(event: PointerEvent) {
+  pinches.move(event)
+  if not pinches.includes(event.id) { hand.move(event.id, point_of(event)) }
 }
 
 fn steer(event: KeyEvent) {
@@ -56,9 +63,15 @@ pub view Board() {
     on.keydown={steer(event)}
     on.blur={hand.release_keyboard()}
     on.pointerdown={press(event)}
-    on.pointermove={hand.move(event.id, point_of(event))}
-    on.pointerup={hand.release(event.id)}
-    on.pointercancel={hand.interrupt(event.id)}
+    on.pointermove={move(event)}
+    on.pointerup={
+      pinches.lift(event.id)
+      hand.release(event.id)
+    }
+    on.pointercancel={
+      pinches.lift(event.id)
+      hand.interrupt(event.id)
+    }
     on.pointerleave={hand.leave()}
   >
     <Mat/>

@@ -63,6 +63,7 @@ test "Escape takes back a stroke, and the rest of that drag does nothing" {
 test "a second finger doesn't disturb a stroke, and a touch that's interrupted cuts nothing" {
   tab = open_blank_sheet()
   tab.finger_down(board, 40.0, 60.0)
+  tab.finger_move(board, 50.0, 60.0)
   tab.finger_down(board, 150.0, 120.0, finger: 2)
   tab.finger_move(board, 150.0, 100.0, finger: 2)
   tab.finger_up(finger: 2)

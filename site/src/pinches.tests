@@ -1,5 +1,5 @@
 import random
-import test_tabs { BrowserTab, css }
+import test_tabs { BrowserTab }
 import ./hand { Tool }
 import ./page_helpers {
   board, hole_count, is_cut_at, open_blank_sheet, millimeters_at, polygons_in, sheet_path, square,
@@ -94,7 +94,7 @@ test "no pinch changes the design, Undo or Redo, with any tool, and a tap then w
   tab.click(tool.label)
   for i, (x, y) in [(130.0, 110.0), (60.0, 80.0), (80.0, 70.0)] {
     pinch_at_random(tab, x, y, 3 * Int(tool) + i)
-    expect sheet_path(tab) == placed and tab.count(css(".bridge.placed")) == 1
+    expect sheet_path(tab) == placed and tab.is_visible("1 yours")
   }
 
   tab.click("Redo")
