@@ -336,6 +336,21 @@ test "saving speaks of the preview just when it shows, even if there's nothing t
     and tab.has_text(css(".toast"), not_cut_yet) == is_showing
 }
 
+const preview_note = "The preview isn't saved, only what you've cut or patched."
+
+test "saving doesn't call letters uncut when an Undo has brought back their preview" {
+  set_time_limit(120s)
+  tab = open_with("HI")
+  tab.click("Cut letters")
+  outlines = sheet_path(tab)
+  tab.click("Cut")
+  stroke(tab, [(30.0, 30.0)])
+  for label in ["Undo", "Letters", "Save outlines"] { tab.click(label) }
+  expect tab.count(shown) == 1 and tab.downloads()[0].text().contains(outlines)
+  expect not tab.has_text(css(".toast"), "aren't cut yet")
+  expect tab.has_text(css(".toast"), preview_note)
+}
+
 test "letters are cut into the design that another tab has just saved" {
   set_time_limit(120s)
   tab = open_with("I")
