@@ -351,6 +351,24 @@ test "saving doesn't call letters uncut when an Undo has brought back their prev
   expect tab.has_text(css(".toast"), preview_note)
 }
 
+test "however the preview came to show, saving says only what's true of it, cut or not" {
+  set_time_limit(3m)
+  (steps, is_showing) = each(
+    ("Cut letters", false),
+    ("Cut letters, Normal", true),
+    ("Cut letters, Fit", true),
+    ("Cut letters, Undo, Wide, Redo, Normal", true),
+    ("Cut letters, Wide, Cut letters, Undo", true),
+    ("Cut letters, Normal, Cut", false),
+  )
+  tab = open_with("I")
+  for label in steps.split_text(", ") { tab.click(label) }
+  tab.click("Save outlines")
+  note = if is_showing { " {preview_note}" } else { "" }
+  expect (tab.count(shown) == 1) == is_showing
+  expect tab.texts(css(".toast")) == ["Saved stencil.svg. Cut or print it at 100%.{note} ×"]
+}
+
 test "letters are cut into the design that another tab has just saved" {
   set_time_limit(120s)
   tab = open_with("I")
