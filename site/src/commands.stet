@@ -104,14 +104,14 @@ task withdraw_the_question {
 
 pub fn save() {
   hand.finish()
-  uncut = if typesetting.is_preview_showing {
-    " The letters in the preview aren't cut yet."
+  preview_note = if typesetting.is_preview_showing {
+    " The preview isn't saved, only what you've cut or patched."
   } else {
     ""
   }
 
   if workbench.outlines.is_empty() {
-    return toasts.show("There's nothing to save yet. Cut a hole first.{uncut}")
+    return toasts.show("There's nothing to save yet. Cut a hole first.{preview_note}")
   }
 
   Files.download(File([cutting_file.text_of(workbench.stencil)], cutting_file.name))
@@ -119,6 +119,6 @@ pub fn save() {
   saved = "Saved {cutting_file.name}. Cut or print it at 100%."
   left = workbench.weak_spots.size
   weak = if left > 0 { " It still has {left.with_noun("weak spot")}." } else { "" }
-  warnings = "{weak}{uncut}"
+  warnings = "{weak}{preview_note}"
   toasts.show("{saved}{warnings}", kind: if warnings.is_empty() { :success } else { :warning })
 }

@@ -299,7 +299,7 @@ test "letters that change nothing leave no step for Undo, as with any other stro
   expect tab.is_disabled("Undo") and hole_count(tab) == 0
 }
 
-const not_cut_yet = "The letters in the preview aren't cut yet."
+const preview_note = "The preview isn't saved, only what you've cut or patched."
 
 test "a preview isn't saved, listed as weak or asked about, and letters that are cut are" {
   set_time_limit(120s)
@@ -309,7 +309,7 @@ test "a preview isn't saved, listed as weak or asked about, and letters that are
   tab.type("Words", "HI")
   tab.click("Save outlines")
   expect tab.downloads()[0].text().contains(`d="` + owl + `"`) and tab.texts(css("aside")) == panel
-  expect tab.has_text(css(".toast"), "It still has 3 weak spots. {not_cut_yet}")
+  expect tab.has_text(css(".toast"), "It still has 3 weak spots. {preview_note}")
 
   ask_for(tab, "Fish")
   expect tab.is_visible("6 islands") and tab.count(css("dialog")) == 0
@@ -333,10 +333,8 @@ test "saving speaks of the preview just when it shows, even if there's nothing t
   tab.click(second)
   tab.press("ctrl+s")
   expect tab.has_text(css(".toast"), start)
-    and tab.has_text(css(".toast"), not_cut_yet) == is_showing
+    and tab.has_text(css(".toast"), preview_note) == is_showing
 }
-
-const preview_note = "The preview isn't saved, only what you've cut or patched."
 
 test "saving doesn't call letters uncut when an Undo has brought back their preview" {
   set_time_limit(120s)
@@ -361,7 +359,9 @@ test "however the preview came to show, saving says only what's true of it, cut 
     ("Cut letters, Wide, Cut letters, Undo", true),
     ("Cut letters, Normal, Cut", false),
   )
-  tab = open_with("I")
+  tab = open_with("II")
+  tab.type("Brush", "3")
+  tab.type("Height", "15")
   for label in steps.split_text(", ") { tab.click(label) }
   tab.click("Save outlines")
   note = if is_showing { " {preview_note}" } else { "" }
@@ -537,14 +537,14 @@ test "Redo hides the preview of the letters that it puts back, but not a wider o
   tab = open_at_70_mm("HI")
   for label in ["Cut letters", "Undo", "Redo", "Save outlines"] { tab.click(label) }
   expect tab.count(shown) == 0 and tab.has_text(css(".toast"), "Saved stencil.svg.")
-  expect not tab.has_text(css(".toast"), "aren't cut yet")
+  expect not tab.has_text(css(".toast"), preview_note)
   outlines = sheet_path(tab)
 
   for label in ["Undo", "Wide"] { tab.click(label) }
   wide = preview_box(tab)
   for label in ["Redo", "Save outlines"] { tab.click(label) }
   expect preview_box(tab) == wide and sheet_path(tab) == outlines
-  expect tab.has_text(css(".toast"), not_cut_yet)
+  expect tab.has_text(css(".toast"), preview_note)
 }
 
 test "Redo leaves a preview that differs in any way, and hides one that's been changed back" {
