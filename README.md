@@ -55,8 +55,17 @@ Where the tickets left room:
 - **A click or a drag of Bridge** lays one across the cut, and never along it. On a straight cut, it's at most three times as long as the cut is wide, so at the very end of a thin one, or on a hairline, there may be none. A wide hole gets as long a bridge as it needs.
 - **Your own bridge** stays while it joins two separate pieces, so an O can have two. It goes once its island is joined on, even by a thread or by **Widen**. If you widen its cut, each end stretches by up to 10 mm. One that you place between two parts of the same piece is a brace, and stays until an end is cut away or its gap is patched.
 - **A neck** is over 0.3 mm narrower than the bridges, and holds something. It's a wall between two holes, or a stalk that leads to more than 4 mm² which has a head twice as wide as the stalk, or is wider on the whole. What counts as a load doesn't depend on the bridges' width.
-- **A tongue** reaches at least 30 mm, and six times the width of its root, which is under 12 mm. The root is measured across any holes that are in it. A large island on one bridge counts, and so does a speck on a long one. Bracing a tongue makes a loop, and the automatic bridges in that loop become yours too, so that none of them goes.
+- **A tongue** reaches at least 30 mm, and six times the width of its root, which is under 12 mm. The root is measured between two edges that face each other, and across any holes that are in it. A large island on one bridge counts, and so does a speck on a long one. Bracing a tongue makes a loop, and the automatic bridges in that loop become yours too, so that none of them goes.
 - **A sliver** reaches at least 10 mm from a root under 1.5 mm wide, whatever the bridges' width. It gets no row of its own if its root is in a neck, or if it's part of a tongue, as a hair on a large island is until that's braced. Slivers are listed after the necks and tongues, longest first. **Widen** makes one as wide as the bridges from root to tip, along with any narrow sheet behind its root, which would otherwise become a neck. It only adds sheet, and rounds off the tip, so a sliver of nearly 30 mm may then be flagged as a tongue.
+
+## Known limits
+
+- A tap that slips may move a bridge, and not take it off.
+- A touch screen under 376 px wide scrolls sideways.
+- Wide bridges and repairs can spoil small letters.
+- The page doesn't say when the bridges override Spacing.
+- A speck of a hole can be flagged as a neck.
+- Strengthen all can stop short, leaving the spot listed.
 
 ## The rules, and what's proved
 
@@ -78,8 +87,10 @@ Four limits apply across the table:
 | Bridges that aren't needed disappear | Each automatic bridge is all that holds some island, if a touch by a bridge's side isn't counted. Each blue one was placed by you or by a repair. It joins two separate pieces, or else is a brace with a cut within a grid step of its center line. | |
 | A bridge that has gone doesn't come back † | A change that's recorded for Undo leaves no hidden bridge in the design. | That every change is recorded, and that Undo and Redo restore what was kept |
 | Only crumbs are swept away | Sweeping takes every loose piece of under 16 grid points, changes nothing else, and never crashes. | That each stroke ends with a sweep |
-| A stroke isn't thrown away † | Only the code for Escape, Undo and an interrupted touch calls the function that drops a stroke. | That nothing loses one in some other way, and that another tab's change drops it |
+| A stroke isn't thrown away † | Only the code for Escape, Undo and an interrupted touch calls the function that drops a stroke. | That nothing loses one in some other way, what counts as a pinch, and that another tab's change drops it |
 | Your work is never replaced unless you press Replace † | The function that puts in a blank sheet or an example runs only after a check has found no work of yours, or after a yes to a question. | What counts as your work, that the yes is the Replace button, and that another tab's change closes the question |
+| Closing a dialog or pinching never cuts the design | | All of it, with every tool |
+| A bridge that you place crosses a straight cut, and never runs along it | | All of it |
 | Lettering is cut whole or not at all, and no character is clipped | If the page finds an unknown character, or finds that the letters don't fit, nothing changes. Otherwise all that's under the strokes is cut, and the frame clips none of it. | Finding the unknown characters, that letters which keep off the frame are accepted, that the strokes spell your words and match the preview, and that a patch is whole |
 | No character comes nearer to another than the bridges' width | Characters that are cut together are at least that far apart, within a line and between lines, for any words, height, brush and spacing. This doesn't cover earlier cuts, or widening the bridges afterwards. | That the gaps are even, and of the chosen size |
 | No character loses a middle | | All of it |
