@@ -14,7 +14,11 @@ var latest: Click? = none
 pub view Overlay(children: view()) {
   <div
     style.display="contents"
-    on.pointerup={@latest = Click { x: event.client_x, y: event.client_y, time_stamp: event.time_stamp }}
+    on.pointerup={@latest = Click {
+      x: event.client_x,
+      y: event.client_y,
+      time_stamp: event.time_stamp,
+    }}
   >
     children()
   </div>
