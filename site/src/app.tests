@@ -1,6 +1,6 @@
 import test_tabs { css, open_tab }
 import ./page_helpers {
-  has_hole_at, hole_count, open_blank_sheet, polygons_in, sheet_path, square, stroke,
+  has_hole_at, hole_count, legend, open_blank_sheet, polygons_in, sheet_path, square, stroke,
 }
 
 with test_tabs
@@ -9,7 +9,7 @@ test "the first visit shows the owl, with each of its islands bridged" {
   tab = open_tab("/")
 
   // The body, two eyes, two wings, the gap between the feet, two leaves and two letters.
-  expect tab.texts(css(".legend li")) == ["10 islands", "10 automatic", "0 yours"]
+  expect legend(tab) == ["10 islands", "10 automatic", "0 yours"]
   expect tab.count(css(".bridge")) == 10 and tab.is_disabled("Undo")
 }
 

@@ -2,7 +2,8 @@
 import test_tabs { BrowserTab, css, wait }
 import ./hand { Tool }
 import ./page_helpers {
-  board, millimeters_at, hole_count, is_cut_at, open_blank_sheet, ring, sheet_path, stroke,
+  Pointer, hole_count, is_cut_at, millimeters_at, open_blank_sheet, press_at, ring, sheet_path,
+  stroke,
 }
 
 with test_tabs
@@ -77,24 +78,14 @@ table Cover    | opener: Str     | target: Text  | x: F64 | y: F64 | window: (In
   notice       | "Save outlines" | "Dismiss"     | 4.0    | 12.0   | (390, 490)
 }
 
-fn press_at(tab: BrowserTab, target: Str, x: F64, y: F64, is_finger: Bool) {
-  if is_finger {
-    tab.finger_down(target, x, y)
-    tab.finger_up()
-  } else {
-    tab.point_at(target, x, y)
-    tab.pointer_down()
-    tab.pointer_up()
-  }
-}
-
 // Clicks it away, and returns the place on the sheet that a second press lands on, if it slips.
-fn click_away(tab: BrowserTab, cover: Cover, is_finger: Bool) -> (F64, F64) {
+fn click_away(tab: BrowserTab, cover: Cover, pointer: Pointer) -> (F64, F64) {
   tab.click(cover.opener)
   wait(1s)
   box = tab.bounding_box(cover.target)
-  press_at(tab, cover.target, cover.x, cover.y, is_finger)
-  millimeters_at(tab, box.x + cover.x - (if is_finger { 20.0 } else { 4.0 }), box.y + cover.y)
+  press_at(tab, pointer, cover.x, cover.y, target: cover.target)
+  slip = if pointer == :finger { 20.0 } else { 4.0 }
+  millimeters_at(tab, box.x + cover.x - slip, box.y + cover.y)
 }
 
 // All that any tool could change.
@@ -106,7 +97,7 @@ fn drawing_of(tab: BrowserTab) -> (Text, Text?, Int) {
 
 test "no second click or tap does anything to the sheet, with any tool, until half a second is up" {
   set_time_limit(8m)
-  (cover, is_finger) = (each(Cover.all), each(false, true))
+  (cover, pointer) = (each(Cover.all), each(Pointer.all))
   tab = open_blank_sheet(has_touch_screen: true)
   tab.resize(cover.window.0, cover.window.1)
   tab.click("Letters")
@@ -119,14 +110,14 @@ test "no second click or tap does anything to the sheet, with any tool, until ha
   for tool in Tool.all.filter(it => it == :cut or cover is not :replace | :menu_item) {
     tab.click(tool.label)
     if tool == :dab { tab.click("Fresh paper") }
-    (x, y) = click_away(tab, cover, is_finger)
+    (x, y) = click_away(tab, cover, pointer)
     wait(450ms)
     before = drawing_of(tab)
-    press_at(tab, board, x, y, is_finger)
+    press_at(tab, pointer, x, y)
     expect (tool, drawing_of(tab) == before) == (tool, true)
 
     wait(100ms)
-    press_at(tab, board, x, y, is_finger)
+    press_at(tab, pointer, x, y)
     expect (tool, drawing_of(tab) == before) == (tool, false)
     if tool == :patch { tab.click("Undo") }
   }

@@ -11,6 +11,38 @@ pub fn open_blank_sheet(has_touch_screen: Bool = false) -> BrowserTab {
   tab
 }
 
+pub fn open_phone() -> BrowserTab {
+  tab = open_blank_sheet(has_touch_screen: true)
+  tab.resize(390, 800)
+  tab
+}
+
+// All but the frame has been cut away, and the brush is still 24 mm wide.
+pub fn open_empty_frame() -> BrowserTab {
+  tab = open_blank_sheet()
+  tab.type("Brush", "24")
+  for y in 15..=135 by 20 { stroke(tab, [(0.0, F64(y)), (200.0, F64(y))]) }
+  expect tab.is_visible("17.8%")
+  tab
+}
+
+pub type Pointer = mouse | finger
+
+// A click or a tap. On any target but the board, `x` and `y` are pixels from its top left corner.
+pub fn press_at(tab: BrowserTab, pointer: Pointer, x: F64, y: F64, target: Str = board) {
+  match pointer {
+    :mouse => {
+      tab.point_at(target, x, y)
+      tab.pointer_down()
+      tab.pointer_up()
+    }
+    :finger => {
+      tab.finger_down(target, x, y)
+      tab.finger_up()
+    }
+  }
+}
+
 // Presses at the first point and moves through the rest, but doesn't let go.
 pub fn begin_stroke(tab: BrowserTab, points: [(F64, F64)]) {
   for i, (x, y) in points {
@@ -90,4 +122,29 @@ pub fn middle_of(tab: BrowserTab, line: Str) -> (F64, F64) {
     (number_of(tab, line, "x1") + number_of(tab, line, "x2")) / 2.0,
     (number_of(tab, line, "y1") + number_of(tab, line, "y2")) / 2.0,
   )
+}
+
+pub fn legend(tab: BrowserTab) -> List<Text> { tab.texts(css(".legend li")) }
+
+// The left, top, right and bottom of something, in millimeters.
+pub type Box = (F64, F64, F64, F64)
+
+pub fn are_alike(a: Box, b: Box, within: F64 = 0.1) -> Bool {
+  [a.0 - b.0, a.1 - b.1, a.2 - b.2, a.3 - b.3].all(error => error.abs() <= within)
+}
+
+fn box_round(points: [(F64, F64)]) -> Box {
+  (xs, ys) = (points.map(point => point.0), points.map(point => point.1))
+  (xs.min() else 0.0, ys.min() else 0.0, xs.max() else 0.0, ys.max() else 0.0)
+}
+
+// The box round all of the holes together.
+pub fn holes_box(tab: BrowserTab) -> Box {
+  box_round(polygons_in(sheet_path(tab)).flat_map(polygon => polygon))
+}
+
+// Each hole is within 0.3 mm of one of these boxes.
+pub fn has_just_these_holes(tab: BrowserTab, boxes: [Box]) -> Bool {
+  holes = polygons_in(sheet_path(tab)).map(polygon => box_round(polygon))
+  holes.size == boxes.size and boxes.all(box => holes.any(hole => are_alike(hole, box, within: 0.3)))
 }

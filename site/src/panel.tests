@@ -1,5 +1,5 @@
 import test_tabs { css }
-import ./page_helpers { is_cut_at, number_of, open_blank_sheet, square, stroke }
+import ./page_helpers { is_cut_at, legend, number_of, open_blank_sheet, square, stroke }
 
 with test_tabs
 
@@ -24,11 +24,11 @@ test "even one dot takes the counter below 100%" {
 
 test "islands and both kinds of bridge are counted" {
   tab = open_blank_sheet()
-  expect tab.texts(css(".legend li")) == ["0 islands", "0 automatic", "0 yours"]
+  expect legend(tab) == ["0 islands", "0 automatic", "0 yours"]
   for x in [20.0, 60.0, 100.0] { stroke(tab, square(x, 40.0, 20.0)) }
   tab.click("Bridge")
   stroke(tab, [(20.0, 50.0)])
-  expect tab.texts(css(".legend li")) == ["3 islands", "2 automatic", "1 yours"]
+  expect legend(tab) == ["3 islands", "2 automatic", "1 yours"]
 }
 
 test "the width slider widens a bridge that's already there" {

@@ -2,27 +2,16 @@ import random
 import test_tabs { BrowserTab }
 import ./hand { Tool }
 import ./page_helpers {
-  board, hole_count, is_cut_at, open_blank_sheet, millimeters_at, polygons_in, sheet_path, square,
-  stroke,
+  board, hole_count, is_cut_at, millimeters_at, open_phone, polygons_in, press_at, sheet_path,
+  square, stroke,
 }
 
 with test_tabs
 
-fn open_phone() -> BrowserTab {
-  tab = open_blank_sheet(has_touch_screen: true)
-  tab.resize(390, 800)
-  tab
-}
-
-fn tap_at(tab: BrowserTab, x: F64, y: F64) {
-  tab.finger_down(board, x, y)
-  tab.finger_up()
-}
-
 test "a pinch cuts nothing and keeps Redo, and a finger that lands later is ignored" {
   set_time_limit(120s)
   tab = open_phone()
-  tap_at(tab, 30.0, 30.0)
+  press_at(tab, :finger, 30.0, 30.0)
   tab.click("Undo")
   tab.finger_down(board, 90.0, 75.0)
   tab.finger_down(board, 110.0, 75.0, finger: 2)
@@ -84,10 +73,10 @@ test "no pinch changes the design, Undo or Redo, with any tool, and a tap then w
   stroke(tab, square(40.0, 40.0, 40.0))
   unplaced = sheet_path(tab)
   tab.click("Bridge")
-  tap_at(tab, 80.0, 70.0)
+  press_at(tab, :finger, 80.0, 70.0)
   placed = sheet_path(tab)
   tab.click("Cut")
-  tap_at(tab, 150.0, 30.0)
+  press_at(tab, :finger, 150.0, 30.0)
   tab.click("Undo")
 
   // These start on uncut sheet, in the cut and on the placed bridge.
@@ -103,7 +92,7 @@ test "no pinch changes the design, Undo or Redo, with any tool, and a tap then w
   expect sheet_path(tab) == unplaced
 
   tab.click("Cut")
-  tap_at(tab, 130.0, 110.0)
+  press_at(tab, :finger, 130.0, 110.0)
   expect is_cut_at(tab, 130.0, 110.0)
 }
 
@@ -120,7 +109,7 @@ test "a stroke is kept once its finger has been 10 px from where it landed, even
   expect is_cut_at(tab, 90.0, 60.0) == is_kept
 
   // A palm that came late is still ignored, but a pinch lasts until both fingers have lifted.
-  tap_at(tab, 60.0, 110.0)
+  press_at(tab, :finger, 60.0, 110.0)
   tab.finger_up(finger: 2)
   expect is_cut_at(tab, 60.0, 110.0) == is_kept and not is_cut_at(tab, 150.0, 40.0)
 }
@@ -141,7 +130,7 @@ test "a finger that lands doesn't interrupt the mouse" {
 test "a pinch cuts nothing if either finger lands where a dialog was just closed" {
   set_time_limit(120s)
   tab = open_phone()
-  tap_at(tab, 30.0, 30.0)
+  press_at(tab, :finger, 30.0, 30.0)
   before = sheet_path(tab)
   tab.click("Blank sheet")
   box = tab.bounding_box("Keep it")

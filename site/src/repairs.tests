@@ -1,5 +1,7 @@
 import test_tabs { BrowserTab, css, open_tab }
-import ./page_helpers { board, has_hole_at, is_cut_at, open_blank_sheet, sheet_path, stroke }
+import ./page_helpers {
+  board, has_hole_at, is_cut_at, open_blank_sheet, open_empty_frame, sheet_path, stroke,
+}
 
 with test_tabs
 
@@ -152,15 +154,6 @@ test "a short hair is a sliver at any width, a shorter one is fine, and a long o
   }
 }
 
-fn open_empty_frame(bridge_width: Str) -> BrowserTab {
-  tab = open_blank_sheet()
-  tab.type("Brush", "24")
-  for y in 15..=135 by 20 { stroke(tab, [(0.0, F64(y)), (200.0, F64(y))]) }
-  expect tab.is_visible("17.8%")
-  tab.type("Width", bridge_width)
-  tab
-}
-
 fn patch_small_letters(tab: BrowserTab, words: Str, spacing: Str) {
   tab.click("Letters")
   tab.type("Brush", "6")
@@ -180,7 +173,8 @@ fn tongue_lengths(tab: BrowserTab) -> List<Int> {
 
 test "two dots that hang by one long bridge are a tongue, which can be braced" {
   set_time_limit(3m)
-  tab = open_empty_frame(each("6", "5.5"))
+  tab = open_empty_frame()
+  tab.type("Width", each("6", "5.5"))
   patch_small_letters(tab, "..", "Normal")
   expect tongue_lengths(tab) is [64..=80]
   tab.click("Save outlines")
@@ -193,7 +187,8 @@ test "two dots that hang by one long bridge are a tongue, which can be braced" {
 
 test "a dot that's smaller than the end of its long bridge is a tongue" {
   set_time_limit(3m)
-  tab = open_empty_frame("6")
+  tab = open_empty_frame()
+  tab.type("Width", "6")
   tab.click("Patch")
   tab.type("Brush", "3")
   stroke(tab, [(100.3, 74.1)])
@@ -202,7 +197,8 @@ test "a dot that's smaller than the end of its long bridge is a tongue" {
 
 test "rows of dots that wide bridges have run together are a tongue" {
   set_time_limit(3m)
-  tab = open_empty_frame("2")
+  tab = open_empty_frame()
+  tab.type("Width", "2")
   patch_small_letters(tab, List.filled(6, ":".repeat(32)).join("\n"), "Tight")
   tab.type("Width", "6")
   expect not tongue_lengths(tab).is_empty()

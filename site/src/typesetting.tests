@@ -1,7 +1,7 @@
 import test_tabs { BrowserTab, css, open_blank_tab, open_tab }
 import ./page_helpers {
-  ask_for, begin_stroke, board, hole_count, middle_of, number_of, open_blank_sheet, polygons_in,
-  ring, sheet_path, stroke,
+  Box, are_alike, ask_for, begin_stroke, board, has_just_these_holes, hole_count, holes_box, legend,
+  middle_of, number_of, open_blank_sheet, open_empty_frame, ring, sheet_path, stroke,
 }
 
 with test_tabs
@@ -9,9 +9,6 @@ with test_tabs
 const shown = css(".preview")
 const red = css(".preview.misfit")
 const misfit = "The letters don't fit here"
-
-// The left, top, right and bottom of something, in millimeters.
-type Box = (F64, F64, F64, F64)
 
 fn open_with(words: Str) -> BrowserTab {
   tab = open_blank_sheet()
@@ -31,10 +28,6 @@ fn preview_box(tab: BrowserTab) -> Box {
     left + lines.width * scale + radius,
     top + lines.height * scale + radius,
   )
-}
-
-fn are_alike(a: Box, b: Box) -> Bool {
-  [a.0 - b.0, a.1 - b.1, a.2 - b.2, a.3 - b.3].all(error => error.abs() <= 0.1)
 }
 
 test "the preview starts in the sheet's middle, follows the height and the brush, and cuts nothing" {
@@ -133,20 +126,9 @@ test "the words, their height and their place outlast a change of tool, but not 
   expect tab.value("Words") == "" and tab.value("Height") == "30" and tab.count(shown) == 0
 }
 
-fn holes_box(tab: BrowserTab) -> Box {
-  box_round(polygons_in(sheet_path(tab)).flat_map(polygon => polygon))
-}
-
-fn box_round(points: [(F64, F64)]) -> Box {
-  (xs, ys) = (points.map(point => point.0), points.map(point => point.1))
-  (xs.min() else 0.0, ys.min() else 0.0, xs.max() else 0.0, ys.max() else 0.0)
-}
-
 fn disabled_buttons(tab: BrowserTab) -> Int {
   ["Cut letters", "Patch letters"].count(label => tab.is_disabled(label))
 }
-
-fn legend(tab: BrowserTab) -> List<Text> { tab.texts(css(".legend li")) }
 
 test "Cut letters cuts an I where its preview was, and the preview goes" {
   set_time_limit(120s)
@@ -235,13 +217,7 @@ test "spaces at the ends, small letters and a curly apostrophe make no differenc
 
 test "Patch letters leaves islands in a sheet that's all hole, in one step for Undo" {
   set_time_limit(120s)
-  tab = open_blank_sheet()
-  tab.type("Brush", "24")
-  stroke(
-    tab,
-    List.filled_by(16, i => (if (i + 1) % 4 < 2 { 0.0 } else { 200.0 }, F64(i / 2 * 20 + 5))),
-  )
-  expect tab.is_visible("17.8%")
+  tab = open_empty_frame()
   tab.click("Letters")
   tab.type("Brush", "6")
   tab.type("Words", "HI!")
@@ -402,16 +378,6 @@ fn open_at_70_mm(words: Str) -> BrowserTab {
 
 fn chosen_spacing(tab: BrowserTab) -> List<Text> { tab.texts(css(".spacing [aria-pressed=true]")) }
 
-// The ticket's cases are right to within 0.3 mm.
-fn is_near(a: Box, b: Box) -> Bool {
-  [a.0 - b.0, a.1 - b.1, a.2 - b.2, a.3 - b.3].all(error => error.abs() <= 0.3)
-}
-
-fn has_just_these_holes(tab: BrowserTab, boxes: [Box]) -> Bool {
-  holes = polygons_in(sheet_path(tab)).map(polygon => box_round(polygon))
-  holes.size == boxes.size and boxes.all(box => holes.any(hole => is_near(hole, box)))
-}
-
 test "each spacing cuts two Is where its preview showed them, with or without a space between" {
   set_time_limit(3m)
   (words, label, first, second) = each(
@@ -450,7 +416,7 @@ test "Tight makes room for HHHH, and choosing it is no step for Undo" {
   tab.click("Tight")
   expect not tab.is_visible(misfit) and tab.is_visible("100.0%") and tab.is_disabled("Undo")
   tab.click("Cut letters")
-  expect hole_count(tab) == 4 and is_near(holes_box(tab), (11.3, 40.0, 188.7, 110.0))
+  expect hole_count(tab) == 4 and are_alike(holes_box(tab), (11.3, 40.0, 188.7, 110.0), within: 0.3)
 }
 
 test "Fit goes by the spacing" {
@@ -486,10 +452,10 @@ test "the preview keeps its middle as the spacing changes, and Patch letters goe
   tab = open_at_70_mm("II")
   stroke(tab, [(60.0, 60.0)])
   tab.click("Wide")
-  expect is_near(preview_box(tab), (44.0, 25.0, 76.0, 95.0))
+  expect are_alike(preview_box(tab), (44.0, 25.0, 76.0, 95.0), within: 0.3)
   tab.click("Cut letters")
   tab.click("Tight")
-  expect is_near(preview_box(tab), (51.5, 25.0, 68.5, 95.0))
+  expect are_alike(preview_box(tab), (51.5, 25.0, 68.5, 95.0), within: 0.3)
   tab.click("Cut letters")
   expect hole_count(tab) == 4
 
