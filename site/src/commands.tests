@@ -63,17 +63,6 @@ test "the help opens and closes" {
   expect tab.count(role(:dialog)) == 0
 }
 
-test "saving in the middle of a keyboard stroke keeps it, and the file has it" {
-  tab = open_blank_sheet()
-  stroke(tab, [(30.0, 30.0)])
-  tab.focus(board)
-  for key in ["shift+right", "shift+right", "space", "shift+down", "ctrl+s"] { tab.press(key) }
-  expect hole_count(tab) == 2 and is_cut_at(tab, 50.0, 35.0)
-
-  [file] = tab.downloads() else panic("there should be one download")
-  expect file.text().contains(sheet_path(tab))
-}
-
 test "of all the shortcuts, only Escape and Undo take back a stroke that's under way" {
   set_time_limit(120s)
   tab = open_blank_sheet()

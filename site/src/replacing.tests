@@ -1,10 +1,28 @@
 // Blank sheet and the examples, which replace the only design that's kept.
 import test_tabs { BrowserTab, css, open_tab }
-import ./page_helpers { ask_for, board, is_cut_at, open_blank_sheet, ring, sheet_path, stroke }
+import ./page_helpers {
+  ask_for, board, hole_count, is_cut_at, open_blank_sheet, ring, sheet_path, stroke,
+}
 
 with test_tabs
 
 fn is_asking(tab: BrowserTab) -> Bool { tab.is_visible("Replace your design?") }
+
+test "starting again, from an example or a blank sheet, can be undone" {
+  set_time_limit(120s)
+  tab = open_tab("/")
+  owl = sheet_path(tab)
+  tab.click("Examples")
+  tab.click("Flower")
+  expect tab.is_visible("13 islands")
+  tab.click("Examples")
+  tab.click("Fish")
+  expect tab.is_visible("6 islands")
+  tab.click("Blank sheet")
+  expect hole_count(tab) == 0
+  for _ in 0..3 { tab.click("Undo") }
+  expect sheet_path(tab) == owl
+}
 
 test "Blank sheet and an example ask first, and Escape or Keep it changes nothing" {
   set_time_limit(120s)
