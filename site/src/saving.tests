@@ -68,51 +68,41 @@ test "a preview isn't saved, listed as weak or asked about, and letters that are
   expect tab.is_visible("Replace your design?")
 }
 
-test "saving speaks of the preview just when it shows, even if there's nothing to save" {
-  set_time_limit(120s)
-  tab = open_letters("HI")
-  (first, second, is_showing, start) = each(
-    ("Cut", "Letters", true, "There's nothing to save yet."),
-    ("Fit", "Cut", false, "There's nothing to save yet."),
-    ("Fit", "Cut letters", false, "Saved stencil.svg."),
-    ("Cut letters", "Fit", true, "Saved stencil.svg."),
-  )
-  tab.click(first)
-  tab.click(second)
-  tab.press("ctrl+s")
-  expect tab.has_text(css(".toast"), start)
-    and tab.has_text(css(".toast"), preview_note) == is_showing
-}
-
-test "saving doesn't call letters uncut when an Undo has brought back their preview" {
-  set_time_limit(120s)
-  tab = open_letters("HI")
-  tab.click("Cut letters")
-  outlines = sheet_path(tab)
-  tab.click("Cut")
-  stroke(tab, [(30.0, 30.0)])
-  for label in ["Undo", "Letters", "Save outlines"] { tab.click(label) }
-  expect tab.count(preview_lines) == 1 and tab.downloads()[0].text().contains(outlines)
-  expect not tab.has_text(css(".toast"), "aren't cut yet")
-  expect tab.has_text(css(".toast"), preview_note)
-}
-
-test "however the preview came to show, saving says only what's true of it, cut or not" {
-  set_time_limit(3m)
+test "saving speaks of the preview just when it shows, whether or not its letters have been cut" {
+  set_time_limit(6m)
   (steps, is_showing) = each(
+    ("Cut, Letters", true),
+    ("Fit, Cut", false),
     ("Cut letters", false),
-    ("Cut letters, Normal", true),
+    ("Fit, Cut letters", false),
     ("Cut letters, Fit", true),
-    ("Cut letters, Undo, Wide, Redo, Normal", true),
-    ("Cut letters, Wide, Cut letters, Undo", true),
+    ("Cut letters, Normal", true),
     ("Cut letters, Normal, Cut", false),
+    ("Cut letters, Cut, a dot, Undo, Letters", true),
+    ("Cut letters, Wide, Cut letters, Undo", true),
+    ("Cut letters, Undo, Wide, Redo, Normal", true),
   )
-  tab = open_letters("II")
-  tab.type("Brush", "3")
-  tab.type("Height", "15")
-  for label in steps.split_text(", ") { tab.click(label) }
-  tab.click("Save outlines")
+  tab = open_letters("HI")
+  for step in steps.split_text(", ") {
+    if step == "a dot" { stroke(tab, [(30.0, 30.0)]) } else { tab.click(step) }
+  }
+
+  is_cut = steps.contains("Cut letters")
+  outcome = if is_cut {
+    "Saved stencil.svg. Cut or print it at 100%."
+  } else {
+    "There's nothing to save yet. Cut a hole first."
+  }
+
   note = if is_showing { " {preview_note}" } else { "" }
   expect (tab.count(preview_lines) == 1) == is_showing
-  expect tab.texts(css(".toast")) == ["Saved stencil.svg. Cut or print it at 100%.{note} ×"]
+  for is_by_keyboard in [false, true] {
+    if is_by_keyboard { tab.press("ctrl+s") } else { tab.click("Save outlines") }
+    expect tab.texts(css(".toast")) == ["{outcome}{note} ×"]
+    tab.click("Dismiss")
+  }
+
+  expect hole_count(tab) == (if is_cut { 2 } else { 0 })
+  expect tab.downloads().map(file => file.text().contains(sheet_path(tab)))
+    == (if is_cut { [true, true] } else { [] })
 }
