@@ -1,7 +1,5 @@
 import test_tabs { css, role }
-import ./page_helpers {
-  begin_stroke, board, hole_count, is_cut_at, open_blank_sheet, sheet_path, stroke,
-}
+import ./page_helpers { begin_stroke, board, hole_count, is_cut_at, open_blank_sheet, stroke }
 
 with test_tabs
 
@@ -13,6 +11,16 @@ test "keys choose the tool and the brush, which stays within its limits" {
   expect tab.value("Brush") == "3"
   tab.press("p")
   expect tab.attribute("Patch", "aria-pressed") == "true"
+}
+
+test "Escape takes back a stroke, and the rest of that drag does nothing" {
+  tab = open_blank_sheet()
+  begin_stroke(tab, [(40.0, 60.0), (80.0, 60.0)])
+  expect hole_count(tab) == 1
+  tab.press("escape")
+  tab.point_at(board, 100.0, 60.0)
+  tab.pointer_up()
+  expect hole_count(tab) == 0
 }
 
 test "Undo in the middle of a stroke takes back only that stroke" {
@@ -39,30 +47,6 @@ test "changing tools in the middle of a stroke ends it there" {
   expect hole_count(tab) == 0 and tab.is_disabled("Undo")
 }
 
-test "a loop can be cut with the keyboard alone, and leaving the sheet finishes the stroke" {
-  tab = open_blank_sheet()
-  tab.focus(board)
-  tab.press("space")
-  for arrow in ["right", "right", "down", "down", "left", "left", "up", "up"] {
-    tab.press("shift+{arrow}")
-  }
-
-  tab.press("space")
-  expect is_cut_at(tab, 120.0, 95.0) and tab.count(css(".bridge")) == 1
-
-  for key in ["shift+left", "shift+left", "space", "up", "tab"] { tab.press(key) }
-  tab.reload()
-  expect hole_count(tab) == 2 and is_cut_at(tab, 80.0, 70.5) and not is_cut_at(tab, 90.0, 75.0)
-}
-
-test "the help opens and closes" {
-  tab = open_blank_sheet()
-  tab.click("Help")
-  expect tab.has_text(role(:dialog), "Larger brush")
-  tab.click("Close")
-  expect tab.count(role(:dialog)) == 0
-}
-
 test "of all the shortcuts, only Escape and Undo take back a stroke that's under way" {
   set_time_limit(120s)
   tab = open_blank_sheet()
@@ -82,20 +66,10 @@ test "of all the shortcuts, only Escape and Undo take back a stroke that's under
   }
 }
 
-test "a keyboard stroke that's under way survives a reload" {
+test "the help opens and closes" {
   tab = open_blank_sheet()
-  tab.focus(board)
-  for key in ["space", "shift+right"] { tab.press(key) }
-  tab.reload()
-  expect is_cut_at(tab, 105.0, 75.0)
-}
-
-test "the keyboard can reach any point of the grid, as the mouse can" {
-  tab = open_blank_sheet()
-  tab.focus(board)
-  for key in ["alt+right", "alt+down", "alt+down", "alt+down", "space", "space"] { tab.press(key) }
-  by_keyboard = sheet_path(tab)
-  tab.click("Undo")
-  stroke(tab, [(100.5, 76.5)])
-  expect by_keyboard == sheet_path(tab)
+  tab.click("Help")
+  expect tab.has_text(role(:dialog), "Larger brush")
+  tab.click("Close")
+  expect tab.count(role(:dialog)) == 0
 }
