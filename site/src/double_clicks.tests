@@ -78,14 +78,30 @@ table Cover    | opener: Str     | target: Text  | x: F64 | y: F64 | window: (In
   notice       | "Save outlines" | "Dismiss"     | 4.0    | 12.0   | (390, 490)
 }
 
-// Clicks it away, and returns the place on the sheet that a second press lands on, if it slips.
-fn click_away(tab: BrowserTab, cover: Cover, pointer: Pointer) -> (F64, F64) {
+// Clicks it away, and returns the place on the sheet that's `slip` pixels to the left of the click.
+fn click_away(tab: BrowserTab, cover: Cover, pointer: Pointer, slip: F64) -> (F64, F64) {
   tab.click(cover.opener)
   wait(1s)
   box = tab.bounding_box(cover.target)
   press_at(tab, pointer, cover.x, cover.y, target: cover.target)
-  slip = if pointer == :finger { 20.0 } else { 4.0 }
   millimeters_at(tab, box.x + cover.x - slip, box.y + cover.y)
+}
+
+test "a second press may slip farther from the first with a finger than with a mouse" {
+  set_time_limit(3m)
+  (pointer, slip, is_cut) = each(
+    (Pointer.mouse, 5.0, false),
+    (Pointer.mouse, 15.0, true),
+    (Pointer.finger, 20.0, false),
+    (Pointer.finger, 40.0, true),
+  )
+  tab = open_blank_sheet(has_touch_screen: true)
+  tab.resize(1300, 850)
+  press_at(tab, pointer, 30.0, 30.0)
+  (x, y) = click_away(tab, :keep_it, pointer, slip)
+  wait(100ms)
+  press_at(tab, pointer, x, y)
+  expect is_cut_at(tab, x, y) == is_cut and hole_count(tab) == (if is_cut { 2 } else { 1 })
 }
 
 // All that any tool could change.
@@ -110,7 +126,7 @@ test "no second click or tap does anything to the sheet, with any tool, until ha
   for tool in Tool.all.filter(it => it == :cut or cover is not :replace | :menu_item) {
     tab.click(tool.label)
     if tool == :dab { tab.click("Fresh paper") }
-    (x, y) = click_away(tab, cover, pointer)
+    (x, y) = click_away(tab, cover, pointer, if pointer == :finger { 20.0 } else { 4.0 })
     wait(450ms)
     before = drawing_of(tab)
     press_at(tab, pointer, x, y)

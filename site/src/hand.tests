@@ -1,7 +1,8 @@
 // Strokes of Cut and Patch, and the bridges that the page adds for them.
 import test_tabs { css }
 import ./page_helpers {
-  begin_stroke, board, hole_count, is_cut_at, middle_of, open_blank_sheet, square, stroke,
+  begin_stroke, board, has_just_these_holes, hole_count, is_cut_at, middle_of, open_blank_sheet,
+  square, stroke,
 }
 
 with test_tabs
@@ -67,4 +68,19 @@ test "a mirrored half closes into a loop, and a sixfold dot makes six holes" {
   tab.click("Sixfold")
   stroke(tab, [(130.0, 75.0)])
   expect hole_count(tab) == 7 and is_cut_at(tab, 85.0, 101.0) and tab.count(css(".brush")) == 6
+}
+
+test "a mirrored patch is made on both sides, in one step for Undo" {
+  tab = open_blank_sheet()
+  stroke(tab, [(40.0, 75.0), (160.0, 75.0)])
+  for label in ["Patch", "Mirror"] { tab.click(label) }
+  stroke(tab, [(70.0, 65.0), (70.0, 85.0)])
+  expect has_just_these_holes(tab, [
+    (37.0, 72.0, 67.0, 78.0),
+    (73.0, 72.0, 127.0, 78.0),
+    (133.0, 72.0, 163.0, 78.0),
+  ])
+
+  tab.click("Undo")
+  expect has_just_these_holes(tab, [(37.0, 72.0, 163.0, 78.0)])
 }

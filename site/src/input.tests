@@ -1,8 +1,20 @@
 // Working the tool by mouse, touch and keyboard. pinches.tests and double_clicks.tests have more.
 import test_tabs { css }
-import ./page_helpers { board, hole_count, is_cut_at, open_blank_sheet, sheet_path, stroke }
+import ./page_helpers {
+  board, has_just_these_holes, hole_count, is_cut_at, open_blank_sheet, press_at, sheet_path,
+  stroke,
+}
 
 with test_tabs
+
+test "only the left mouse button cuts" {
+  tab = open_blank_sheet()
+  tab.point_at(board, 50.0, 50.0)
+  tab.right_click(board)
+  expect hole_count(tab) == 0 and tab.is_disabled("Undo")
+  press_at(tab, :mouse, 50.0, 50.0)
+  expect has_just_these_holes(tab, [(47.0, 47.0, 53.0, 53.0)]) and tab.is_visible("99.9%")
+}
 
 test "a second finger doesn't disturb a stroke, and a touch that's interrupted cuts nothing" {
   tab = open_blank_sheet()

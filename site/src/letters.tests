@@ -2,8 +2,8 @@
 import test_tabs { css, open_tab }
 import ./letter_helpers { disabled_buttons, misfit, open_letters, preview_box, preview_lines }
 import ./page_helpers {
-  are_alike, ask_for, hole_count, holes_box, legend, middle_of, open_blank_sheet, open_empty_frame,
-  ring, sheet_path, stroke,
+  are_alike, ask_for, box_round_holes, hole_count, legend, middle_of, open_blank_sheet,
+  open_empty_frame, ring, sheet_path, stroke,
 }
 
 with test_tabs
@@ -12,7 +12,7 @@ test "Cut letters cuts an I where its preview was, and the preview goes" {
   set_time_limit(120s)
   tab = open_letters("i")
   tab.click("Cut letters")
-  expect hole_count(tab) == 1 and are_alike(holes_box(tab), (97.0, 60.0, 103.0, 90.0))
+  expect hole_count(tab) == 1 and are_alike(box_round_holes(tab), (97.0, 60.0, 103.0, 90.0))
   expect tab.is_visible("99.4%") and tab.count(preview_lines) == 0 and disabled_buttons(tab) == 2
 
   for (height, brush, box) in [
@@ -22,7 +22,7 @@ test "Cut letters cuts an I where its preview was, and the preview goes" {
     tab.type("Height", height)
     tab.type("Brush", brush)
     tab.click("Cut letters")
-    expect hole_count(tab) == 1 and are_alike(holes_box(tab), box)
+    expect hole_count(tab) == 1 and are_alike(box_round_holes(tab), box)
   }
 }
 
@@ -35,7 +35,7 @@ test "two lines are cut as they're previewed, with no mirror, in one step for Un
   previewed = preview_box(tab)
   tab.click("Cut letters")
   expect legend(tab) == ["3 islands", "3 automatic", "0 yours"] and hole_count(tab) == 7
-  expect are_alike(holes_box(tab), previewed)
+  expect are_alike(box_round_holes(tab), previewed)
   with_mirror = sheet_path(tab)
 
   tab.click("Undo")
@@ -120,7 +120,7 @@ test "the buttons are disabled on the frame, for an unknown character, and for n
   stroke(tab, [(100.0, 24.0)])
   expect disabled_buttons(tab) == 0
   tab.click("Cut letters")
-  expect are_alike(holes_box(tab), (97.0, 9.0, 103.0, 39.0))
+  expect are_alike(box_round_holes(tab), (97.0, 9.0, 103.0, 39.0))
 }
 
 test "the most words that the box takes can be fitted and dragged, and the fullest sheet is cut" {

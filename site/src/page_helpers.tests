@@ -138,13 +138,17 @@ fn box_round(points: [(F64, F64)]) -> Box {
   (xs.min() else 0.0, ys.min() else 0.0, xs.max() else 0.0, ys.max() else 0.0)
 }
 
-// The box round all of the holes together.
-pub fn holes_box(tab: BrowserTab) -> Box {
+pub fn box_round_holes(tab: BrowserTab) -> Box {
   box_round(polygons_in(sheet_path(tab)).flat_map(polygon => polygon))
+}
+
+pub fn hole_boxes(tab: BrowserTab) -> List<Box> {
+  polygons_in(sheet_path(tab)).map(polygon => box_round(polygon))
 }
 
 // Each hole is within 0.3 mm of one of these boxes.
 pub fn has_just_these_holes(tab: BrowserTab, boxes: [Box]) -> Bool {
-  holes = polygons_in(sheet_path(tab)).map(polygon => box_round(polygon))
-  holes.size == boxes.size and boxes.all(box => holes.any(hole => are_alike(hole, box, within: 0.3)))
+  holes = hole_boxes(tab)
+  holes.size == boxes.size
+    and boxes.all(box => holes.any(hole => are_alike(hole, box, within: 0.3)))
 }

@@ -1,9 +1,10 @@
 import random
 import test_tabs { BrowserTab }
 import ./hand { Tool }
+import ./letter_helpers { preview_box }
 import ./page_helpers {
-  board, hole_count, is_cut_at, millimeters_at, open_phone, polygons_in, press_at, sheet_path,
-  square, stroke,
+  are_alike, board, hole_count, is_cut_at, millimeters_at, open_phone, polygons_in, press_at,
+  sheet_path, square, stroke,
 }
 
 with test_tabs
@@ -94,6 +95,20 @@ test "no pinch changes the design, Undo or Redo, with any tool, and a tap then w
   tab.click("Cut")
   press_at(tab, :finger, 130.0, 110.0)
   expect is_cut_at(tab, 130.0, 110.0)
+}
+
+test "a pinch leaves the preview of the letters where its first finger landed" {
+  set_time_limit(120s)
+  tab = open_phone()
+  tab.click("Letters")
+  tab.type("Words", "I")
+  tab.finger_down(board, 60.0, 50.0)
+  tab.finger_down(board, 110.0, 75.0, finger: 2)
+  tab.finger_move(board, 30.0, 100.0)
+  tab.finger_move(board, 155.0, 75.0, finger: 2)
+  for finger in 1..=2 { tab.finger_up(finger: finger) }
+  expect are_alike(preview_box(tab), (57.0, 35.0, 63.0, 65.0))
+  expect tab.is_visible("100.0%") and tab.is_disabled("Undo")
 }
 
 test "a stroke is kept once its finger has been 10 px from where it landed, even if it comes back" {

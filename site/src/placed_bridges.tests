@@ -1,8 +1,8 @@
 // The Bridge tool, and what becomes of the bridges that it places.
 import test_tabs { BrowserTab, css }
 import ./page_helpers {
-  begin_stroke, board, has_hole_at, is_cut_at, middle_of, number_of, open_blank_sheet, sheet_path,
-  square, stroke,
+  begin_stroke, board, has_hole_at, is_cut_at, legend, middle_of, number_of, open_blank_sheet,
+  sheet_path, square, stroke,
 }
 
 with test_tabs
@@ -50,6 +50,19 @@ test "a placed bridge can be dragged round its island, and stays on the cut" {
   tab.press("escape")
   tab.pointer_up()
   expect middle_of(tab, css(".bridge")) == (60.0, 80.0)
+}
+
+test "a press that slips by half a millimeter takes a bridge off, and one that goes 2 mm moves it" {
+  tab = open_loop_to_bridge()
+  placed = css(".bridge.placed")
+  stroke(tab, [(80.0, 60.0)])
+  expect ends_of(tab, placed) == [77.0, 60.0, 83.0, 60.0]
+
+  stroke(tab, [(80.0, 60.0), (80.0, 60.5)])
+  expect legend(tab) == ["1 island", "1 automatic", "0 yours"]
+  tab.click("Undo")
+  stroke(tab, [(80.0, 60.0), (80.0, 62.0)])
+  expect ends_of(tab, placed) == [77.0, 62.0, 83.0, 62.0]
 }
 
 test "the bridge tool does nothing on uncut sheet" {

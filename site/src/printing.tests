@@ -29,6 +29,18 @@ test "a test dab covers the sheet and lifts it, and the paint is kept off the is
   expect not has_hole_at(painted, 50.0, 50.0) and not has_hole_at(painted, 60.0, 50.0)
 }
 
+test "Dab all over covers fresh paper in the chosen paint, and cuts nothing" {
+  set_time_limit(120s)
+  tab = open_blank_sheet()
+  stroke(tab, square(40.0, 40.0, 20.0))
+  tab.type("Width", "4.5")
+  before = sheet_path(tab)
+  for label in ["Test dab", "Fresh paper", "Poppy", "Dab all over"] { tab.click(label) }
+  wait(3s)
+  expect dab_count(tab) == 120 and tab.count(css(`.print use[fill="hsl(4 78% 52%)"]`)) == 120
+  expect shows_print(tab) and sheet_path(tab) == before
+}
+
 test "dabbing by hand uses the chosen paint, holds the stencil down, and cuts nothing" {
   set_time_limit(120s)
   tab = open_test_print()

@@ -1,6 +1,7 @@
 import test_tabs { BrowserTab, css, open_tab }
 import ./page_helpers {
-  board, has_hole_at, is_cut_at, open_blank_sheet, open_empty_frame, sheet_path, stroke,
+  Box, are_alike, board, has_hole_at, has_just_these_holes, hole_boxes, is_cut_at, open_blank_sheet,
+  open_empty_frame, sheet_path, stroke,
 }
 
 with test_tabs
@@ -45,6 +46,28 @@ test "weak spots are listed with their sizes, and flagged where they are" {
   expect tab.texts(css(".repairs li")) == ["1 Floppy tongue 57 mm long Brace"]
 }
 
+test "necks are listed narrowest first and tongues longest first, and move up as they're mended" {
+  set_time_limit(120s)
+  tab = open_blank_sheet()
+  for y in [40.0, 48.0, 90.0, 97.0] { stroke(tab, [(30.0, y), (60.0, y)]) }
+  stroke(tab, [(100.0, 30.0), (100.0, 75.0), (112.0, 75.0), (112.0, 30.0)])
+  stroke(tab, [(150.0, 30.0), (150.0, 100.0), (162.0, 100.0), (162.0, 30.0)])
+  expect tab.texts(css(".repairs li")) == [
+    "1 Thin neck 1.0 mm wide Widen",
+    "2 Thin neck 2.0 mm wide Widen",
+    "3 Floppy tongue 67 mm long Brace",
+    "4 Floppy tongue 42 mm long Brace",
+  ]
+
+  for repair in ["Widen", "Widen", "Brace"] {
+    expect tab.is_visible("Strengthen all")
+    tab.click("{repair} spot 1")
+  }
+
+  expect tab.texts(css(".repairs li")) == ["1 Floppy tongue 42 mm long Brace"]
+  expect not tab.is_visible("Strengthen all")
+}
+
 test "pointing at a row previews its repair, and its button makes just that one" {
   tab = open_weak_sheet()
   before = sheet_path(tab)
@@ -86,6 +109,25 @@ test "Strengthen all mends the whole owl, as one step" {
   expect tab.is_visible(all_clear) and tab.count(css(".flag")) == 0
   tab.click("Undo")
   expect sheet_path(tab) == before
+}
+
+test "a repair keeps a stroke that's under way, as a step of its own for Undo" {
+  set_time_limit(120s)
+  tab = open_blank_sheet()
+  for y in [40.0, 48.0] { stroke(tab, [(30.0, y), (60.0, y)]) }
+  slits: List<Box> = [(27.0, 37.0, 63.0, 43.0), (27.0, 45.0, 63.0, 51.0)]
+  slot = (117.0, 97.0, 133.0, 103.0)
+  tab.point_at(board, 120.0, 100.0)
+  tab.focus(board)
+  for key in ["space", "shift+right"] { tab.press(key) }
+  tab.click("Widen spot 1")
+  expect tab.is_visible(all_clear) and hole_boxes(tab).any(hole => are_alike(hole, slot))
+
+  tab.click("Undo")
+  expect tab.texts(css(".repairs li")) == ["1 Thin neck 2.0 mm wide Widen"]
+  expect has_just_these_holes(tab, slits + [slot])
+  tab.click("Undo")
+  expect has_just_these_holes(tab, slits)
 }
 
 test "a preview ends with its row, and doesn't come back with the next weak spot" {

@@ -29,6 +29,14 @@ test "the saved file is at true size, and has just the outlines that are shown" 
     and not has_hole_at(path, 50.0, 50.0)
 }
 
+test "the file's title gives the bridges' width" {
+  tab = open_blank_sheet()
+  stroke(tab, square(40.0, 40.0, 20.0))
+  tab.type("Width", "4.5")
+  tab.click("Save outlines")
+  expect tab.downloads()[0].text().contains("<title>A stencil with bridges of 4.5 mm</title>")
+}
+
 test "saving warns of weak spots, and an uncut sheet isn't saved" {
   tab = open_tab("/")
   tab.click("Save outlines")

@@ -4,7 +4,7 @@ import ./letter_helpers {
   disabled_buttons, misfit, open_letters, open_letters_at_70_mm, preview_box, preview_lines,
 }
 import ./page_helpers {
-  are_alike, has_just_these_holes, hole_count, holes_box, legend, sheet_path, stroke,
+  are_alike, box_round_holes, has_just_these_holes, hole_count, legend, sheet_path, stroke,
 }
 
 with test_tabs
@@ -25,7 +25,7 @@ test "each spacing cuts two Is where its preview showed them, with or without a 
   previewed = preview_box(tab)
   tab.click("Cut letters")
   expect has_just_these_holes(tab, [first, second].map(x => (x, 40.0, x + 6.0, 110.0)))
-  expect are_alike(holes_box(tab), previewed) and tab.is_visible("97.2%")
+  expect are_alike(box_round_holes(tab), previewed) and tab.is_visible("97.2%")
 }
 
 test "lines are the same distance apart with each spacing" {
@@ -76,7 +76,8 @@ test "Tight makes room for HHHH, and choosing it is no step for Undo" {
   tab.click("Tight")
   expect not tab.is_visible(misfit) and tab.is_visible("100.0%") and tab.is_disabled("Undo")
   tab.click("Cut letters")
-  expect hole_count(tab) == 4 and are_alike(holes_box(tab), (11.3, 40.0, 188.7, 110.0), within: 0.3)
+  expect hole_count(tab) == 4
+    and are_alike(box_round_holes(tab), (11.3, 40.0, 188.7, 110.0), within: 0.3)
 }
 
 test "Fit goes by the spacing" {
