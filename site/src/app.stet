@@ -16,11 +16,15 @@ import ./rules/design { Design }
 import ./rules/letter { Letter }
 import ./rules/patterns { Pattern }
 import ./toolbar { Toolbar }
+import ./toolbox
 import ./workbench
 
 // A stroke that's dropped is gone for good. So only Escape, Undo and a touch that's interrupted, by
 // the browser or by a pinch, may drop one.
 claim never uses workbench.drop_draft except [commands.drop_stroke, commands.undo, hand.interrupt]
+
+// A stroke never goes on with a different tool.
+claim never uses toolbox.set_tool except [hand.choose]
 
 // Only one design is kept, so the person's own work is never replaced unless they agree to it.
 claim before workbench.replace_design(_) {
@@ -53,7 +57,7 @@ view Page() {
     <main>
       <Toolbar/>
       <div class="stage"><Board/></div>
-      <p class="hint">{hand.tool.hint}</p>
+      <p class="hint">{toolbox.tool.hint}</p>
     </main>
     <aside>
       <panel.Counter/>

@@ -13,6 +13,7 @@ import ./rules/outline
 import ./rules/sheet { frame_width }
 import ./rules/sponge
 import ./rules/symmetry { Symmetry }
+import ./toolbox
 import ./typesetting
 import ./workbench
 
@@ -55,7 +56,7 @@ fn steer(event: KeyEvent) {
 
 pub view Board() {
   <svg
-    class="board tool-{hand.tool.name}"
+    class="board tool-{toolbox.tool.name}"
     viewBox="{-border} {-border} {width + 2.0 * border} {height + 2.0 * border}"
     role="application"
     aria-label="The sheet. The arrow keys move the tool, and Space puts it down or lifts it."
@@ -75,10 +76,10 @@ pub view Board() {
     on.pointerleave={hand.leave()}
   >
     <Mat/>
-    if hand.tool == :dab { <print.Paper/> }
+    if toolbox.tool == :dab { <print.Paper/> }
     <g class="stencil" class.lifted={printing.is_lifted}>
       <Sheet/>
-      if hand.tool == :dab { <print.Smears/> } else { <Annotations/> }
+      if toolbox.tool == :dab { <print.Smears/> } else { <Annotations/> }
     </g>
     if typesetting.is_preview_showing { <letters.Preview/> }
     <Cursor/>
@@ -130,21 +131,21 @@ view Bridges() {
 
 view Cursor() {
   if hand.bridge_to_place is some(bridge) { <Strip bridge={bridge} class="proposed"/> }
-  if hand.tool == :bridge and hand.position is some(point) {
+  if toolbox.tool == :bridge and hand.position is some(point) {
     <circle class="brush" cx={to_mm(point.x)} cy={to_mm(point.y)} r="0.8"/>
   }
-  if hand.tool == :dab and hand.position is some(point) {
+  if toolbox.tool == :dab and hand.position is some(point) {
     <circle class="sponge" cx={to_mm(point.x)} cy={to_mm(point.y)} r={to_mm(sponge.radius)}/>
   }
-  if hand.tool is :cut | :patch {
-    <path class="guides" d={guides(hand.symmetry)}/>
+  if toolbox.tool is :cut | :patch {
+    <path class="guides" d={guides(toolbox.symmetry)}/>
     point = hand.position else return
-    for i, repeat in hand.symmetry.copies([point]) key i {
+    for i, repeat in toolbox.symmetry.copies([point]) key i {
       <circle
         class="brush"
         cx={to_mm(repeat[0].x)}
         cy={to_mm(repeat[0].y)}
-        r={F64(hand.brush_mm) / 2.0}
+        r={F64(toolbox.brush_mm) / 2.0}
       />
     }
   }

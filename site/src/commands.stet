@@ -1,11 +1,12 @@
-// What the header's buttons and the keyboard's shortcuts do.
+// What the keyboard's shortcuts do, and the controls that do the same.
 import browser
 import widgets/dialog
 import widgets/shortcuts { Command }
 import widgets/toasts
-import ./hand { Tool }
+import ./hand
 import ./rules/cutting_file
 import ./rules/design { Design }
+import ./toolbox { Tool }
 import ./typesetting
 import ./workbench
 
@@ -34,13 +35,18 @@ pub fn list() -> List<Command<Action>> {
 pub fn run(chosen: Action) {
   match chosen {
     :choose(tool) => hand.choose(tool)
-    :resize_brush(step) => hand.set_brush_mm(hand.brush_mm + step)
+    :resize_brush(step) => set_brush_mm(toolbox.brush_mm + step)
     :cancel => drop_stroke()
     :undo => undo()
     :redo => redo()
     :save => save()
     :show_help => show_help()
   }
+}
+
+pub fn set_brush_mm(width: Int) {
+  toolbox.set_brush_mm(width)
+  typesetting.follow_brush()
 }
 
 pub fn drop_stroke() { hand.cancel() }

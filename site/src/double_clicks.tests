@@ -1,10 +1,10 @@
 // A double click on something that its first press takes away, so that the second meets the sheet.
 import test_tabs { BrowserTab, css, wait }
-import ./hand { Tool }
 import ./page_helpers {
   Pointer, hole_count, is_cut_at, millimeters_at, open_blank_sheet, press_at, ring, sheet_path,
   stroke,
 }
+import ./toolbox { Tool }
 
 with test_tabs
 

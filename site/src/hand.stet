@@ -1,28 +1,14 @@
-// The tool that's in hand, and what pressing, moving and letting go do with it.
+// What pressing, moving and letting go do with the tool that's in hand.
 import ./printing
 import ./rules/bridge { Bridge }
 import ./rules/brush { Brush, Effect }
 import ./rules/geometry { Point, millimeter }
 import ./rules/grid
 import ./rules/span
-import ./rules/symmetry { Symmetry }
+import ./rules/symmetry
+import ./toolbox { Tool }
 import ./typesetting
 import ./workbench
-
-pub table Tool | label: Str | hint: Str {
-  cut          | "Cut"      | "Draw to cut. Close a loop, and a bridge appears to hold its middle."
-  patch        | "Patch"    | "Draw to put sheet back."
-  bridge       | "Bridge"   | "Click a cut to place your own bridge. Drag one of yours to move it, or click it to take it off."
-  letters      | "Letters"  | "Type your words. Click or drag on the sheet to place them, and then cut them."
-  dab          | "Test dab" | "Sponge paint over the stencil. Let go, and it lifts to show the print."
-}
-
-pub const least_brush_mm = 3
-pub const most_brush_mm = 24
-
-pub var tool = Tool.cut
-pub var brush_mm = 6
-pub var symmetry = Symmetry.single
 
 // Where the tool is, while it's over the mat.
 pub var position: Point? = none
@@ -49,31 +35,24 @@ pub live bridge_to_place = if @aim is some(point) and @bridge_to_take_off is non
   none
 }
 
-live aim: Point? = if @tool == :bridge and @pressed is none { @position } else { none }
+live aim: Point? = if toolbox.tool == :bridge and @pressed is none { @position } else { none }
 
 pub fn choose(tool: Tool) {
   finish()
-  @tool = tool
+  toolbox.set_tool(tool)
   if tool == :dab { printing.dab_all_over() } else { printing.clear() }
 }
-
-pub fn set_brush_mm(width: Int) {
-  @brush_mm = width.clamp(least_brush_mm, most_brush_mm)
-  if @tool == :letters { typesetting.show_again() }
-}
-
-pub fn set_symmetry(symmetry: Symmetry) { @symmetry = symmetry }
 
 pub fn press(pointer: Int, point: Point) {
   release_keyboard()
   if @pressed is not none { return }
   @position = point
   @pressed = Press { pointer, start: point, held: @bridge_to_take_off }
-  if @tool == :dab {
+  if toolbox.tool == :dab {
     printing.hold_down()
     printing.dab_at(point)
   } else {
-    if @tool != :letters { workbench.begin_draft() }
+    if toolbox.tool != :letters { workbench.begin_draft() }
     apply(point, point)
   }
 }
@@ -111,7 +90,7 @@ pub fn cancel() {
 }
 
 fn let_go() {
-  if @pressed.take() is not none and @tool == :dab { printing.lift_soon() }
+  if @pressed.take() is not none and toolbox.tool == :dab { printing.lift_soon() }
 }
 
 pub fn leave() {
@@ -122,7 +101,7 @@ pub fn leave() {
 const keyboard = -100
 
 pub fn nudge(across: Int, down: Int) {
-  if @tool == :letters {
+  if toolbox.tool == :letters {
     return typesetting.move_to(stepped(typesetting.middle, across, down))
   }
 
@@ -135,7 +114,7 @@ fn stepped(from: Point, across: Int, down: Int) -> Point {
 
 pub fn press_or_release() {
   // The arrows have already placed the letters, and only their buttons cut them.
-  if @tool == :letters { return }
+  if toolbox.tool == :letters { return }
   if @pressed is none { press(keyboard, @position else symmetry.center) } else { release(keyboard) }
 }
 
@@ -152,7 +131,7 @@ task finish_on_leaving {
 
 fn apply(from: Point, to: Point) {
   current = @pressed else return
-  match @tool {
+  match toolbox.tool {
     :cut => draw(:cut, from, to)
     :patch => draw(:patch, from, to)
     :bridge => carry_bridge(current, to)
@@ -162,7 +141,8 @@ fn apply(from: Point, to: Point) {
 }
 
 fn draw(effect: Effect, from: Point, to: Point) {
-  workbench.draw(Brush { effect, width: @brush_mm * millimeter }, @symmetry.copies([from, to]))
+  lines = toolbox.symmetry.copies([from, to])
+  workbench.draw(Brush { effect, width: toolbox.brush_mm * millimeter }, lines)
 }
 
 // A bridge that's dragged off the cuts stays where it last fitted.

@@ -39,7 +39,7 @@ pub view Controls(children: view()) {
     <div class="outcome">
       <DrawButtons/>
       <div class="status-lines" role="status">
-        if typesetting.is_done {
+        if typesetting.is_preview_hidden {
           <p class="muted">"Edit or move the words to use them again."</p>
         }
         if typesetting.preview.unknown is some(name) { <p class="danger">"Can't cut {name}"</p> }

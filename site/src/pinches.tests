@@ -1,11 +1,11 @@
 import random
 import test_tabs { BrowserTab }
-import ./hand { Tool }
 import ./letter_helpers { preview_box }
 import ./page_helpers {
   are_alike, board, hole_count, is_cut_at, millimeters_at, open_phone, polygons_in, press_at,
   sheet_path, square, stroke,
 }
+import ./toolbox { Tool }
 
 with test_tabs
 

@@ -1,15 +1,17 @@
 // The tools, and the settings of the one that's in hand.
 import icons { Icon }
-import ./hand { Tool }
+import ./commands
+import ./hand
 import ./letters
 import ./print
 import ./rules/symmetry { Symmetry }
+import ./toolbox { Tool }
 
 pub view Toolbar() {
   <div class="toolbar">
     <div class="segmented tools" role="group" aria-label="Tool">
       for tool in Tool.all {
-        <button aria-pressed={hand.tool == tool} on.click={hand.choose(tool)}>
+        <button aria-pressed={toolbox.tool == tool} on.click={hand.choose(tool)}>
           match tool {
             :cut => <Icon name={icons.scissors}/>
             :bridge => <Icon name={icons.link}/>
@@ -21,12 +23,12 @@ pub view Toolbar() {
         </button>
       }
     </div>
-    if hand.tool is :cut | :patch {
+    if toolbox.tool is :cut | :patch {
       <BrushSlider/>
       <Symmetries/>
     }
-    if hand.tool == :letters { <letters.Controls><BrushSlider/></letters.Controls> }
-    if hand.tool == :dab { <print.Controls/> }
+    if toolbox.tool == :letters { <letters.Controls><BrushSlider/></letters.Controls> }
+    if toolbox.tool == :dab { <print.Controls/> }
   </div>
 }
 
@@ -36,19 +38,19 @@ view BrushSlider() {
     <input
       id="brush"
       type="range"
-      min={hand.least_brush_mm}
-      max={hand.most_brush_mm}
-      value={hand.brush_mm}
-      on.input={hand.set_brush_mm(value)}
+      min={toolbox.least_brush_mm}
+      max={toolbox.most_brush_mm}
+      value={toolbox.brush_mm}
+      on.input={commands.set_brush_mm(value)}
     />
-    <output for="brush">"{hand.brush_mm} mm"</output>
+    <output for="brush">"{toolbox.brush_mm} mm"</output>
   </div>
 }
 
 view Symmetries() {
   <div class="segmented" role="group" aria-label="Symmetry">
     for symmetry in Symmetry.all {
-      <button aria-pressed={hand.symmetry == symmetry} on.click={hand.set_symmetry(symmetry)}>
+      <button aria-pressed={toolbox.symmetry == symmetry} on.click={toolbox.set_symmetry(symmetry)}>
         {symmetry.label}
       </button>
     }

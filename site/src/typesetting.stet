@@ -1,10 +1,10 @@
 // The lettering that's being got ready. It's no part of the design, and lasts until a reload.
-import ./hand
 import ./rules/brush { Effect }
 import ./rules/geometry { Point }
 import ./rules/lettering { Height, Imprint, Lettering, Spacing, Style }
 import ./rules/symmetry
 import ./rules/words { Words }
+import ./toolbox
 import ./workbench
 
 pub const most_characters = 200
@@ -14,14 +14,14 @@ pub var height_mm: Height = 30
 pub var spacing = Spacing.normal
 pub var middle = symmetry.center
 
-// The letters have been cut or patched just as they are, so their preview is hidden.
-pub var is_done = false
+// The preview hides once its letters are cut or patched, until something brings it back.
+pub var is_preview_hidden = false
 
 live wording = Words.of(@typed)
 
 live style = Style {
   height_mm: @height_mm,
-  brush_mm: hand.brush_mm,
+  brush_mm: toolbox.brush_mm,
   spacing: @spacing,
   bridge_width: workbench.bridge_width,
 }
@@ -29,7 +29,7 @@ live style = Style {
 pub live preview = Lettering(@wording, @style)
 
 pub live is_preview_showing =
-  hand.tool == :letters and not @is_done and not @preview.letters.is_empty()
+  toolbox.tool == :letters and not @is_preview_hidden and not @preview.letters.is_empty()
 
 pub live fits = @preview.fits_at(@middle)
 
@@ -51,6 +51,11 @@ pub fn set_spacing(spacing: Spacing) {
   show_again()
 }
 
+// The Brush is shared with Cut and Patch, and moving it for them leaves the preview hidden.
+pub fn follow_brush() {
+  if toolbox.tool == :letters { show_again() }
+}
+
 pub fn move_to(middle: Point) {
   @middle = middle
   show_again()
@@ -64,11 +69,11 @@ pub fn fit() {
 pub fn draw(effect: Effect) {
   if not @can_draw { return }
   workbench.draw_letters(@preview, effect, @middle)
-  @is_done = true
+  @is_preview_hidden = true
 }
 
 pub fn hide_if_same_as(imprint: Imprint) {
-  if imprint == @preview.imprint_at(@middle) { @is_done = true }
+  if imprint == @preview.imprint_at(@middle) { @is_preview_hidden = true }
 }
 
-pub fn show_again() { @is_done = false }
+pub fn show_again() { @is_preview_hidden = false }
