@@ -8,8 +8,8 @@ import widgets/tooltips
 import ./board { Board }
 import ./commands
 import ./hand
+import ./input { Overlay }
 import ./letters
-import ./overlays { Overlay }
 import ./panel
 import ./repairs { Repairs }
 import ./rules/design { Design }
@@ -21,7 +21,7 @@ import ./workbench
 
 // A stroke that's dropped is gone for good. So only Escape, Undo and a touch that's interrupted, by
 // the browser or by a pinch, may drop one.
-claim never uses workbench.drop_draft except [commands.drop_stroke, commands.undo, hand.interrupt]
+claim never uses workbench.drop_draft except [commands.drop_stroke, commands.undo, input.interrupt]
 
 // A stroke never goes on with a different tool.
 claim never uses toolbox.set_tool except [hand.choose]

@@ -1,13 +1,12 @@
 // The cutting mat, with the sheet on it. The drawing's units are millimeters.
 import ./hand
+import ./input
 import ./letters
-import ./overlays
-import ./pinches
 import ./print
 import ./printing
 import ./repairs
 import ./rules/bridge { Bridge }
-import ./rules/geometry { Point, millimeter, to_mm }
+import ./rules/geometry { Point, to_mm }
 import ./rules/grid
 import ./rules/outline
 import ./rules/sheet { frame_width }
@@ -28,32 +27,6 @@ fn point_of(event: PointerEvent) -> Point {
   Point.from_mm(event.x * scale - border, event.y * scale - border)
 }
 
-fn press(event: PointerEvent) {
-  pinches.land(event)
-  if event.button != 0 or pinches.includes(event.id) or overlays.is_second_press(event) { return }
-  hand.press(event.id, point_of(event))
-}
-
-fn move(event: PointerEvent) {
-  pinches.move(event)
-  if not pinches.includes(event.id) { hand.move(event.id, point_of(event)) }
-}
-
-fn steer(event: KeyEvent) {
-  if event.ctrl or event.meta { return }
-  step = if event.shift { 10 * millimeter } else if event.alt { grid.pitch } else { 2 * millimeter }
-  match event.key {
-    "ArrowLeft" => hand.nudge(-step, 0)
-    "ArrowRight" => hand.nudge(step, 0)
-    "ArrowUp" => hand.nudge(0, -step)
-    "ArrowDown" => hand.nudge(0, step)
-    " " | "Enter" if not event.alt => if not event.repeat { hand.press_or_release() }
-    else => return
-  }
-
-  event.prevent_default()
-}
-
 pub view Board() {
   <svg
     class="board tool-{toolbox.tool.name}"
@@ -61,18 +34,12 @@ pub view Board() {
     role="application"
     aria-label="The sheet. The arrow keys move the tool, and Space puts it down or lifts it."
     tabindex="0"
-    on.keydown={steer(event)}
-    on.blur={hand.release_keyboard()}
-    on.pointerdown={press(event)}
-    on.pointermove={move(event)}
-    on.pointerup={
-      pinches.lift(event.id)
-      hand.release(event.id)
-    }
-    on.pointercancel={
-      pinches.lift(event.id)
-      hand.interrupt(event.id)
-    }
+    on.keydown={input.key_down(event)}
+    on.blur={input.release_keyboard()}
+    on.pointerdown={input.pointer_down(event, point_of(event))}
+    on.pointermove={input.pointer_move(event, point_of(event))}
+    on.pointerup={input.pointer_up(event.id)}
+    on.pointercancel={input.pointer_cancel(event.id)}
     on.pointerleave={hand.leave()}
   >
     <Mat/>

@@ -49,6 +49,8 @@ pub fn set_brush_mm(width: Int) {
   typesetting.follow_brush()
 }
 
+// Escape has a function of its own so that the claim in app.stet can let it drop a stroke, without
+// letting off every other shortcut in `run`.
 pub fn drop_stroke() { hand.cancel() }
 
 // In the middle of a stroke, that stroke is the thing to take back.

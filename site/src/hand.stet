@@ -1,11 +1,12 @@
-// What pressing, moving and letting go do with the tool that's in hand.
+// What a press of each tool does. input.stet decides which pointer or key is pressing.
+//
+// Cut, Patch and Bridge work on a draft of the design, so a press ends in one of two ways: `finish`
+// keeps the draft, and `cancel` drops it.
 import ./printing
 import ./rules/bridge { Bridge }
 import ./rules/brush { Brush, Effect }
 import ./rules/geometry { Point, millimeter }
-import ./rules/grid
 import ./rules/span
-import ./rules/symmetry
 import ./toolbox { Tool }
 import ./typesetting
 import ./workbench
@@ -14,13 +15,14 @@ import ./workbench
 pub var position: Point? = none
 
 data Press {
-  pointer: Int,  // Any other, such as a resting palm, is ignored until this one lifts.
   start: Point,
   held: Bridge?,  // The placed bridge that was pressed on.
   is_drag: Bool = false,
 }
 
 var pressed: Press? = none
+
+pub live is_down = @pressed is not none
 
 // What a click of the bridge tool would take off, or else place.
 pub live bridge_to_take_off = if @aim is some(point) {
@@ -35,7 +37,7 @@ pub live bridge_to_place = if @aim is some(point) and @bridge_to_take_off is non
   none
 }
 
-live aim: Point? = if toolbox.tool == :bridge and @pressed is none { @position } else { none }
+live aim: Point? = if toolbox.tool == :bridge and not @is_down { @position } else { none }
 
 pub fn choose(tool: Tool) {
   finish()
@@ -43,83 +45,53 @@ pub fn choose(tool: Tool) {
   if tool == :dab { printing.dab_all_over() } else { printing.clear() }
 }
 
-pub fn press(pointer: Int, point: Point) {
-  release_keyboard()
-  if @pressed is not none { return }
+pub fn press(point: Point) {
+  // The position comes first, since it says which bridge is being pressed on.
   @position = point
-  @pressed = Press { pointer, start: point, held: @bridge_to_take_off }
-  if toolbox.tool == :dab {
-    printing.hold_down()
-    printing.dab_at(point)
-  } else {
-    if toolbox.tool != :letters { workbench.begin_draft() }
-    apply(point, point)
+  @pressed = Press { start: point, held: @bridge_to_take_off }
+  match toolbox.tool {
+    :cut | :patch | :bridge => {
+      workbench.begin_draft()
+      drag(point, point)
+    }
+    :letters => typesetting.move_to(point)
+    :dab => {
+      printing.hold_down()
+      printing.dab_at(point)
+    }
   }
 }
 
-pub fn move(pointer: Int, point: Point) {
-  if edit @pressed is some(pressed) {
-    if pressed.pointer != pointer { return }
-    if pressed.start.distance(point) > millimeter { pressed.is_drag = true }
+pub fn move(point: Point) {
+  if edit @pressed is some(pressed) and pressed.start.distance(point) > millimeter {
+    pressed.is_drag = true
   }
 
-  apply(@position else point, point)
+  drag(@position else point, point)
   @position = point
 }
 
-pub fn release(pointer: Int) {
+// Whatever was pressing has let go, so unless it was dragged, this was a click.
+pub fn release() {
   ended = @pressed else return
-  if ended.pointer != pointer { return }
   if ended.held is not none and not ended.is_drag { workbench.swap_bridge(ended.held, none) }
   finish()
 }
 
-// Lifts the tool, and keeps what it has done so far.
+pub fn leave() {
+  if not @is_down { @position = none }
+}
+
 pub fn finish() {
-  let_go()
+  lift()
   workbench.keep_draft()
 }
 
-pub fn interrupt(pointer: Int) {
-  if @pressed?.pointer == pointer { cancel() }
-}
-
+// app.stet has a claim about what may call this.
 pub fn cancel() {
-  let_go()
+  lift()
   workbench.drop_draft()
 }
-
-fn let_go() {
-  if @pressed.take() is not none and toolbox.tool == :dab { printing.lift_soon() }
-}
-
-pub fn leave() {
-  if @pressed is none { @position = none }
-}
-
-// The keyboard works the tool as one more pointer, which no real one shares a number with.
-const keyboard = -100
-
-pub fn nudge(across: Int, down: Int) {
-  if toolbox.tool == :letters {
-    return typesetting.move_to(stepped(typesetting.middle, across, down))
-  }
-
-  move(keyboard, stepped(@position else symmetry.center, across, down))
-}
-
-fn stepped(from: Point, across: Int, down: Int) -> Point {
-  Point { x: (from.x + across).clamp(0, grid.width), y: (from.y + down).clamp(0, grid.height) }
-}
-
-pub fn press_or_release() {
-  // The arrows have already placed the letters, and only their buttons cut them.
-  if toolbox.tool == :letters { return }
-  if @pressed is none { press(keyboard, @position else symmetry.center) } else { release(keyboard) }
-}
-
-// A stroke that the keyboard began would otherwise stay unfinished, and lock out the pointer.
-pub fn release_keyboard() { release(keyboard) }
 
 // The keyboard leaves the tool down, so the page can be closed in the middle of a long stroke.
 task finish_on_leaving {
@@ -129,7 +101,11 @@ task finish_on_leaving {
   }
 }
 
-fn apply(from: Point, to: Point) {
+fn lift() {
+  if @pressed.take() is not none and toolbox.tool == :dab { printing.lift_soon() }
+}
+
+fn drag(from: Point, to: Point) {
   current = @pressed else return
   match toolbox.tool {
     :cut => draw(:cut, from, to)

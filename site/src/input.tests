@@ -16,6 +16,9 @@ test "only the left mouse button cuts" {
   expect has_just_these_holes(tab, [(47.0, 47.0, 53.0, 53.0)]) and tab.is_visible("99.9%")
 }
 
+// A test's browser has no middle button to press.
+expect [0, 1, 2].map(button => is_main_button(PointerEvent { button })) == [true, false, false]
+
 test "a second finger doesn't disturb a stroke, and a touch that's interrupted cuts nothing" {
   tab = open_blank_sheet()
   tab.finger_down(board, 40.0, 60.0)
