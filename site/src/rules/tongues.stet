@@ -1,11 +1,11 @@
 // A tongue is a part that sticks out a long way from a narrow root, so that a sponge would lift it.
 // A large island on a single bridge is one too.
+import ./braces
 import ./bridge { Bridge }
 import ./chords { Chord, Lobe }
 import ./geometry { Point, to_mm }
-import ./grid { Node }
+import ./grid
 import ./outline { Outline }
-import ./sheet { Sheet }
 import ./stencil { Stencil }
 
 // To be floppy, a tongue has to reach this far, and this many times the width of its root.
@@ -25,7 +25,7 @@ pub fn tongues_among(found: [Chord], outlines: [Outline], stencil: Stencil) -> L
 
   var candidates = found.filter_map(chord => floppy_part(chord, outlines))
   candidates.sort_by(it => least_slenderness * it.root.length - it.reach)
-  first_of_each(candidates, outlines).map(it => braced(it, outlines[it.lobe.outline], stencil))
+  first_of_each(candidates, outlines).map(it => tongue_of(it, outlines[it.lobe.outline], stencil))
 }
 
 // Every chord along a tongue cuts off some of it, so only the first, which is the floppiest, is
@@ -79,52 +79,13 @@ fn reaches(lobe: Lobe, traced: Outline, root: Point, needed: Int) -> Bool {
   false
 }
 
-fn braced(candidate: Candidate, traced: Outline, stencil: Stencil) -> Tongue {
+fn tongue_of(candidate: Candidate, traced: Outline, stencil: Stencil) -> Tongue {
   (lobe, root) = (candidate.lobe, candidate.root.middle)
   edge = lobe.edge(traced)
-  rest =
+  bank =
     List.filled_by(traced.points.size - lobe.size, step => traced.at(lobe.first + lobe.size + step))
   tip = edge.max_by(point => point.squared_distance(root)) else panic("a lobe has an edge")
   reach = tip.distance(root)
 
-  far_end = footholds(stencil, edge, rest, point => point.distance(root) >= reach * 2 / 3)
-  far_bank = footholds(stencil, rest, edge, point => point.distance(root) >= reach / 3)
-  braces = far_end.filter_map(from => {
-    to = try far_bank.min_by(node => Bridge { from, to: node }.squared_length())
-    Bridge { from, to }
-  })
-
-  brace = braces.min_by(it => cost_of(it, root, stencil.pieces.sheet))
-  Tongue { lobe, tip, reach, edge, brace }
-}
-
-// A brace is worth some more length if it's nearer the tip, or stands on broader material. On the
-// very point of a tongue, it would only make a neck.
-fn cost_of(brace: Bridge, root: Point, cut: Sheet) -> Int {
-  footing = cut.footing(brace.from) + cut.footing(brace.to)
-  brace.length() - brace.start().distance(root) / 4 - 60 * footing
-}
-
-// The nodes that a brace could stand on, beside the far part of one side of a hole. It can't stand
-// on another bridge, so if that part is all bridges, it stands where this side's bridges do.
-fn footholds(
-  stencil: Stencil,
-  side: [Point],
-  other_side: [Point],
-  is_far: fn(Point) -> Bool,
-) -> List<Node> {
-  cut = stencil.pieces.sheet
-  beside = side.filter(is_far)
-    .filter_map(point => grid.corners_round(point).first_where(node => cut.has(node)))
-  if not beside.is_empty() { return beside }
-
-  stencil.bridges().flat_map(bridge => [bridge.from, bridge.to]).filter(node => {
-    end = grid.position(node)
-    is_far(end) and is_nearer(end, side, other_side)
-  })
-}
-
-fn is_nearer(point: Point, side: [Point], other_side: [Point]) -> Bool {
-  least = side.map(it => it.squared_distance(point)).min() else return false
-  other_side.all(it => it.squared_distance(point) > least)
+  Tongue { lobe, tip, reach, edge, brace: braces.best_brace(stencil, root, reach, edge, bank) }
 }
