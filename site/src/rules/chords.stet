@@ -1,6 +1,7 @@
 // Measures how wide the material is, by straight lines across it from one edge to another.
 import ./bridge { most_width }
 import ./geometry { Point }
+import ./lobes { Lobe }
 import ./outline { Outline }
 import ./sheet { Sheet }
 
@@ -27,21 +28,6 @@ pub data Edge {
   after: Point,
   inward_x: F64,
   inward_y: F64,
-}
-
-// What would come away if the material were cut along a chord. Its edge is `size` points of one
-// outline, beginning at `first`. It has a head if some of it is about twice as wide as the chord.
-pub data Lobe { outline: Int, first: Int, size: Int, area: F64, edge_length: F64, has_head: Bool }
-
-pub fn Lobe.edge(self, traced: Outline) -> List<Point> {
-  List.filled_by(@size, step => traced.at(@first + step))
-}
-
-pub fn Lobe.overlaps(self, other: Lobe, outlines: [Outline]) -> Bool {
-  size = outlines[@outline].points.size
-  @outline == other.outline
-    and ((other.first - @first).floor_mod(size) < @size
-      or (@first - other.first).floor_mod(size) < other.size)
 }
 
 // A chord between two different holes cuts nothing off, so it has no lobe. One that isn't solid

@@ -1,7 +1,8 @@
 // A sliver is a hair of material, which a sponge would bend or tear off even though it's short.
 import ./bridge { Width, least_width }
-import ./chords { Chord, Lobe }
+import ./chords { Chord }
 import ./geometry { Point }
+import ./lobes { Lobe }
 import ./necks { Neck }
 import ./outline { Outline }
 import ./tongues { Tongue }
@@ -62,7 +63,7 @@ fn holds(whole: Lobe, part: Lobe, outlines: [Outline]) -> Bool {
 fn tip_and_reach(lobe: Lobe, traced: Outline) -> (Point, Int)? {
   last = lobe.first + lobe.size - 1
   middle = traced.at(lobe.first).halfway_to(traced.at(last))
-  tip = try lobe.edge(traced).max_by(point => point.squared_distance(middle))
+  tip = lobe.tip(traced, middle)
 
   // Most lobes are mere corners, which no root would make long enough.
   if tip.distance(middle) < least_reach / 2 { return none }

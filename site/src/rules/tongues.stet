@@ -2,9 +2,10 @@
 // A large island on a single bridge is one too.
 import ./braces
 import ./bridge { Bridge }
-import ./chords { Chord, Lobe }
+import ./chords { Chord }
 import ./geometry { Point, to_mm }
 import ./grid
+import ./lobes { Lobe }
 import ./outline { Outline }
 import ./stencil { Stencil }
 
@@ -12,10 +13,14 @@ import ./stencil { Stencil }
 const least_reach = 3000
 const least_slenderness = 6
 
+// However long a lobe's edge is, about this many of its points are plenty to rank it by.
+const ranking_points = 100
+
 // `brace` is a bridge that would tie down its far end. A tongue is flagged even if none is found.
 pub data Tongue { lobe: Lobe, tip: Point, reach: Int, edge: List<Point>, brace: Bridge? }
 
-data Candidate { root: Chord, lobe: Lobe, reach: Int }
+// A floppy lobe. `floppiness` only ranks it against the others along the same tongue.
+data Candidate { root: Point, lobe: Lobe, floppiness: Int }
 
 pub fn tongues_among(found: [Chord], outlines: [Outline], stencil: Stencil) -> List<Tongue> {
   // Whatever is found to be floppy shares some of its edge with a tongue that's flagged.
@@ -24,7 +29,7 @@ pub fn tongues_among(found: [Chord], outlines: [Outline], stencil: Stencil) -> L
   }
 
   var candidates = found.filter_map(chord => floppy_part(chord, outlines))
-  candidates.sort_by(it => least_slenderness * it.root.length - it.reach)
+  candidates.sort_by(it => -it.floppiness)
   first_of_each(candidates, outlines).map(it => tongue_of(it, outlines[it.lobe.outline], stencil))
 }
 
@@ -50,20 +55,19 @@ spec fn stands_for(flagged: Lobe, part: Lobe, outlines: [Outline]) -> Bool {
       and flagged.overlaps(part, outlines))
 }
 
-fn floppy_part(root: Chord, outlines: [Outline]) -> Candidate? {
-  lobe = try root.lobe
-  needed = max(least_reach, least_slenderness * root.length)
+// This runs for every chord, so it takes short cuts. Only a tongue that's kept has its reach
+// measured in full.
+fn floppy_part(chord: Chord, outlines: [Outline]) -> Candidate? {
+  (lobe, root) = (try chord.lobe, chord.middle)
+  slender_reach = least_slenderness * chord.length
+  needed = max(least_reach, slender_reach)
   if lobe.edge_length / 2.0 < to_mm(needed) { return none }
   traced = outlines[lobe.outline]
-  if not reaches(lobe, traced, root.middle, needed) { return none }
+  if not reaches(lobe, traced, root, needed) { return none }
 
-  // A hundred points are plenty to rank it by, however long the edge is.
-  var reach = needed
-  for step in 0..lobe.size by lobe.size / 100 + 1 {
-    reach = max(reach, traced.at(lobe.first + step).distance(root.middle))
-  }
-
-  Candidate { root, lobe, reach }
+  // The farther it goes past what its root could keep stiff, the floppier it is.
+  rough_tip = lobe.tip(traced, root, stride: lobe.size / ranking_points + 1)
+  Candidate { root, lobe, floppiness: max(needed, rough_tip.distance(root)) - slender_reach }
 }
 
 // Whether any of the lobe's edge is this far from the root. An outline's points are under two grid
@@ -80,11 +84,11 @@ fn reaches(lobe: Lobe, traced: Outline, root: Point, needed: Int) -> Bool {
 }
 
 fn tongue_of(candidate: Candidate, traced: Outline, stencil: Stencil) -> Tongue {
-  (lobe, root) = (candidate.lobe, candidate.root.middle)
+  (lobe, root) = (candidate.lobe, candidate.root)
   edge = lobe.edge(traced)
   bank =
     List.filled_by(traced.points.size - lobe.size, step => traced.at(lobe.first + lobe.size + step))
-  tip = edge.max_by(point => point.squared_distance(root)) else panic("a lobe has an edge")
+  tip = lobe.tip(traced, root)
   reach = tip.distance(root)
 
   Tongue { lobe, tip, reach, edge, brace: braces.best_brace(stencil, root, reach, edge, bank) }
