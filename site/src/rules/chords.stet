@@ -1,7 +1,7 @@
 // Measures how wide the material is, by straight lines across it from one edge to another.
 import ./bridge { most_width }
 import ./geometry { Point }
-import ./lobes { Lobe }
+import ./lobes { Lobe, Part }
 import ./outline { Outline }
 import ./sheet { Sheet }
 
@@ -33,6 +33,8 @@ pub data Edge {
 // A chord between two different holes cuts nothing off, so it has no lobe. One that isn't solid
 // passes over some other hole, as the root of a tongue may if it has holes in it.
 pub data Chord { middle: Point, length: Int, lobe: Lobe?, is_solid: Bool }
+
+pub fn Chord.part(self) -> Part? { Part { root: @middle, lobe: try @lobe } }
 
 // For each point of the outlines, the shortest chord to an edge that faces it, and the shortest to
 // such an edge of its own hole. There's a chord across each place where the material is pinched,

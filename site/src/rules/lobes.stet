@@ -30,3 +30,36 @@ pub fn Lobe.tip(self, traced: Outline, root: Point, stride: Int = 1) -> Point {
 
   tip
 }
+
+// A lobe, and the middle of the chord that cuts it off.
+pub data Part { root: Point, lobe: Lobe }
+
+// Every chord along a tongue or a sliver cuts off some of it, so of the parts that overlap, only
+// the first that's wanted is kept. `is_wanted` isn't asked about the others, so it may be slow.
+pub fn first_of_each(
+  parts: [Part],
+  outlines: [Outline],
+  is_wanted: fn(Part) -> Bool,
+) -> List<Part> {
+  claim every part in parts {
+    if is_wanted(part) {
+      any other in result { stands_for(other.lobe, part.lobe, outlines) }
+    }
+  }
+
+  var kept = List<Part>()
+  for part in parts {
+    if not kept.any(other => other.lobe.overlaps(part.lobe, outlines)) and is_wanted(part) {
+      kept.push(part)
+    }
+  }
+
+  kept
+}
+
+pub spec fn stands_for(flagged: Lobe, part: Lobe, outlines: [Outline]) -> Bool {
+  identical(flagged, part)
+    or (outlines.get(flagged.outline) is some(traced)
+      and not traced.points.is_empty()
+      and flagged.overlaps(part, outlines))
+}

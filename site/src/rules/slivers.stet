@@ -1,8 +1,8 @@
 // A sliver is a hair of material, which a sponge would bend or tear off even though it's short.
-import ./bridge { Width, least_width }
+import ./bridge { Width }
 import ./chords { Chord }
 import ./geometry { Point }
-import ./lobes { Lobe }
+import ./lobes { Lobe, Part }
 import ./necks { Neck }
 import ./outline { Outline }
 import ./tongues { Tongue }
@@ -10,6 +10,9 @@ import ./tongues { Tongue }
 // A sliver reaches at least this far, from a root that's narrower than this.
 const least_reach = 1000
 const root_limit = 150
+
+// A chord may be a little too long to be a root, and still have one beside it.
+const chord_limit = root_limit + 20
 
 // A root is looked for along this many points of the outline, behind each end of a chord.
 const root_search = 4
@@ -29,47 +32,33 @@ pub fn slivers_among(
   on_tongues = Set.of(flagged_tongues.flat_map(tongue => tongue.edge))
   narrow = found.filter(chord => necks.is_narrow(chord, width) and not in_necks.has(chord.middle))
 
-  // A chord may be a little too long to be a root, and still have one beside it.
-  thinnest = narrow.filter(chord => necks.is_narrow(chord, least_width))
+  // Of the parts along one sliver, the one that has most of it is kept.
+  thin = narrow.filter(chord => chord.length < chord_limit).filter_map(chord => chord.part())
+  kept = lobes.first_of_each(thin.sorted_by(part => -part.lobe.size), outlines, part => {
+    traced = outlines[part.lobe.outline]
+    keeps_off(part.lobe, traced, on_tongues) and is_long_enough(part, traced)
+  })
 
-  // Every chord along a sliver cuts off some of it, so only the one that cuts off most is kept.
-  var slivers = List<Sliver>(), kept = List<Lobe>()
-  for lobe in thinnest.filter_map(chord => chord.lobe).sorted_by(it => -it.size) {
-    traced = outlines[lobe.outline]
-    if kept.any(other => other.overlaps(lobe, outlines))
-        or not lobe.size.all_below(step => not on_tongues.has(traced.at(lobe.first + step))) {
-      continue
-    }
-
-    (tip, reach) = tip_and_reach(lobe, traced) else continue
-    kept.push(lobe)
-
-    // If only the sliver were widened, the narrow material behind its root would become a neck.
-    along =
-      found.filter(it => it.is_solid and it.lobe is some(part) and holds(lobe, part, outlines))
-    behind = narrow.filter(it => it.lobe is some(whole) and holds(whole, lobe, outlines))
-    slivers.push(Sliver { tip, reach, middles: (along + behind).map(chord => chord.middle) })
-  }
-
-  slivers
+  kept.map(part => sliver_of(part, found, narrow, outlines))
 }
 
-fn holds(whole: Lobe, part: Lobe, outlines: [Outline]) -> Bool {
-  whole.size >= part.size and whole.overlaps(part, outlines)
+fn keeps_off(lobe: Lobe, traced: Outline, points: Set<Point>) -> Bool {
+  lobe.size.all_below(step => not points.has(traced.at(lobe.first + step)))
+}
+
+fn is_long_enough(part: Part, traced: Outline) -> Bool {
+  tip = part.lobe.tip(traced, part.root)
+
+  // Most lobes are mere corners, which no root would make long enough.
+  tip.distance(part.root) >= least_reach / 2 and reach_to(tip, part.lobe, traced) >= least_reach
 }
 
 // A chord only ends at an outline's points, so the root that a sliver reaches farthest from may be
-// a little way behind it. This is none if the lobe isn't a sliver.
-fn tip_and_reach(lobe: Lobe, traced: Outline) -> (Point, Int)? {
+// a little way behind it. This is 0 if there's no root that's narrow enough.
+fn reach_to(tip: Point, lobe: Lobe, traced: Outline) -> Int {
   last = lobe.first + lobe.size - 1
-  middle = traced.at(lobe.first).halfway_to(traced.at(last))
-  tip = lobe.tip(traced, middle)
-
-  // Most lobes are mere corners, which no root would make long enough.
-  if tip.distance(middle) < least_reach / 2 { return none }
-
-  var reach = 0
   far_side = dots_along(traced, last - 1, last + root_search)
+  var reach = 0
   for from in dots_along(traced, lobe.first - root_search, lobe.first + 1) {
     for to in far_side {
       if from.squared_distance(to) < root_limit * root_limit {
@@ -78,8 +67,7 @@ fn tip_and_reach(lobe: Lobe, traced: Outline) -> (Point, Int)? {
     }
   }
 
-  if reach < least_reach { return none }
-  (tip, reach)
+  reach
 }
 
 fn dots_along(traced: Outline, first: Int, last: Int) -> List<Point> {
@@ -89,4 +77,19 @@ fn dots_along(traced: Outline, first: Int, last: Int) -> List<Point> {
   }
 
   dots
+}
+
+fn sliver_of(part: Part, found: [Chord], narrow: [Chord], outlines: [Outline]) -> Sliver {
+  (lobe, traced) = (part.lobe, outlines[part.lobe.outline])
+  tip = lobe.tip(traced, part.root)
+
+  // If only the sliver were widened, the narrow material behind its root would become a neck.
+  along =
+    found.filter(it => it.is_solid and it.lobe is some(inner) and holds(lobe, inner, outlines))
+  behind = narrow.filter(it => it.lobe is some(outer) and holds(outer, lobe, outlines))
+  Sliver { tip, reach: reach_to(tip, lobe, traced), middles: (along + behind).map(it => it.middle) }
+}
+
+fn holds(outer: Lobe, inner: Lobe, outlines: [Outline]) -> Bool {
+  outer.size >= inner.size and outer.overlaps(inner, outlines)
 }

@@ -5,7 +5,7 @@ import ./bridge { Bridge }
 import ./chords { Chord }
 import ./geometry { Point, to_mm }
 import ./grid
-import ./lobes { Lobe }
+import ./lobes { Lobe, Part }
 import ./outline { Outline }
 import ./stencil { Stencil }
 
@@ -19,46 +19,26 @@ const ranking_points = 100
 // `brace` is a bridge that would tie down its far end. A tongue is flagged even if none is found.
 pub data Tongue { lobe: Lobe, tip: Point, reach: Int, edge: List<Point>, brace: Bridge? }
 
-// A floppy lobe. `floppiness` only ranks it against the others along the same tongue.
-data Candidate { root: Point, lobe: Lobe, floppiness: Int }
+// Of the floppy parts along one tongue, the floppiest is the one that's flagged.
+data Candidate { part: Part, floppiness: Int }
 
 pub fn tongues_among(found: [Chord], outlines: [Outline], stencil: Stencil) -> List<Tongue> {
   // Whatever is found to be floppy shares some of its edge with a tongue that's flagged.
-  claim every part in found.filter_map(chord => floppy_part(chord, outlines)) {
-    any tongue in result { stands_for(tongue.lobe, part.lobe, outlines) }
+  claim every floppy in found.filter_map(chord => floppy_part(chord, outlines)) {
+    any tongue in result { lobes.stands_for(tongue.lobe, floppy.part.lobe, outlines) }
   }
 
   var candidates = found.filter_map(chord => floppy_part(chord, outlines))
   candidates.sort_by(it => -it.floppiness)
-  first_of_each(candidates, outlines).map(it => tongue_of(it, outlines[it.lobe.outline], stencil))
-}
-
-// Every chord along a tongue cuts off some of it, so only the first, which is the floppiest, is
-// kept.
-fn first_of_each(candidates: [Candidate], outlines: [Outline]) -> List<Candidate> {
-  claim every part in candidates {
-    any other in result { stands_for(other.lobe, part.lobe, outlines) }
-  }
-
-  var kept = List<Candidate>()
-  for candidate in candidates {
-    if not kept.any(other => other.lobe.overlaps(candidate.lobe, outlines)) { kept.push(candidate) }
-  }
-
-  kept
-}
-
-spec fn stands_for(flagged: Lobe, part: Lobe, outlines: [Outline]) -> Bool {
-  identical(flagged, part)
-    or (outlines.get(flagged.outline) is some(traced)
-      and not traced.points.is_empty()
-      and flagged.overlaps(part, outlines))
+  kept = lobes.first_of_each(candidates.map(it => it.part), outlines, _ => true)
+  kept.map(part => tongue_of(part, outlines[part.lobe.outline], stencil))
 }
 
 // This runs for every chord, so it takes short cuts. Only a tongue that's kept has its reach
 // measured in full.
 fn floppy_part(chord: Chord, outlines: [Outline]) -> Candidate? {
-  (lobe, root) = (try chord.lobe, chord.middle)
+  part = try chord.part()
+  (lobe, root) = (part.lobe, part.root)
   slender_reach = least_slenderness * chord.length
   needed = max(least_reach, slender_reach)
   if lobe.edge_length / 2.0 < to_mm(needed) { return none }
@@ -67,7 +47,7 @@ fn floppy_part(chord: Chord, outlines: [Outline]) -> Candidate? {
 
   // The farther it goes past what its root could keep stiff, the floppier it is.
   rough_tip = lobe.tip(traced, root, stride: lobe.size / ranking_points + 1)
-  Candidate { root, lobe, floppiness: max(needed, rough_tip.distance(root)) - slender_reach }
+  Candidate { part, floppiness: max(needed, rough_tip.distance(root)) - slender_reach }
 }
 
 // Whether any of the lobe's edge is this far from the root. An outline's points are under two grid
@@ -83,13 +63,12 @@ fn reaches(lobe: Lobe, traced: Outline, root: Point, needed: Int) -> Bool {
   false
 }
 
-fn tongue_of(candidate: Candidate, traced: Outline, stencil: Stencil) -> Tongue {
-  (lobe, root) = (candidate.lobe, candidate.root)
+fn tongue_of(part: Part, traced: Outline, stencil: Stencil) -> Tongue {
+  (lobe, root) = (part.lobe, part.root)
   edge = lobe.edge(traced)
   bank =
     List.filled_by(traced.points.size - lobe.size, step => traced.at(lobe.first + lobe.size + step))
   tip = lobe.tip(traced, root)
   reach = tip.distance(root)
-
   Tongue { lobe, tip, reach, edge, brace: braces.best_brace(stencil, root, reach, edge, bank) }
 }
