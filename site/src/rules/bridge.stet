@@ -48,11 +48,6 @@ pub fn Bridge.center_line(self) -> List<Point> {
   geometry.dots_between(@start(), @end(), disc_spacing)
 }
 
-// The part of the bridge from its start to a dot of its center line.
-pub fn Bridge.as_far_as(self, dot: Point) -> Bridge {
-  Bridge { from: @from, to: grid.nearest_node(dot) }
-}
-
 // Whether the node is within `reach` of the bridge's center line.
 pub spec fn Bridge.is_near(self, node: Node, reach: Int) -> Bool {
   any dot in @center_line() { grid.position(node).squared_distance(dot) <= reach * reach }

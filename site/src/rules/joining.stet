@@ -3,21 +3,25 @@
 import ./bridge { Bridge }
 import ./grid { Node }
 import ./joined { lifts_out }
+import ./links { Link, end_to_end, with_bridges }
 import ./pieces { Pieces, mainland }
 import ./shore
 import ./shortest
 
-pub fn automatic_bridges(pieces: Pieces, placed: [Bridge]) -> List<Bridge> {
-  require every bridge in placed { stands_on(pieces, bridge) }
+// `placed_links` are what the person's bridges already hold together.
+pub fn automatic_bridges(pieces: Pieces, placed_links: [Link]) -> List<Bridge> {
+  require every link in placed_links { link.stands_on(pieces) }
   claim every bridge in result { stands_on(pieces, bridge) }
-  claim are_enough(pieces, placed + result)
-  claim every i in 0..result.size { is_called_for(pieces, placed + result[..i], result[i]) }
+  claim are_enough(pieces, with_bridges(placed_links, result))
+  claim every i in 0..result.size {
+    is_called_for(pieces, with_bridges(placed_links, result[..i]), result[i])
+  }
 
   var groups = List.filled_by(pieces.count(), piece => piece)
-  for at, bridge in placed {
-    invariant are_groups(pieces, placed[..at], groups)
+  for at, link in placed_links {
+    invariant are_groups(pieces, placed_links[..at], groups)
 
-    merge(pieces, proof_only(placed[..at]), edit groups, bridge)
+    merge(pieces, proof_only(placed_links[..at]), edit groups, link)
   }
 
   prove groups.size == pieces.count()
@@ -26,7 +30,7 @@ pub fn automatic_bridges(pieces: Pieces, placed: [Bridge]) -> List<Bridge> {
 
   shore_index = shore.index_of(pieces.sheet)
   while smallest_loose_group(groups) is some(loose) {
-    invariant are_groups(pieces, placed + bridges, groups)
+    invariant are_groups(pieces, with_bridges(placed_links, bridges), groups)
 
     decreases group_count(groups)
 
@@ -34,7 +38,7 @@ pub fn automatic_bridges(pieces: Pieces, placed: [Bridge]) -> List<Bridge> {
     is_chosen = groups.map(group => group == groups[loose])
     first_try = straight_up(pieces, is_chosen, pieces.first_nodes[loose])
     bridge = shortest.shortest_way_out(pieces, shore_index, is_chosen, first_try)
-    merge(pieces, proof_only(placed + bridges), edit groups, bridge)
+    merge(pieces, proof_only(with_bridges(placed_links, bridges)), edit groups, end_to_end(bridge))
     bridges.push(bridge)
   }
 
@@ -57,81 +61,43 @@ pub fn stands_on(pieces: Pieces, bridge: Bridge) -> Bool {
   pieces.sheet.has(bridge.from) and pieces.sheet.has(bridge.to)
 }
 
-// A placed bridge holds every piece that its center line passes over, and not just those at its
-// ends. So it counts as a bridge from its first end to each node of material along the way.
-pub fn holds_of(pieces: Pieces, placed: [Bridge]) -> List<Bridge> {
-  claim every bridge in placed { has_holds_of(pieces, bridge, result) }
-  claim every hold in result {
-    any bridge in placed { is_hold_of(pieces, bridge, hold) }
-  }
-
-  var holds = List<Bridge>()
-  for bridge in placed { holds.append(holds_along(pieces, bridge)) }
-
-  holds
-}
-
-fn holds_along(pieces: Pieces, bridge: Bridge) -> List<Bridge> {
-  claim has_holds_of(pieces, bridge, result)
-  claim every hold in result { is_hold_of(pieces, bridge, hold) }
-
-  var holds = List<Bridge>()
-  for dot in bridge.center_line() {
-    if pieces.sheet.has_point(dot) { holds.push(bridge.as_far_as(dot)) }
-  }
-
-  holds
-}
-
-spec fn has_holds_of(pieces: Pieces, bridge: Bridge, holds: [Bridge]) -> Bool {
-  every dot in bridge.center_line() {
-    if pieces.sheet.has_point(dot) { holds.has(bridge.as_far_as(dot)) }
-  }
-}
-
-pub spec fn is_hold_of(pieces: Pieces, bridge: Bridge, hold: Bridge) -> Bool {
-  pieces.sheet.has(hold.to) and any dot in bridge.center_line() { hold == bridge.as_far_as(dot) }
-}
-
-// Whatever is lifted out without tearing a piece or a bridge takes every piece, or none.
-pub spec fn are_enough(pieces: Pieces, bridges: [Bridge]) -> Bool {
+// Whatever is lifted out without tearing a piece or a link takes every piece, or none.
+pub spec fn are_enough(pieces: Pieces, links: [Link]) -> Bool {
   every part: Set<Node> {
-    if tears_nothing(pieces, bridges, part) {
+    if tears_nothing(pieces, links, part) {
       every first in pieces.first_nodes { part.has(first) == part.has(0) }
     }
   }
 }
 
-pub spec fn tears_nothing(pieces: Pieces, bridges: [Bridge], part: Set<Node>) -> Bool {
-  lifts_out(pieces.sheet, part)
-    and every bridge in bridges { part.has(bridge.from) == part.has(bridge.to) }
+pub spec fn tears_nothing(pieces: Pieces, links: [Link], part: Set<Node>) -> Bool {
+  lifts_out(pieces.sheet, part) and every link in links { part.has(link.from) == part.has(link.to) }
 }
 
-// Some pieces would still be loose after the earlier bridges, and this is their shortest way out.
-pub spec fn is_called_for(pieces: Pieces, earlier: [Bridge], bridge: Bridge) -> Bool {
+// Some pieces would still be loose with just the earlier links, and this is their shortest way out.
+pub spec fn is_called_for(pieces: Pieces, earlier: [Link], bridge: Bridge) -> Bool {
   any is_chosen: List<Bool> {
     is_cut_off(pieces, earlier, is_chosen)
       and shortest.is_shortest_way_out(pieces, is_chosen, bridge)
   }
 }
 
-// The chosen pieces are all islands, and no bridge joins one of them to a piece that isn't chosen.
-pub spec fn is_cut_off(pieces: Pieces, bridges: [Bridge], is_chosen: [Bool]) -> Bool {
-  is_chosen.size == pieces.count() and not is_chosen[mainland] and every bridge in bridges {
-    stands_on(pieces, bridge)
-      and is_chosen[pieces.at(bridge.from)] == is_chosen[pieces.at(bridge.to)]
+// The chosen pieces are all islands, and no link joins one of them to a piece that isn't chosen.
+pub spec fn is_cut_off(pieces: Pieces, links: [Link], is_chosen: [Bool]) -> Bool {
+  is_chosen.size == pieces.count() and not is_chosen[mainland] and every link in links {
+    link.stands_on(pieces) and is_chosen[pieces.at(link.from)] == is_chosen[pieces.at(link.to)]
   }
 }
 
-// Each piece's group is named after one of its members, to which these bridges join that piece.
-spec fn are_groups(pieces: Pieces, bridges: [Bridge], groups: [Int]) -> Bool {
+// Each piece's group is named after one of its members, to which these links join that piece.
+spec fn are_groups(pieces: Pieces, links: [Link], groups: [Int]) -> Bool {
   groups.size == pieces.count()
     and (every group in groups { 0 <= group < groups.size and groups[group] == group })
-    and (every bridge in bridges {
-      stands_on(pieces, bridge) and groups[pieces.at(bridge.from)] == groups[pieces.at(bridge.to)]
+    and (every link in links {
+      link.stands_on(pieces) and groups[pieces.at(link.from)] == groups[pieces.at(link.to)]
     })
     and every part: Set<Node> {
-      if tears_nothing(pieces, bridges, part) {
+      if tears_nothing(pieces, links, part) {
         every piece in 0..groups.size {
           part.has(pieces.first_nodes[piece]) == part.has(pieces.first_nodes[groups[piece]])
         }
@@ -143,15 +109,15 @@ spec fn group_count(groups: [Int]) -> Int {
   range_list(0, groups.size).count(piece => groups[piece] == piece)
 }
 
-fn merge(pieces: Pieces, earlier: ProofOnly<List<Bridge>>, edit groups: List<Int>, bridge: Bridge) {
-  proved require are_groups(pieces, earlier, groups) and stands_on(pieces, bridge)
-  claim are_groups(pieces, earlier + [bridge], groups)
-  claim if (old groups)[pieces.at(bridge.from)] != (old groups)[pieces.at(bridge.to)] {
+fn merge(pieces: Pieces, earlier: ProofOnly<List<Link>>, edit groups: List<Int>, link: Link) {
+  proved require are_groups(pieces, earlier, groups) and link.stands_on(pieces)
+  claim are_groups(pieces, earlier + [link], groups)
+  claim if (old groups)[pieces.at(link.from)] != (old groups)[pieces.at(link.to)] {
     group_count(groups) < group_count(old groups)
   }
 
-  absorbed = groups[pieces.at(bridge.from)]
-  kept = groups[pieces.at(bridge.to)]
+  absorbed = groups[pieces.at(link.from)]
+  kept = groups[pieces.at(link.to)]
   groups = groups.map(group => if group == absorbed { kept } else { group })
 }
 

@@ -5,7 +5,8 @@ import ./fewest
 import ./geometry { Point, millimeter }
 import ./grid { Node }
 import ./joined { are_joined, is_one_piece, lifts_out }
-import ./joining { holds_of }
+import ./joining
+import ./links { Link, end_to_end, placed_links_of, with_bridges }
 import ./pieces { Pieces }
 import ./sheet { Sheet }
 
@@ -24,14 +25,18 @@ pub type Stencil {
   // Each automatic bridge holds something that's still loose without it, and is the shortest that
   // could.
   claim every i in 0..@automatic.size {
-    joining.is_called_for(@pieces, holds_of(@pieces, @placed) + @automatic[..i], @automatic[i])
+    joining.is_called_for(
+      @pieces,
+      with_bridges(placed_links_of(@pieces, @placed), @automatic[..i]),
+      @automatic[i],
+    )
   }
   // Each island, and each group of islands, has the shortest bridge there is, unless the person has
   // placed one from it or through it.
-  claim fewest.are_shortest(@pieces, holds_of(@pieces, @placed), @automatic)
+  claim fewest.are_shortest(@pieces, placed_links_of(@pieces, @placed), @automatic)
   // No automatic bridge could be left out, even with all the others there.
   claim every i in 0..@automatic.size {
-    fewest.is_needed(@pieces, holds_of(@pieces, @placed), @automatic, i)
+    fewest.is_needed(@pieces, placed_links_of(@pieces, @placed), @automatic, i)
   }
 
 spec fn is_bridged(sheet: Sheet, cut: Sheet, bridges: [Bridge], width: Width) -> Bool {
@@ -45,9 +50,9 @@ pub fn Stencil.new(take pieces: Pieces, take placed: List<Bridge>, width: Width)
   require every bridge in placed { joining.stands_on(pieces, bridge) }
   claim result.pieces == old pieces and result.placed == old placed and result.width == width
 
-  holds = holds_of(pieces, placed)
-  automatic = joining.automatic_bridges(pieces, holds)
-  proof fewest.are_the_least(pieces, holds, automatic)
+  placed_links = placed_links_of(pieces, placed)
+  automatic = joining.automatic_bridges(pieces, placed_links)
+  proof fewest.are_the_least(pieces, placed_links, automatic)
   bridges = placed + automatic
   var sheet = copy pieces.sheet
   for at, bridge in bridges {
@@ -57,9 +62,9 @@ pub fn Stencil.new(take pieces: Pieces, take placed: List<Bridge>, width: Width)
     bridge.lay(edit sheet, width)
   }
 
-  prove every hold in holds { are_joined(sheet, hold.to, hold.from) } by {
+  prove every link in placed_links { are_joined(sheet, link.to, link.from) } by {
     prove every bridge in placed {
-      if joining.is_hold_of(pieces, bridge, hold) { are_joined(sheet, hold.to, hold.from) }
+      if links.is_link_of(pieces, bridge, link) { are_joined(sheet, link.to, link.from) }
     } by {
       holds_along_its_length(sheet, bridge, width)
     }
@@ -68,7 +73,7 @@ pub fn Stencil.new(take pieces: Pieces, take placed: List<Bridge>, width: Width)
   prove every node: Node {
     if sheet.has(node) { are_joined(sheet, node, 0) }
   } by {
-    reaches_the_corner(sheet, pieces, bridges, holds + automatic, width, node)
+    reaches_the_corner(sheet, pieces, bridges, with_bridges(placed_links, automatic), width, node)
   }
 
   Stencil { pieces, width, placed, automatic, sheet }
@@ -84,27 +89,28 @@ pub fn Stencil.placed_at(self, point: Point) -> Bridge? {
   @placed.last_where(bridge => bridge.center_line().any(dot => dot.distance(point) <= reach))
 }
 
-// The brief's own rule, for one island: whatever `other` bridge could hold it, the island has one
-// of the person's, or an automatic one that's no longer.
+// SPEC.md's own rule, for one island: whatever `other` bridge could hold it, the island has one of
+// the person's leading off it or through it, or an automatic one that's no longer.
 pub proof fn each_island_has_its_shortest(stencil: Stencil, island: Int, other: Bridge) {
-  require leaves(stencil.pieces, island, other)
-  claim (any hold in holds_of(stencil.pieces, stencil.placed) {
-    leaves(stencil.pieces, island, hold)
+  require leaves(stencil.pieces, island, end_to_end(other))
+  claim (any link in placed_links_of(stencil.pieces, stencil.placed) {
+    leaves(stencil.pieces, island, link)
   })
     or any bridge in stencil.automatic {
-      leaves(stencil.pieces, island, bridge) and bridge.squared_length() <= other.squared_length()
+      leaves(stencil.pieces, island, end_to_end(bridge))
+        and bridge.squared_length() <= other.squared_length()
     }
 
   sides = List.filled_by(stencil.pieces.count(), piece => piece == island)
   prove every bridge: Bridge {
-    fewest.crosses(stencil.pieces, sides, bridge) == leaves(stencil.pieces, island, bridge)
+    fewest.crosses(stencil.pieces, sides, bridge)
+      == leaves(stencil.pieces, island, end_to_end(bridge))
   }
 }
 
-// The bridge has one end on the island, and the other on another piece.
-spec fn leaves(pieces: Pieces, island: Int, bridge: Bridge) -> Bool {
-  joining.stands_on(pieces, bridge)
-    and (pieces.at(bridge.from) == island) != (pieces.at(bridge.to) == island)
+// The link has one end on the island, and the other on another piece.
+spec fn leaves(pieces: Pieces, island: Int, link: Link) -> Bool {
+  link.stands_on(pieces) and (pieces.at(link.from) == island) != (pieces.at(link.to) == island)
 }
 
 // The whole of the bridge is joined to its first end.
@@ -127,12 +133,12 @@ proof fn reaches_the_corner(
   sheet: Sheet,
   pieces: Pieces,
   bridges: [Bridge],
-  links: [Bridge],
+  all_links: [Link],
   width: Width,
   node: Node,
 ) {
-  require is_bridged(sheet, pieces.sheet, bridges, width) and joining.are_enough(pieces, links)
-  require every link in links { are_joined(sheet, link.to, link.from) }
+  require is_bridged(sheet, pieces.sheet, bridges, width) and joining.are_enough(pieces, all_links)
+  require every link in all_links { are_joined(sheet, link.to, link.from) }
   require every bridge in bridges {
     joining.stands_on(pieces, bridge) and holds_fast(sheet, bridge, width)
   }

@@ -5,7 +5,7 @@ import ./brush { Brush }
 import ./chords
 import ./design { Design }
 import ./geometry { Point }
-import ./joining
+import ./links { Link, end_to_end, placed_links_of }
 import ./necks { Neck }
 import ./outline
 import ./pieces { Pieces }
@@ -60,15 +60,16 @@ pub fn strengthen(edit design: Design, spots: [WeakSpot], width: Width) {
 // So the automatic bridges that a brace makes a loop with are pinned in place too.
 fn add_braces(edit design: Design, braces: [Bridge], width: Width) {
   before = design.stencil(width)
-  links = joining.holds_of(before.pieces, before.placed + braces) + before.automatic
-  spare = before.automatic.filter(bridge => is_in_a_loop(before.pieces, links, bridge))
+  all_links =
+    placed_links_of(before.pieces, before.placed + braces) + before.automatic.map(end_to_end)
+  spare = before.automatic.filter(it => is_in_a_loop(before.pieces, all_links, end_to_end(it)))
   for bridge in braces + spare { design.place(before.pieces, bridge) }
 }
 
 // Whether the other links join the pieces at this one's two ends.
-fn is_in_a_loop(pieces: Pieces, links: [Bridge], link: Bridge) -> Bool {
+fn is_in_a_loop(pieces: Pieces, all_links: [Link], link: Link) -> Bool {
   var groups = graph.UnionFind.new()
-  for other in links {
+  for other in all_links {
     if other != link { _ = groups.union(pieces.at(other.from), pieces.at(other.to)) }
   }
 
