@@ -1,10 +1,10 @@
 // These read the saved file back, since its lines are what gets cut.
 import ./design { Design }
 import ./geometry { Point }
-import ./helpers { cross, distance_to_line, encloses, hairs, lines_of }
+import ./helpers { cross, distance_to_line, encloses, hairs, lines_of, width_for }
 import ./necks { Neck }
 import ./outline { Outline }
-import ./sessions { session, session_count, width_for }
+import ./sessions { session, session_count }
 import ./sheet { Sheet }
 import ./slivers { Sliver }
 import ./weak_spots

@@ -1,7 +1,8 @@
 import ./helpers {
   at, bridge_between, cut_disc, cut_line, cut_ring, distance_to_line, fill_disc, patch_line,
+  width_for,
 }
-import ./sessions { session, session_count, width_for }
+import ./sessions { session, session_count }
 
 // An O with a bridge that's placed on its right.
 fn pinned_o() -> Design {

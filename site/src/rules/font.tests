@@ -4,7 +4,7 @@ import ./pieces { Pieces }
 
 const characters = "ABCDEFGHIJKLMNOPQRSTUVWXYZ0123456789.,!?-':/"
 
-// The ticket's own list.
+// How many islands the character should leave. This list doesn't come from the font.
 fn middles_of(character: Char) -> Int {
   match character {
     'B' | '8' => 2

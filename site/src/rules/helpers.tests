@@ -41,6 +41,9 @@ pub fn stencil_of(sheet: Sheet, placed: List<Bridge> = [], width: Width = 300) -
   Stencil(Pieces.of(sheet), placed, width)
 }
 
+// Any nine seeds in a row get each of the widths that the slider offers.
+pub fn width_for(seed: Int) -> Width { 200 + seed % 9 * 50 }
+
 // A tangle of strokes in one corner, which often cross each other and run into the frame.
 pub fn scribble(seed: Int) -> Sheet {
   var rng = random.new(seed), sheet = Sheet()

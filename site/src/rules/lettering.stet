@@ -69,7 +69,7 @@ spec fn are_spaced(letters: [Letter], distance: Int) -> Bool {
   }
 }
 
-// The ticket's own rule: no character comes nearer to another than the bridges' width.
+// No character comes nearer to another than the bridges' width.
 pub proof fn Lettering.keeps_its_letters_apart(
   self,
   middle: Point,

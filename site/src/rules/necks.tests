@@ -1,7 +1,7 @@
 import ./helpers { at, cut_disc, cut_line, cut_ring, doodle, patch_line, stencil_of }
+import ./neck_model { model_necks }
 import ./outline
 import ./sheet { Sheet }
-import ./thin_places { thin_places }
 
 fn necks_in(sheet: Sheet, width: Width = 300) -> List<Neck> {
   bridged = stencil_of(sheet, width: width).sheet
@@ -82,7 +82,7 @@ test "a thin tongue that never widens isn't a neck" {
 
 // Returns how many of the model's places were checked.
 fn expect_the_models_necks(sheet: Sheet, width: Width) -> Int {
-  places = thin_places(stencil_of(sheet, width: width).sheet, width - 30)
+  places = model_necks(stencil_of(sheet, width: width).sheet, width - 30)
   middles = necks_in(sheet, width: width).flat_map(neck => neck.middles)
   expect places.filter(place => middles.all(dot => dot.distance(place.middle) > 50)) == []
   places.size

@@ -1,5 +1,7 @@
 import math { pi }
-import ./helpers { at, cut_disc, cut_ring, distance_to_line, fill_disc, scribble, stencil_of }
+import ./helpers {
+  at, cut_disc, cut_ring, distance_to_line, fill_disc, scribble, stencil_of, width_for,
+}
 
 test "an uncut sheet has no outlines, and all of its area" {
   expect outlines_of(Sheet()).is_empty() and area_left([]) == 30000.0
@@ -35,7 +37,7 @@ test "material that touches only at a corner gets separate outlines" {
 
 test "a stencil's outlines free nothing but waste, and keep clear of each bridge's full width" {
   seed = each(0..20)
-  width = 200 + seed % 9 * 50
+  width = width_for(seed)
   stencil = stencil_of(scribble(seed), width: width)
   outlines = outlines_of(stencil.sheet)
   expect not stencil.automatic.is_empty()

@@ -4,7 +4,7 @@ import ./bridge { Width }
 import ./brush { Brush }
 import ./design { Design }
 import ./geometry { Point }
-import ./helpers { scribble }
+import ./helpers { scribble, width_for }
 import ./pieces { Pieces }
 import ./span
 import ./weak_spots { WeakSpot }
@@ -47,8 +47,6 @@ pub fn Session.designs(self) -> List<Design> { [@placed, @widened, @mended, @bea
 
 // The tests that use sessions take their seeds from 0 to 17, which has every width twice.
 pub const session_count = 18
-
-pub fn width_for(seed: Int) -> Width { 200 + seed % 9 * 50 }
 
 test "the sessions have every kind of bridge and repair" {
   set_time_limit(120s)

@@ -1,9 +1,9 @@
 import ./brush { Brush }
 import ./design { Design }
 import ./grid
-import ./helpers { at, cut_ring, doodle, hairs, patch_line, scribble }
+import ./helpers { at, cut_ring, doodle, hairs, patch_line, scribble, width_for }
 import ./patterns { Pattern }
-import ./thin_parts { ThinPart, thin_parts }
+import ./sliver_model { ModelSliver, model_slivers }
 import ./weak_spots { WeakSpot, weak_spots_of }
 
 // A cut round a strip that starts at x = 60, and ends 3 mm short of `x`.
@@ -76,7 +76,7 @@ test "slivers come after the necks and tongues, longest first" {
 }
 
 // The part's root is in a neck or a sliver, or it shares some edge with a tongue.
-fn is_flagged_by(spot: WeakSpot, part: ThinPart) -> Bool {
+fn is_flagged_by(spot: WeakSpot, part: ModelSliver) -> Bool {
   match spot {
     :neck(neck) => neck.middles.any(middle => middle.distance(part.root) <= 150)
     :tongue(tongue) => part.edge.any(point => tongue.edge.has(point))
@@ -88,7 +88,7 @@ fn is_flagged_by(spot: WeakSpot, part: ThinPart) -> Bool {
 fn expect_the_models_slivers(design: Design, width: Width) -> Int {
   stencil = design.stencil(width)
   spots = weak_spots_of(stencil)
-  parts = thin_parts(stencil.sheet)
+  parts = model_slivers(stencil.sheet)
   missed = parts.first_where(part => not spots.any(spot => is_flagged_by(spot, part)))
   expect missed.map(part => part.root) == none
   parts.size
@@ -99,7 +99,7 @@ test "every sliver is flagged, as a sliver or as part of a neck or a tongue, at 
   var checked = 0
   for seed in 0..18 {
     for sheet in [hairs(seed), doodle(seed), scribble(seed)] {
-      if expect_the_models_slivers(Design { sheet }, 200 + seed % 9 * 50) > 0 { checked += 1 }
+      if expect_the_models_slivers(Design { sheet }, width_for(seed)) > 0 { checked += 1 }
     }
   }
 
@@ -110,11 +110,11 @@ test "each sliver that's flagged is one of the model's, is about as long, and ha
   set_time_limit(4m)
   var checked = 0
   for seed in 0..18 {
-    stencil = Design { sheet: hairs(seed) }.stencil(200 + seed % 9 * 50)
+    stencil = Design { sheet: hairs(seed) }.stencil(width_for(seed))
     spots = weak_spots_of(stencil)
 
     // The model's roots only end at the outline's points, so it's given a little slack.
-    parts = thin_parts(stencil.sheet, reach: 950, limit: 155)
+    parts = model_slivers(stencil.sheet, reach: 950, limit: 155)
     for spot in spots {
       :sliver(sliver) = spot else continue
       expect parts.any(
@@ -137,7 +137,7 @@ test "each sliver that's flagged is one of the model's, is about as long, and ha
 test "Widen makes a hair as wide as the bridges from root to tip, whichever way it lies" {
   set_time_limit(120s)
   step = each(0..18)
-  (width, angle, gap) = (200 + step % 9 * 50, F64(step * 23).to_radians(), 90 + step % 4 * 15)
+  (width, angle, gap) = (width_for(step), F64(step * 23).to_radians(), 90 + step % 4 * 15)
 
   // The wide brush leaves a long flare behind the root, which mustn't be left as a neck.
   radius = 500 + step % 2 * 700
@@ -163,10 +163,10 @@ test "Widen makes a hair as wide as the bridges from root to tip, whichever way 
 test "Strengthen all leaves no sliver or other weak spot, and only adds sheet" {
   set_time_limit(120s)
   seed = each(0..18)
-  width = 200 + seed % 9 * 50
+  width = width_for(seed)
   before = hairs(seed)
   var design = Design { sheet: before }
   weak_spots.strengthen_all(edit design, width)
-  expect rows_of(design, width: width) == [] and thin_parts(design.stencil(width).sheet) == []
+  expect rows_of(design, width: width) == [] and model_slivers(design.stencil(width).sheet) == []
   expect grid.node_count.all_below(node => design.sheet.has(node) or not before.has(node))
 }

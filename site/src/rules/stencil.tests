@@ -1,7 +1,7 @@
 import ./helpers {
-  at, bridge_between, cut_disc, cut_ring, fill_disc, patch_line, scribble, stencil_of,
+  at, bridge_between, cut_disc, cut_ring, fill_disc, patch_line, scribble, stencil_of, width_for,
 }
-import ./sessions { session, session_count, width_for }
+import ./sessions { session, session_count }
 
 fn letter_o() -> Sheet {
   var sheet = Sheet()

@@ -1,11 +1,11 @@
 import ./helpers {
-  doodle, at, bridge_between, cut_disc, cut_line, cut_ring, decorated_tongue, fill_disc, patch_line,
-  scribble, specks,
+  at, bridge_between, cut_disc, cut_line, cut_ring, decorated_tongue, doodle, fill_disc, patch_line,
+  scribble, specks, width_for,
 }
-import ./floppy_parts { floppy_parts }
+import ./tongue_model { model_tongues }
 import ./grid
 import ./patterns { Pattern }
-import ./thin_places { thin_places }
+import ./neck_model { model_necks }
 
 fn spots_in(design: Design, width: Width = 300) -> List<WeakSpot> {
   weak_spots_of(design.stencil(width))
@@ -101,10 +101,10 @@ test "strengthening a scribble leaves no weak spots, and removes no material" {
 test "strengthening a doodle leaves no thin place that holds anything, at every width" {
   set_time_limit(120s)
   seed = each(0..18)
-  width = 200 + seed % 9 * 50
+  width = width_for(seed)
   var design = Design { sheet: doodle(seed) }
   strengthen_all(edit design, width)
-  expect thin_places(design.stencil(width).sheet, width - 30) == []
+  expect model_necks(design.stencil(width).sheet, width - 30) == []
 }
 
 test "bracing the fish's tongue leaves the bridge of its head automatic" {
@@ -142,7 +142,7 @@ test "a brace pins the automatic bridges that it would replace, and no others" {
   set_time_limit(120s)
   var pinned = 0
   for seed in 0..24 {
-    pinned += expect_no_needless_pins(Design { sheet: scribble(seed) }, 200 + seed % 9 * 50)
+    pinned += expect_no_needless_pins(Design { sheet: scribble(seed) }, width_for(seed))
   }
 
   expect pinned >= 24
@@ -164,7 +164,7 @@ fn expect_the_models_tongues(design: Design, width: Width) -> Int {
   edges = spots_in(design, width: width)
     .filter_map(spot => if spot is :tongue(tongue) { tongue.edge } else { none })
   flagged = Set.of(edges.flat_map(edge => edge))
-  parts = floppy_parts(design.stencil(width).sheet)
+  parts = model_tongues(design.stencil(width).sheet)
   missed = parts.first_where(part => not part.edge.any(point => flagged.has(point)))
   expect missed.map(part => part.root) == none
   parts.size
@@ -183,12 +183,12 @@ test "every floppy part of a scribble is flagged" {
 test "a decorated tongue is flagged, and can be mended" {
   set_time_limit(120s)
   seed = each(0..18)
-  width = 200 + seed % 9 * 50
+  width = width_for(seed)
   var design = Design { sheet: decorated_tongue(seed) }
   expect expect_the_models_tongues(design, width) > 0
   strengthen_all(edit design, width)
   expect spots_in(design, width: width).is_empty()
-    and floppy_parts(design.stencil(width).sheet).is_empty()
+    and model_tongues(design.stencil(width).sheet).is_empty()
 }
 
 test "every floppy part that's made of bridges and specks is flagged and mended, at every width" {
@@ -200,7 +200,7 @@ test "every floppy part that's made of bridges and specks is flagged and mended,
     checked += expect_the_models_tongues(design, width)
     strengthen_all(edit design, width)
     expect spots_in(design, width: width).is_empty()
-      and floppy_parts(design.stencil(width).sheet).is_empty()
+      and model_tongues(design.stencil(width).sheet).is_empty()
   }
 
   expect checked >= 10
@@ -223,7 +223,7 @@ test "a tongue in a hole that has only bridges round it is braced across that ho
   expect expect_the_models_tongues(design, width) > 0
   strengthen_all(edit design, width)
   expect spots_in(design, width: width).is_empty()
-    and floppy_parts(design.stencil(width).sheet).is_empty()
+    and model_tongues(design.stencil(width).sheet).is_empty()
 }
 
 // A comb on a stem that's 10 mm wide. Only its middle tooth comes near to 60 mm from the root.

@@ -6,19 +6,19 @@ import ./outline { Outline }
 import ./sheet { Sheet }
 
 // `root` is the middle of its root.
-pub data ThinPart { root: Point, edge: List<Point> }
+pub data ModelSliver { root: Point, edge: List<Point> }
 
 // The parts that reach at least `reach` from a root that's under `limit` wide. The defaults are the
 // README's, with no margin.
-pub fn thin_parts(sheet: Sheet, reach: Int = 1000, limit: Int = 150) -> List<ThinPart> {
-  var parts = List<ThinPart>()
+pub fn model_slivers(sheet: Sheet, reach: Int = 1000, limit: Int = 150) -> List<ModelSliver> {
+  var parts = List<ModelSliver>()
   for hole in outline.outlines_of(sheet) {
     lines = lines_of([hole])
     for first, from in hole.points {
       for steps in 2..hole.points.size {
         to = hole.at(first + steps)
         if from.squared_distance(to) >= limit * limit { continue }
-        part = ThinPart {
+        part = ModelSliver {
           root: from.halfway_to(to),
           edge: List.filled_by(steps + 1, i => hole.at(first + i)),
         }

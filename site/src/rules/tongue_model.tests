@@ -1,15 +1,15 @@
-// A slow model of where a sheet has tongues, which shares nothing with chords.stet or tongues.stet.
-// It tries a root between every two of an outline's points, taking one point in three.
+// A slow model of where a sheet has tongues, which shares nothing with the search for them. It
+// tries a root between every two of an outline's points, taking one point in three.
 import ./geometry { Point }
 import ./helpers { cross, lines_of }
 import ./outline { Outline }
 import ./sheet { Sheet }
 
-pub data FloppyPart { root: (Point, Point), edge: List<Point> }
+pub data ModelTongue { root: (Point, Point), edge: List<Point> }
 
 // The parts that are a tenth past each of the README's limits for a tongue.
-pub fn floppy_parts(sheet: Sheet) -> List<FloppyPart> {
-  var parts = List<FloppyPart>()
+pub fn model_tongues(sheet: Sheet) -> List<ModelTongue> {
+  var parts = List<ModelTongue>()
   for hole in outline.outlines_of(sheet) {
     lines = lines_of([hole])
     for first in 0..hole.points.size by 3 {
@@ -21,7 +21,7 @@ pub fn floppy_parts(sheet: Sheet) -> List<FloppyPart> {
         if edge.any(point => point.squared_distance(from.halfway_to(to)) >= needed * needed)
             and Outline { points: edge }.area() > 0.0
             and not lines.any(line => cross(line, (from, to))) {
-          parts.push(FloppyPart { root: (from, to), edge })
+          parts.push(ModelTongue { root: (from, to), edge })
         }
       }
     }

@@ -8,19 +8,19 @@ import ./sheet { Sheet }
 // A disc of this radius covers 4 mm², like the smallest island.
 const least_head_radius = 113
 
-pub data ThinPlace { middle: Point, width: Int }
+pub data ModelNeck { middle: Point, width: Int }
 
 // The places that are narrower than `limit`, and are either a wall between two holes, or hold a
 // head that's at least twice their width.
-pub fn thin_places(sheet: Sheet, limit: Int) -> List<ThinPlace> {
+pub fn model_necks(sheet: Sheet, limit: Int) -> List<ModelNeck> {
   outlines = outline.outlines_of(sheet)
   edge = outlines.flat_map(it => it.points)
-  var places = List<ThinPlace>()
+  var places = List<ModelNeck>()
   for number, here in outlines {
     for other_number in number..outlines.size {
       for (i, j) in pinches(here, outlines[other_number], limit) {
         (from, to) = (here.points[i], outlines[other_number].points[j])
-        place = ThinPlace { middle: from.halfway_to(to), width: from.distance(to) }
+        place = ModelNeck { middle: from.halfway_to(to), width: from.distance(to) }
         is_in_a_hole = outlines.any(hole => encloses(hole.points, place.middle))
         if is_in_a_hole or not is_clear(edge, place.middle, place.width / 2 - 2) { continue }
         if number != other_number
