@@ -2,6 +2,7 @@
 import random
 import ./bridge { Bridge, Width }
 import ./brush { Brush }
+import ./design { Design }
 import ./geometry { Point, from_mm }
 import ./grid
 import ./outline { Outline }
@@ -106,6 +107,19 @@ pub fn doodle(seed: Int) -> Sheet {
 
   brush.sweep_crumbs(edit sheet)
   sheet
+}
+
+// A U-shaped cut round a tongue, whose root is at the top.
+pub fn plain_tongue(width: F64, length: F64) -> Design {
+  var design = Design {}
+  (left, right, bottom) = (48.0, 52.0 + width, 22.0 + length)
+  cut_line(edit design.sheet, 4.0, [
+    at(left, 20.0),
+    at(left, bottom),
+    at(right, bottom),
+    at(right, 20.0),
+  ])
+  design
 }
 
 // A long tongue that lies any way round, with dots and slits cut in it.
